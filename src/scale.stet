@@ -1,0 +1,78 @@
+// Nested logarithmic codes.
+//
+// A block's amounts lie between its floor and its peak. A Scale cuts that span into cells of equal
+// width on a logarithmic axis, and an amount's code is the number of its cell. At first the cells
+// are so narrow that no two amounts share one. Dropping a code's last bit joins the cells in pairs,
+// so the shorter code is still right, and stands for a range about twice as wide.
+
+const fraction_bits = 52
+const one = 1 << fraction_bits
+
+// No code is longer than this.
+pub const max_bits = 58
+
+// The bytes that a link carried in one step.
+pub type Amount = Int where 0 <= it < 1 << 52
+pub type Bits = Int where 0 <= it <= max_bits
+
+type Positive = Int where 1 <= it < 1 << 53
+type Logarithm = Int where 0 <= it < 53 << 52
+
+// Both ends are included.
+pub data Bounds { low: Int, high: Int }
+
+// A fixed-point logarithm to base 2, which is exact at powers of two and straight between them.
+fn logarithm(number: Positive) -> Logarithm {
+  exponent = number.bit_width() - 1
+  exponent * one + (number << (fraction_bits - exponent)) - one
+}
+
+// Returns the largest number whose logarithm is at most `position`.
+fn antilogarithm(position: Logarithm) -> Positive {
+  (one + position % one) >> (fraction_bits - position / one)
+}
+
+pub type Scale {
+  pub readonly floor: Amount,
+  pub readonly peak: Amount,
+  pub readonly exact_bits: Bits,  // the length of a code that has lost nothing
+  bias: Int,
+  start: Logarithm,
+  end: Logarithm,
+  cell: Int,
+}
+
+pub fn Scale.new(floor: Amount, peak: Amount) -> Scale {
+  require floor <= peak
+
+  // As in mu-law audio, the bias makes the axis linear below 1/256 of the peak. Without it, one
+  // idle step would spend most of the codes on rates that are too small to see.
+  bias = 1 + peak / 256
+  start = logarithm(floor + bias)
+  end = logarithm(peak + bias)
+
+  // Neighboring amounts are closest on the axis at the peak, and no cell may be wider than that.
+  closest_shift = fraction_bits + 1 - (peak + bias).bit_width()
+  exact_bits = ((end - start) >> closest_shift).bit_width()
+  Scale { floor, peak, exact_bits, bias, start, end, cell: ((end - start) >> exact_bits) + 1 }
+}
+
+pub fn Scale.code(self, amount: Amount) -> Int {
+  require @floor <= amount <= @peak
+
+  (logarithm(amount + @bias) - @start) / @cell
+}
+
+// Returns the amounts that a code may stand for, once its last `shaved` bits are gone. Returns none
+// if it's beyond the peak's code.
+pub fn Scale.bounds(self, code: Int, shaved: Bits) -> Bounds? {
+  require code >= 0, shaved <= @exact_bits
+
+  width = @cell << shaved
+  first = @start + code * width
+  if first > @end { return none }
+  Bounds {
+    low: if code == 0 { @floor } else { antilogarithm(first - 1) + 1 - @bias },
+    high: antilogarithm(min(first + width - 1, @end)) - @bias,
+  }
+}
