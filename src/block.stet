@@ -1,0 +1,157 @@
+// A block is one link's traffic for a fixed run of steps, such as a day. It has an exact summary,
+// and a code for each step, which can be shaved.
+//
+// On disk, where each number is a varint:
+//
+//   numbers  the fields of Summary, in order
+//   1 byte   how many bits each code still has, plus 128 if there are gaps
+//   1 plane  if there are gaps, a 1 for each step that wasn't measured
+//   planes   the codes
+import cursor
+import leb128
+import ./planes { plane_size }
+import ./scale { Amount, Bits, Bounds, Scale }
+
+const has_gaps_flag = u8(0x80)
+
+// A day of minutes. The total of that many of the largest Amount fits in an Int.
+pub type StepCount = Int where 1 <= it <= 1440
+
+pub data Summary {
+  number: Int,    // blocks are counted from 1970
+  total: Int,     // every byte that was counted
+  unplaced: Int,  // the part of the total that's in gaps
+  floor: Amount,
+  peak: Amount,
+  peak_step: Int,  // the first step that reached the peak
+}
+
+// A block that's being filled. A step that's none is a gap: its rate isn't known.
+pub data Draft { number: Int, amounts: List<Amount?>, unplaced: Int = 0 }
+
+pub fn Draft.new(number: Int, steps: StepCount) -> Draft {
+  Draft { number, amounts: List.filled(steps, none) }
+}
+
+fn Draft.summary(self) -> Summary {
+  var total = @unplaced, floor: Amount? = none, peak: Amount = 0, peak_step = 0
+  for step, measured in @amounts {
+    amount = measured else continue
+    total += amount
+    if floor is none or amount > peak { (peak, peak_step) = (amount, step) }
+    floor = min(floor else amount, amount)
+  }
+
+  Summary { number: @number, total, unplaced: @unplaced, floor: floor else 0, peak, peak_step }
+}
+
+pub type Block {
+  pub readonly summary: Summary,
+  pub readonly steps: StepCount,
+  pub readonly bits: Bits,
+  gaps: List<u8>,  // empty if there are none
+  codes: List<u8>,
+}
+
+// Returns a block that has lost nothing yet.
+pub fn Block.new(draft: Draft) -> Block {
+  summary = draft.summary()
+  scale = Scale(summary.floor, summary.peak)
+  codes = draft.amounts.map(measured => scale.code(measured else summary.floor))
+  gaps = draft.amounts.map(measured => Int(measured is none))
+  Block {
+    summary,
+    steps: draft.amounts.size,
+    bits: scale.exact_bits,
+    gaps: if gaps.has(1) { planes.pack(gaps, 1) } else { [] },
+    codes: planes.pack(codes, scale.exact_bits),
+  }
+}
+
+fn Block.scale(self) -> Scale { Scale(@summary.floor, @summary.peak) }
+
+pub fn Block.is_exact(self) -> Bool { @bits == @scale().exact_bits }
+
+fn Block.is_gap(self, step: Size) -> Bool {
+  not @gaps.is_empty() and (@gaps[step / 8] >> (step % 8)) & 1 == 1
+}
+
+pub fn Block.measured_steps(self) -> Int { @steps - @gaps.sum(byte => byte.count_ones()) }
+
+// Keeps only the first `bits` bits of each code.
+pub fn Block.shave_to(edit self, bits: Bits) {
+  require bits <= @bits
+  claim @summary == old @summary and @bits == bits
+
+  @codes.truncate(bits * plane_size(@steps))
+  @bits = bits
+}
+
+// Returns the range of each step's amount, or none for a gap.
+pub fn Block.ranges(self) -> List<Bounds?> {
+  scale = @scale()
+  shaved = scale.exact_bits - @bits
+  codes = planes.unpack(@codes, @steps, @bits)
+  List.filled_by(@steps, step => {
+    if @is_gap(step) { return none }
+    if step == @summary.peak_step { return Bounds { low: @summary.peak, high: @summary.peak } }
+    scale.bounds(codes[step], shaved) else panic("no code is above the peak's")
+  })
+}
+
+// Undoes `Block.new`, so that more steps can be added.
+pub fn Block.reopen(self) -> Draft {
+  require @is_exact()
+
+  amounts: List<Amount?> = @ranges().map(range => range.map(bounds => Amount(bounds.low)))
+  Draft { number: @summary.number, amounts, unplaced: @summary.unplaced }
+}
+
+fn Summary.numbers(self) -> [Int; 6] { [@number, @total, @unplaced, @floor, @peak, @peak_step] }
+
+fn varint_size(number: Int) -> Int { max(number.bit_width(), 1).ceil_div(7) }
+
+// The bytes that the block would take if all of its bits were shaved.
+pub fn Block.smallest_size(self) -> Int { @summary.numbers().sum(varint_size) + 1 + @gaps.size }
+
+pub fn Block.size(self) -> Int { @smallest_size() + @codes.size }
+
+pub fn Block.write(self, edit output: List<u8>) {
+  for number in @summary.numbers() { leb128.put(edit output, u64(number)) }
+  output.push(u8(@bits) | if @gaps.is_empty() { 0 } else { has_gaps_flag })
+  output.extend(@gaps)
+  output.extend(@codes)
+}
+
+type Malformed {}
+
+fn read_number(edit input: cursor.Cursor) -> Int { Int.of(input.varint()) else fail Malformed {} }
+
+fn read_block(edit input: cursor.Cursor, steps: StepCount) -> Block {
+  summary = Summary {
+    number: read_number(edit input),
+    total: read_number(edit input),
+    unplaced: read_number(edit input),
+    floor: Amount.of(read_number(edit input)) else fail Malformed {},
+    peak: Amount.of(read_number(edit input)) else fail Malformed {},
+    peak_step: read_number(edit input),
+  }
+
+  flags = input.u8()
+  bits = Int(flags & ~has_gaps_flag)
+  if summary.floor > summary.peak or summary.peak_step >= steps { fail Malformed {} }
+  if bits > Scale(summary.floor, summary.peak).exact_bits { fail Malformed {} }
+
+  gaps = input.bytes(if flags & has_gaps_flag == 0 { 0 } else { plane_size(steps) })
+  Block { summary, steps, bits, gaps, codes: input.bytes(bits * plane_size(steps)) }
+}
+
+// Reads blocks that were written end to end.
+pub fn read_blocks(bytes: [u8], steps: StepCount) -> List<Block>? {
+  var input = cursor.new(bytes), blocks = List<Block>()
+  while not input.is_at_end() {
+    blocks.push(read_block(edit input, steps) catch _ { return none })
+  }
+
+  blocks
+}
