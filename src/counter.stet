@@ -1,0 +1,78 @@
+// Tells what happened between two readings of a byte counter.
+
+// Seconds since 1970, up to the end of the year 9999.
+pub type Time = Int where 0 <= it <= 253_402_300_799
+
+// In bits per second. An hour at twice the highest speed still fits in an Amount.
+pub type Speed = Int where 1 <= it <= 4_000_000_000_000
+pub type Width = Int where it == 32 or it == 64, "has to be 32 or 64"
+
+pub data Counter { speed: Speed, width: Width }
+
+// `uptime` is the seconds since the counter last started again, if the poller knows.
+pub data Reading { time: Time, count: u64, uptime: Size? = none }
+
+// A rate that the link is known to have carried.
+pub data Pace { bytes: u64 = 0, seconds: Time = 1 }
+
+// An interval's rate is only shown if it `is_measured`. In the others, the bytes that are counted
+// are just those that the link certainly carried.
+pub table Event | is_measured: Bool {
+  rise          | true
+  wrap          | true
+  reset         | false
+  unclear_fall  | false  // a reset, or a wrap during a burst
+  jump          | false  // a rise that's faster than the link
+  hidden_wraps  | false  // there was time for the counter to go all the way round
+  late          | false  // the readings are too far apart to give a step's rate
+}
+
+pub data Interval { event: Event, bytes: u64 }
+
+fn Counter.modulus(self) -> i128 {
+  if @width == 32 { 1 << 32 } else { 1 << 64 }
+}
+
+pub fn Counter.can_show(self, count: u64) -> Bool { count < @modulus() }
+
+// The most bytes that can pass between two readings. Times are whole seconds, and devices update
+// their counters lazily, so this allows a second and a sixteenth more.
+pub fn Counter.capacity(self, seconds: Time) -> i128 {
+  i128(@speed) * (seconds + 1 + seconds / 16) / 8
+}
+
+fn has_restarted(before: Reading, after: Reading) -> Bool {
+  uptime = after.uptime else return false
+  uptime <= after.time - before.time or before.uptime is some(earlier) and uptime < earlier
+}
+
+// A burst is a rate that's more than a quarter above the pace.
+fn Pace.is_burst(self, bytes: u64, seconds: Time) -> Bool {
+  4 * i128(bytes) * @seconds > 5 * i128(@bytes) * seconds
+}
+
+// `pace` is the rate of the latest plain rise.
+pub fn Counter.judge(self, before: Reading, after: Reading, pace: Pace) -> Interval {
+  require before.time < after.time, @can_show(before.count), @can_show(after.count)
+
+  seconds = after.time - before.time
+  capacity = @capacity(seconds)
+
+  // A counter that's too high to have started from zero says nothing about the traffic.
+  since_reset = if after.count <= capacity { after.count } else { 0 }
+  if has_restarted(before, after) { return Interval { event: :reset, bytes: since_reset } }
+
+  has_fallen = after.count < before.count
+  bytes = u64(i128(after.count) - before.count + if has_fallen { @modulus() } else { 0 })
+  if bytes > capacity {
+    if has_fallen { return Interval { event: :reset, bytes: since_reset } }
+    return Interval { event: :jump, bytes: 0 }
+  }
+
+  if has_fallen and after.uptime is none and pace.is_burst(bytes, seconds) {
+    return Interval { event: :unclear_fall, bytes: since_reset }
+  }
+
+  if bytes + @modulus() <= capacity { return Interval { event: :hidden_wraps, bytes } }
+  Interval { event: if has_fallen { :wrap } else { :rise }, bytes }
+}
