@@ -46,6 +46,10 @@ fn has_restarted(before: Reading, after: Reading) -> Bool {
   uptime <= after.time - before.time or before.uptime is some(earlier) and uptime < earlier
 }
 
+pub fn Pace.slower(self, other: Pace) -> Pace {
+  if i128(@bytes) * other.seconds <= i128(other.bytes) * @seconds { self } else { other }
+}
+
 // A burst is a rate that's more than a quarter above the pace.
 fn Pace.is_burst(self, bytes: u64, seconds: Time) -> Bool {
   4 * i128(bytes) * @seconds > 5 * i128(@bytes) * seconds

@@ -1,0 +1,55 @@
+// Returns the minutes that these times and counts complete, and the bytes of the unfinished one.
+fn minutes(width: counter.Width, readings: [(Int, Int)]) -> (List<Step>, Int) {
+  var meter = Meter(Reading { time: readings[0].0, count: u64(readings[0].1) }, 60)
+  var steps = List<Step>()
+  for (time, count) in readings[1..] {
+    reading = Reading { time, count: u64(count) }
+    _ = meter.advance(reading, Counter { speed: 300_000_000, width }, 60, step => steps.push(step))
+  }
+
+  (steps, meter.open_bytes)
+}
+
+fn measured(number: Int, bytes: Amount) -> Step { Step { number, bytes, is_measured: true } }
+fn gap(number: Int, bytes: Amount) -> Step { Step { number, bytes, is_measured: false } }
+
+test "bytes are shared among steps by time" {
+  expect minutes(64, [(60, 0), (120, 600)]) == ([measured(1, 600)], 0)
+  expect minutes(64, [(30, 0), (90, 600), (100, 700), (130, 1600)])
+    == ([gap(0, 300), measured(1, 1000)], 300)
+}
+
+test "a missed poll leaves a gap, whose bytes still count" {
+  expect minutes(64, [(0, 0), (120, 601), (180, 700)])
+    == ([gap(0, 300), gap(1, 301), measured(2, 99)], 0)
+}
+
+test "a wrap in steady traffic is measured, and a reset is a gap" {
+  top = 1 << 32
+  expect minutes(32, [(0, top - 900), (60, top - 300), (120, 300), (180, 5), (240, 605)])
+    == ([measured(0, 600), measured(1, 600), gap(2, 5), measured(3, 600)], 0)
+}
+
+test "a reset isn't measured by the pace of a burst that has ended" {
+  (steps, _) = minutes(32, [(0, 0), (60, 2_300_000_000), (120, 2_300_000_600), (180, 5)])
+  expect steps[2] == gap(2, 5)
+}
+
+test "after a very long silence the meter starts afresh" {
+  expect minutes(64, [(0, 0), (600_000, 10_000)]).0.size == 10_000
+  expect minutes(64, [(0, 0), (600_060, 10_000), (600_120, 10_007)]) == ([measured(10_001, 7)], 0)
+}
+
+test "no byte is lost or made up, and no step is skipped" (start: u8, polls: List<(u8, u16)>) {
+  var time = Int(start), count = 0, readings: List<(Int, Int)> = [(time, count)]
+  for (wait, bytes) in polls {
+    time += 1 + Int(wait)
+    count += bytes
+    readings.push((time, count))
+  }
+
+  (steps, unfinished) = minutes(64, readings)
+  expect steps.sum(step => step.bytes) + unfinished == count
+  expect steps.size == time / 60 - start / 60
+  for i, step in steps { expect step.number == start / 60 + i }
+}
