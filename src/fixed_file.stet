@@ -25,6 +25,8 @@ pub type FileSize = Int where 1 << 16 <= it <= 1 << 44
 pub table Damage | message: Str {
   no_catalog     | "it isn't a traffic history, or both copies of its catalog are damaged"
   resized        | "it isn't the size that it was created with"
+  bad_catalog    | "its catalog can't be read"
+  bad_page       | "a page is damaged"
 }
 
 pub type Access = read_only | read_write

@@ -1,0 +1,96 @@
+// The file's data is divided into pages, each of which holds some blocks of one link.
+//
+// A page that's in use is never written to. Its replacement goes in a free page, and it only
+// becomes free itself at the next commit. Some pages are kept spare, so that this works in a full
+// file too.
+import crc
+import ./block { Block, StepCount }
+import ./fixed_file { Damage, FileSize, FixedFile }
+import ./planes
+import ./scale
+
+// A page that's in use, as the catalog lists it.
+pub data Leaf { first_block: Int, page: u32, size: u32, checksum: u32 }
+
+// What's to be written to one page.
+pub data Packed { first_block: Int, bytes: List<u8> }
+
+pub data Layout { steps: StepCount, page_size: Size, page_count: Size }
+
+// A page has room for at least four of the largest blocks, so that little is wasted at its end.
+pub fn Layout.new(file_size: FileSize, steps: StepCount) -> Layout {
+  largest_block = 64 + (scale.max_bits + 1) * planes.plane_size(steps)
+  page_size = (4 * largest_block).round_up(fixed_file.sector_size)
+  Layout { steps, page_size, page_count: fixed_file.data_capacity(file_size) / page_size }
+}
+
+pub fn Layout.spare_pages(self) -> Int { max(2, @page_count / 32) }
+pub fn Layout.usable_pages(self) -> Int { @page_count - @spare_pages() }
+
+// Fills as few pages as it can, keeping the blocks in order.
+pub fn Layout.pack(self, blocks: [Block]) -> List<Packed> {
+  var packed = List<Packed>()
+  for block in blocks {
+    fits = packed.last() is some(page) and page.bytes.size + block.size() <= @page_size
+    if not fits {
+      packed.push(Packed { first_block: block.summary.number, bytes: [] })
+    }
+
+    block.write(edit packed[packed.size - 1].bytes)
+  }
+
+  packed
+}
+
+pub type Pages {
+  pub readonly layout: Layout,
+  file: FixedFile,
+  free: List<u32>,
+  released: List<u32>,
+}
+
+// `leaves` are all those in the saved catalog.
+pub fn Pages.new(take file: FixedFile, steps: StepCount, leaves: [Leaf]) -> Pages {
+  layout = Layout(file.size, steps)
+  var is_used = List.filled(layout.page_count, false)
+  for leaf in leaves {
+    if is_used.get(leaf.page) != false { fail Damage.bad_catalog }
+    is_used[leaf.page] = true
+  }
+
+  var free = List<u32>()
+  for page in reverse 0..layout.page_count {
+    if not is_used[page] { free.push(u32(page)) }
+  }
+
+  Pages { layout, file, free, released: [] }
+}
+
+// How many more pages may be put to use.
+pub fn Pages.room(self) -> Int { @free.size + @released.size - @layout.spare_pages() }
+
+// Whether that many pages can be written without a commit first.
+pub fn Pages.can_write(self, count: Size) -> Bool { count <= @free.size }
+
+pub fn Pages.read(self, leaf: Leaf) -> List<Block> {
+  bytes = @file.read_data(leaf.page * @layout.page_size, leaf.size)
+  if crc.crc32c(0, bytes) != leaf.checksum { fail Damage.bad_page }
+  block.read_blocks(bytes, @layout.steps) else fail Damage.bad_page
+}
+
+pub fn Pages.write(edit self, packed: Packed) -> Leaf {
+  require packed.bytes.size <= @layout.page_size
+
+  page = @free.pop() else panic("the caller has checked can_write")
+  @file.write_data(page * @layout.page_size, packed.bytes)
+  checksum = crc.crc32c(0, packed.bytes)
+  Leaf { first_block: packed.first_block, page, size: u32(packed.bytes.size), checksum }
+}
+
+pub fn Pages.release(edit self, leaf: Leaf) { @released.push(leaf.page) }
+
+pub fn Pages.commit(edit self, catalog: [u8]) {
+  @file.save_catalog(catalog)
+  @free.extend(@released)
+  @released.clear()
+}
