@@ -1,0 +1,30 @@
+// Everything that the file holds apart from the blocks themselves.
+import bytes { Bytes }
+import ./block { StepCount }
+import ./counter { Counter }
+import ./meter { Meter, StepSeconds }
+import ./pages { Layout, Leaf }
+
+pub type Name = Text
+  where is_name(it), "has to be 1 to 64 ASCII letters, digits or signs, with no spaces"
+
+fn is_name(text: Str) -> Bool { 1 <= text.size <= 64 and text.bytes.all(c => c is '!'..='~') }
+
+// The meter is none until the first reading. The leaves are in order of time.
+pub data Link { name: Name, counter: Counter, meter: Meter? = none, leaves: List<Leaf> = [] }
+
+// How time is cut up. Steps and blocks are both counted from 1970, in UTC.
+pub data Grid { step: StepSeconds, block_steps: StepCount }
+
+pub fn Grid.block_seconds(self) -> Int { @step * @block_steps }
+
+pub data Catalog { grid: Grid, links: List<Link> = [] }
+
+pub Catalog is Bytes { is_saved = true }
+
+pub fn Catalog.find_link(self, name: Str) -> Size? { @links.find_where(link => link.name == name) }
+
+// The most bytes that the catalog can come to take through recording alone.
+pub fn Catalog.largest_size(self, layout: Layout) -> Int {
+  64 + 200 * @links.size + 20 * layout.page_count
+}

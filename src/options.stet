@@ -1,0 +1,49 @@
+// The command line.
+import cli
+import ./block { StepCount }
+import ./catalog { Grid, Name }
+import ./counter { Width }
+import ./meter { StepSeconds }
+import ./units { TypedSize, TypedSpeed }
+
+// Keeps years of network traffic in a file that never grows.
+pub type Command =
+  | create(file: cli.File, CreateOptions)          // make an empty history
+  | link(file: cli.File, name: Name, LinkOptions)  // add a link, or change its speed or counter
+  | status(file: cli.File)                         // show how full the file is, and what's in it
+
+pub data CreateOptions {
+  size: TypedSize,        // the size of the file, such as 64M
+  step: Duration = 5m,    // how often the counters are polled
+  block: Duration = 24h,  // the period whose total and peak stay exact
+}
+  where grid_of(step, block) is not none,
+    "--step has to be whole seconds up to 1h, and --block from 1 to 1440 whole steps"
+
+pub data LinkOptions {
+  speed: TypedSpeed,  // in bits per second, such as 10G
+  counter: Width,     // the counter's width in bits: 32 or 64
+}
+
+pub Command is cli.Cli
+pub CreateOptions is cli.Cli
+pub LinkOptions is cli.Cli
+
+pub fn Command.file(self) -> cli.File {
+  match self {
+    :create(file, _) | :link(file, _, _) | :status(file) => file
+  }
+}
+
+pub fn CreateOptions.grid(self) -> Grid { grid_of(@step, @block) else panic("checked when read") }
+
+fn grid_of(step: Duration, block: Duration) -> Grid? {
+  seconds = try StepSeconds.of(try whole_seconds(step))
+  block_seconds = try whole_seconds(block)
+  if block_seconds % seconds != 0 { return none }
+  Grid { step: seconds, block_steps: try StepCount.of(block_seconds / seconds) }
+}
+
+fn whole_seconds(duration: Duration) -> Int? {
+  if Duration.from_seconds(duration.seconds()) == duration { duration.seconds() } else { none }
+}

@@ -1,0 +1,42 @@
+// What the commands print.
+import printf
+import unicode
+import ./catalog { Link }
+import ./counter { Counter }
+import ./history { History }
+import ./meter { StepSeconds }
+import ./units { duration_text, short_text, time_text }
+
+fn size_text(bytes: Int) -> Text { printf.format_size(bytes, :binary) }
+
+fn titled_table(titles: List<Text>, rows: List<List<Text>>) -> Text {
+  if rows.is_empty() { "" } else { "\n" + unicode.format_table([titles] + rows, []) }
+}
+
+pub fn status(history: History) -> Text {
+  catalog = history.catalog
+  used = catalog.links.sum(link => link.leaves.size)
+  "{size_text(history.size)}, with steps of {duration_text(catalog.grid.step)}"
+    + " in blocks of {duration_text(catalog.grid.block_seconds())}\n"
+    + "{used} of {history.layout().usable_pages()} pages in use\n"
+    + titled_table(
+      ["link", "bit/s", "counter", "stored", "last reading"],
+      catalog.links.map(link_row),
+    )
+}
+
+fn link_row(link: Link) -> List<Text> {
+  [
+    link.name,
+    short_text(link.counter.speed, :down),
+    "{link.counter.width}-bit",
+    size_text(link.leaves.sum(leaf => Int(leaf.size))),
+    link.meter.map(meter => time_text(meter.last.time)) else "none",
+  ]
+}
+
+pub fn wrap_warning(counter: Counter, step: StepSeconds) -> Text? {
+  if counter.can_show(u64(counter.capacity(step))) { return none }
+  "at that speed the counter can wrap unseen within {duration_text(step)}, which leaves gaps."
+    + " Poll it more often, or use a 64-bit counter"
+}

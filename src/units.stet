@@ -1,0 +1,69 @@
+// Sizes, rates and times, as people type and read them.
+import settings { SizeBase }
+import time
+import ./counter { Speed }
+import ./fixed_file { FileSize }
+
+pub data TypedSize { bytes: FileSize }
+
+pub TypedSize is Shown {
+  fn text(self) -> Text { "{@bytes}" }
+}
+
+pub TypedSize is FromText {
+  misfit = "has to be a size from 64K to 16T"
+
+  fn read(text: Str) -> TypedSize? {
+    TypedSize { bytes: try FileSize.of(try SizeBase.binary.parse_size(text)) }
+  }
+}
+
+pub data TypedSpeed { bits_per_second: Speed }
+
+pub TypedSpeed is Shown {
+  fn text(self) -> Text { "{@bits_per_second}" }
+}
+
+pub TypedSpeed is FromText {
+  misfit = "has to be in bits per second, such as 100M or 10G, and at most 4T"
+
+  fn read(text: Str) -> TypedSpeed? {
+    if text.ends_with("B") { return none }  // That would mean bytes.
+    TypedSpeed { bits_per_second: try Speed.of(try SizeBase.decimal.parse_size(text)) }
+  }
+}
+
+pub fn time_text(seconds: Int) -> Text { time.format(Moment.from_seconds(seconds)) }
+
+pub fn duration_text(seconds: Int) -> Text {
+  if seconds % 3600 == 0 { return "{seconds / 3600}h" }
+  if seconds % 60 == 0 { "{seconds / 60}m" } else { "{seconds}s" }
+}
+
+pub type Rounding = down | up
+
+// Shows three digits, as in 1.25G. Round the ends of a range outward, so that it stays true.
+pub fn short_text(number: i128, rounding: Rounding) -> Text {
+  require 0 <= number < 1 << 80
+
+  var digits = number, dropped = 0
+  while digits >= 1000 {
+    digits = (digits + if rounding is :up { 9 } else { 0 }) / 10
+    dropped += 1
+  }
+
+  var text = "{digits}"
+  if dropped % 3 != 0 { text.insert(dropped % 3, ".") }
+  text + ["", "k", "M", "G", "T", "P", "E", "Z", "Y"][dropped.ceil_div(3)]
+}
+
+test short_text {
+  0, :up                => "0"
+  999, :up              => "999"
+  1000, :up             => "1.00k"
+  12_301, :down         => "12.3k"
+  12_301, :up           => "12.4k"
+  999_001, :down        => "999k"
+  999_001, :up          => "1.00M"
+  10_000_000_000, :down => "10.0G"
+}
