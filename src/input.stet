@@ -1,0 +1,42 @@
+// Reads the lines that a poller writes: TIME LINK COUNTER [UPTIME].
+import time
+import ./counter { Reading, Time }
+
+pub table BadLine | message: Str {
+  wrong_fields    | "expected TIME LINK COUNTER [UPTIME]"
+  bad_time        | "the time has to be seconds since 1970, or like 2027-01-04T08:00:00Z"
+  bad_count       | "the counter has to be a whole number that fits the link's counter"
+  bad_uptime      | "the uptime has to be whole seconds"
+  unknown_link    | "there's no such link"
+  in_future       | "the time is in the future"
+}
+
+pub data Line { link: [u8], reading: Reading }
+
+// Returns none for a blank line or a comment.
+pub fn parse_line(text: [u8]) -> Line? {
+  var words = text.words()
+  time_word = try words.next()
+  if time_word.starts_with("#") { return none }
+  link = words.next() else fail BadLine.wrong_fields
+  count_word = words.next() else fail BadLine.wrong_fields
+  uptime_word = words.next()
+  if words.next() is not none { fail BadLine.wrong_fields }
+
+  var reading = Reading {
+    time: parse_time(time_word) else fail BadLine.bad_time,
+    count: count_word.to_u64() else fail BadLine.bad_count,
+  }
+
+  if uptime_word is some(word) {
+    reading.uptime = parse_uptime(word) else fail BadLine.bad_uptime
+  }
+
+  Line { link, reading }
+}
+
+pub fn parse_time(word: [u8]) -> Time? {
+  Time.of(word.parse_digits(10) else (try time.parse(word)).seconds())
+}
+
+fn parse_uptime(word: [u8]) -> Size? { Size.of(try word.parse_digits(10)) }
