@@ -13,16 +13,32 @@ fn is_name(text: Str) -> Bool { 1 <= text.size <= 64 and text.bytes.all(c => c i
 // The meter is none until the first reading. The leaves are in order of time.
 pub data Link { name: Name, counter: Counter, meter: Meter? = none, leaves: List<Leaf> = [] }
 
+// In seconds since 1970. `to` isn't included.
+pub data Period { from: Int, to: Int }
+
+pub const all_time = Period { from: 0, to: Int.max_value() }
+
+pub fn Period.overlaps(self, other: Period) -> Bool { @from < other.to and other.from < @to }
+
 // How time is cut up. Steps and blocks are both counted from 1970, in UTC.
 pub data Grid { step: StepSeconds, block_steps: StepCount }
 
 pub fn Grid.block_seconds(self) -> Int { @step * @block_steps }
+
+pub fn Grid.block_period(self, number: Int) -> Period {
+  Period { from: number * @block_seconds(), to: (number + 1) * @block_seconds() }
+}
 
 pub data Catalog { grid: Grid, links: List<Link> = [] }
 
 pub Catalog is Bytes { is_saved = true }
 
 pub fn Catalog.find_link(self, name: Str) -> Size? { @links.find_where(link => link.name == name) }
+
+// Whether the link's next steps go in this block.
+pub fn Catalog.is_open(self, link: Size, block: Int) -> Bool {
+  @links[link].meter is some(meter) and meter.last.time / @grid.block_seconds() == block
+}
 
 // The most bytes that the catalog can come to take through recording alone.
 pub fn Catalog.largest_size(self, layout: Layout) -> Int {

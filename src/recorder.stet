@@ -1,0 +1,115 @@
+// Gathers readings into blocks, and adds those to a history.
+import ./block { Block, Draft, StepCount }
+import ./counter { Event }
+import ./history { History }
+import ./input { BadLine }
+import ./meter { Meter, Step }
+
+// How far a poller's clock may be ahead, in seconds. A link skips readings that are older than its
+// last, so one from next year would silence it until then.
+const max_clock_lead = 600
+
+// The steps that the history doesn't have yet.
+type Backlog { finished: List<Block> = [], finished_size: Int = 0, draft: Draft? = none }
+
+fn Backlog.add(edit self, step: Step, steps: StepCount) {
+  number = step.number / steps
+  if @draft?.number != number {
+    if replace(edit @draft, Draft(number, steps)) is some(earlier) {
+      block = Block(earlier)
+      @finished_size += block.size()
+      @finished.push(block)
+    }
+  }
+
+  edit draft = @draft else panic("there's a draft by now")
+  if step.is_measured {
+    draft.amounts[step.number % steps] = step.bytes
+  } else {
+    draft.unplaced += step.bytes
+  }
+}
+
+// The draft is among the blocks returned, and it also stays, to be filled further.
+fn Backlog.drain(edit self) -> List<Block> {
+  var blocks = replace(edit @finished, [])
+  @finished_size = 0
+  if @draft is some(draft) { blocks.push(Block(draft)) }
+  blocks
+}
+
+type Track { meter: Meter, backlog: Backlog }
+
+// `events` has a count for each Event.
+pub data Tally { recorded: Int = 0, skipped: Int = 0, events: List<Int> }
+
+pub type Recorder {
+  history: History,
+  link_by_name: Map<List<u8>, Size>,
+  tracks: List<Track?>,  // for each link that has had a reading in this run
+  now: Int = 0,
+  pub readonly tally: Tally,
+}
+
+pub fn Recorder.new(take history: History) -> Recorder {
+  var link_by_name = Map<List<u8>, Size>()
+  for index, link in history.catalog.links { link_by_name[link.name.bytes] = index }
+  tracks: List<Track?> = List.filled(history.catalog.links.size, none)
+  tally = Tally { events: List.filled(Event.all.size, 0) }
+  Recorder { history, link_by_name, tracks, tally }
+}
+
+// A reading that isn't after its link's last is skipped, so the same input can be given twice.
+pub fn Recorder.add_line(edit self, text: [u8]) {
+  line = input.parse_line(text) else return
+  reading = line.reading
+  link = @link_by_name.get(line.link) else fail BadLine.unknown_link
+  counter = @history.catalog.links[link].counter
+  if not counter.can_show(reading.count) { fail BadLine.bad_count }
+  if @is_in_future(reading.time) { fail BadLine.in_future }
+
+  grid = @history.catalog.grid
+  if @tracks[link] is none { @tracks[link] = saved_track(@history, link) }
+  edit track = @tracks[link] else {
+    @tracks[link] = Track { meter: Meter(reading, grid.step), backlog: Backlog {} }
+    @tally.recorded += 1
+    return
+  }
+
+  if reading.time <= track.meter.last.time {
+    @tally.skipped += 1
+    return
+  }
+
+  event = track.meter.advance(reading, counter, grid.step, step => {
+    track.backlog.add(step, grid.block_steps)
+  })
+
+  @tally.recorded += 1
+  @tally.events[Int(event)] += 1
+  if 2 * track.backlog.finished_size >= @history.layout().page_size {
+    @history.append(link, track.backlog.drain(), track.meter)
+  }
+}
+
+// Returns none if the link has never had a reading.
+fn saved_track(history: History, link: Size) -> Track? {
+  meter = try history.catalog.links[link].meter
+  Track { meter, backlog: Backlog { draft: history.open_block(link).map(block => block.reopen()) } }
+}
+
+// The clock is only read again for a reading that's later than it last said.
+fn Recorder.is_in_future(edit self, time: Int) -> Bool {
+  if time > @now { @now = Clock.now().seconds() }
+  time > @now + max_clock_lead
+}
+
+pub fn Recorder.save(edit self) {
+  for link in 0..@tracks.size {
+    if edit @tracks[link] is some(track) {
+      @history.append(link, track.backlog.drain(), track.meter)
+    }
+  }
+
+  @history.commit()
+}

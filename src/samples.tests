@@ -1,0 +1,62 @@
+// Made-up traffic, and a small history, h, to record it in.
+import random
+import ./block { Block }
+import ./catalog { Grid, all_time }
+import ./counter { Counter }
+import ./history
+import ./recorder { Recorder }
+
+pub const file_size = 1 << 16
+pub const grid = Grid { step: 60, block_steps: 64 }
+
+// The links are named 0, 1 and so on.
+pub fn create(links: Size) {
+  history.create("h", file_size, grid)
+  var opened = history.open("h", :read_write)
+  for link in 0..links {
+    opened.set_link("{link}", Counter { speed: 100_000_000_000, width: 64 })
+  }
+
+  opened.commit()
+}
+
+// The bytes of each step, for that many blocks. By default the link is often nearly full.
+pub fn traffic(blocks: Size, seed: Int = 1, limit: Int = 700_000_000_000) -> List<Int> {
+  var rng = random.new(seed)
+  List.filled_by(blocks * 64, _ => rng.below(limit))
+}
+
+// The readings of a link that carried these amounts from 1970 on.
+pub fn lines(link: Size, amounts: [Int]) -> List<Text> {
+  var count = 0, all: List<Text> = ["0 {link} 0"]
+  for step, amount in amounts {
+    count += amount
+    all.push("{60 * (step + 1)} {link} {count}")
+  }
+
+  all
+}
+
+pub fn record(readings: [Text]) {
+  var recorder = Recorder(history.open("h", :read_write))
+  for line in readings { recorder.add_line(line) }
+  recorder.save()
+}
+
+pub fn saved_blocks(link: Size) -> List<Block> {
+  history.open("h", :read_only).blocks(link, all_time)
+}
+
+// Checks that the blocks hold exactly these steps, with true totals, peaks and ranges.
+pub fn expect_truthful(blocks: [Block], amounts: [Int]) {
+  expect blocks.size == amounts.size.ceil_div(64)
+  for number, block in blocks {
+    truth = amounts[number * 64..].first_items(64)
+    expect block.summary.number == number and block.measured_steps() == truth.size
+    expect block.summary.total == truth.sum() and block.summary.peak == truth.max()
+    ranges = block.ranges()
+    for step, amount in truth {
+      expect ranges[step] is some(bounds) and bounds.low <= amount <= bounds.high
+    }
+  }
+}
