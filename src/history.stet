@@ -39,6 +39,10 @@ pub fn History.commit(edit self) { @pages.commit(bytes.encode(@catalog)) }
 
 pub fn History.layout(self) -> Layout { @pages.layout }
 
+pub fn History.link_named(self, name: Str) -> Size {
+  @catalog.find_link(name) else fail Refusal.unknown_link
+}
+
 fn History.can_hold(self, catalog: Catalog) -> Bool {
   catalog.largest_size(@layout()) <= fixed_file.catalog_capacity(@size)
     and catalog.links.size * pages_per_link <= @layout().usable_pages()

@@ -2,14 +2,20 @@
 import cli
 import io
 import system
+import ./block { Block }
+import ./catalog { Grid, Period, all_time }
 import ./counter { Counter }
 import ./fixed_file { Damage }
-import ./history { History, Refusal }
+import ./history { Full, History, Refusal }
+import ./input { BadLine }
 import ./options { Command }
+import ./recorder { Recorder }
 import ./reports
 
+const exit_bad_lines = u8(1)
 const exit_refused = u8(2)
 const exit_file_trouble = u8(3)
+const exit_full = u8(4)
 
 fn change<E>(path: Path, apply: fn(edit History) fails E) {
   var opened = history.open(path, :read_write)
@@ -19,6 +25,37 @@ fn change<E>(path: Path, apply: fn(edit History) fails E) {
 
 fn warn(message: Str) { io.print_error("fade: {message}") }
 
+// A bad line is reported and passed over, so that one broken device doesn't stop the others.
+fn record(path: Path, readings: Path?) -> u8 {
+  reader = io.reader_or_stdin(readings)
+  var recorder = Recorder(history.open(path, :read_write))
+  var line_number = 0, exit_code = u8(0)
+  reader.each_line(text => {
+    line_number += 1
+    recorder.add_line(text) catch BadLine(problem) {
+      exit_code = report_error(exit_bad_lines, "line {line_number}: {problem.message}")
+    }
+  })
+
+  recorder.save()
+  Console.print(reports.tally_line(recorder.tally))
+  exit_code
+}
+
+// The file is closed before anything is printed, so that a pager can't hold up the poller.
+fn load_blocks(path: Path, link: Str, period: Period) -> (Grid, List<Block>) {
+  opened = history.open(path, :read_only)
+  (opened.catalog.grid, opened.blocks(opened.link_named(link), period))
+}
+
+fn print_blocks(path: Path, link: Str) {
+  (grid, blocks) = load_blocks(path, link, all_time)
+  io.with_stdout(add => {
+    add(reports.blocks_header)
+    for block in blocks { add(reports.block_line(block, grid)) }
+  })
+}
+
 fn run(command: Command) -> u8 {
   match command {
     :create(file, options) => history.create(file.path(), options.size.bytes, options.grid())
@@ -27,6 +64,8 @@ fn run(command: Command) -> u8 {
       opened.set_link(name, counter)
       if reports.wrap_warning(counter, opened.catalog.grid.step) is some(warning) { warn(warning) }
     })
+    :record(file, readings) => return record(file.path(), readings?.path())
+    :blocks(file, link) => print_blocks(file.path(), link)
     :status(file) => {
       text = reports.status(history.open(file.path(), :read_only))
       io.with_stdout(add => add(text))
@@ -46,6 +85,7 @@ fn main() -> u8 {
   run(command) catch failure {
     match failure {
       Refusal(refusal) => report_error(exit_refused, refusal.message)
+      Full(_) => report_error(exit_full, "{file.text()} is full")
       Damage(damage) => report_error(exit_file_trouble, "{file.text()}: {damage.message}")
       io.Error(error) => report_error(exit_file_trouble, error.unquoted())
     }

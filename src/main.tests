@@ -1,5 +1,7 @@
 // These tests run the real main on a simulated machine.
-import server/scenarios { CommandResult, run_command, write_file }
+import server/scenarios {
+  CommandResult, check_all_or_nothing, check_concurrent, run_command, write_file,
+}
 
 // Runs a command that has to succeed, and returns what it printed.
 fn output_of(arguments: Str, input: Str = "") -> Text {
@@ -76,5 +78,77 @@ test "a file that's missing, taken or foreign is reported" with scenarios {
     expect run_command("status x") == failure(3, "x: no such file or folder")
     expect run_command("create h --size 1M").exit_code == 3
     expect run_command("status notes").stderr.contains("isn't a traffic history")
+  })
+}
+
+// The counter wraps at 00:55, and is reset at 01:05.
+const readings = """
+  2700 wan 4294960000
+  3000 wan 4294966000
+  3300 wan 4000
+  3600 wan 13000
+  3900 wan 25
+  4200 wan 3025
+
+  """
+
+const recorded_blocks = """
+  start,total_bytes,unplaced_bytes,peak_bytes,peak_at,measured_steps,bits
+  1970-01-01T00:00:00Z,20296,0,9000,1970-01-01T00:55:00Z,3,exact
+  1970-01-01T01:00:00Z,3025,25,3000,1970-01-01T01:05:00Z,1,exact
+
+  """
+
+test "a wrap is counted, and a reset isn't a burst" with scenarios {
+  with_history(() => {
+    write_file("readings", readings)
+    expect output_of("record h readings") == "6 readings recorded, 1 wrap, 1 reset\n"
+    expect output_of("blocks h wan") == recorded_blocks
+  })
+}
+
+test "readings may come one to a run, and more than once" with scenarios {
+  with_history(() => {
+    for line in readings.lines() { _ = output_of("record h", line) }
+    expect output_of("record h -", readings) == "0 readings recorded, 6 old readings skipped\n"
+    expect output_of("blocks h wan") == recorded_blocks
+  })
+}
+
+test "bad lines are reported, and the rest are recorded" with scenarios {
+  with_history(() => {
+    bad = "1 gym 0\n1 wan 4294967296\n2999-01-01T00:00:00Z wan 0\n"
+    expect run_command("record h", input: bad + readings) == CommandResult {
+      exit_code: 1,
+      stdout: "6 readings recorded, 1 wrap, 1 reset\n",
+      stderr: """
+        fade: line 1: there's no such link
+        fade: line 2: the counter has to be a whole number that fits the link's counter
+        fade: line 3: the time is in the future
+
+        """,
+    }
+
+    expect output_of("blocks h wan") == recorded_blocks
+  })
+}
+
+test "whatever fails, a poll is recorded once or not at all" with scenarios {
+  with_history(() => {
+    _ = output_of("record h", readings)
+    check_all_or_nothing("record h", input: "4500 wan 9000", reads: ["blocks h wan", "status h"])
+  })
+}
+
+test "two pollers, or a poller and a reader, act as if they took turns" with scenarios {
+  with_history(() => {
+    _ = output_of("link h gym --speed 1G --counter 64")
+    check_concurrent(
+      each("record h", "blocks h gym"),
+      "record h",
+      reads: ["blocks h wan", "blocks h gym"],
+      first_input: readings,
+      second_input: "0 gym 0\n300 gym 70",
+    )
   })
 }

@@ -8,9 +8,11 @@ import ./units { TypedSize, TypedSpeed }
 
 // Keeps years of network traffic in a file that never grows.
 pub type Command =
-  | create(file: cli.File, CreateOptions)          // make an empty history
+  | create(file: cli.File, CreateOptions)  // make an empty history
   | link(file: cli.File, name: Name, LinkOptions)  // add a link, or change its speed or counter
-  | status(file: cli.File)                         // show how full the file is, and what's in it
+  | record(file: cli.File, readings: cli.FileOrDash?)  // add lines of TIME LINK COUNTER [UPTIME]
+  | blocks(file: cli.File, link: Name)  // list each block's total and peak, as CSV
+  | status(file: cli.File)  // show how full the file is, and what's in it
 
 pub data CreateOptions {
   size: TypedSize,        // the size of the file, such as 64M
@@ -32,6 +34,7 @@ pub LinkOptions is cli.Cli
 pub fn Command.file(self) -> cli.File {
   match self {
     :create(file, _) | :link(file, _, _) | :status(file) => file
+    :record(file, _) | :blocks(file, _) => file
   }
 }
 

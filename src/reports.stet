@@ -1,10 +1,12 @@
 // What the commands print.
 import printf
 import unicode
-import ./catalog { Link }
-import ./counter { Counter }
+import ./block { Block }
+import ./catalog { Grid, Link }
+import ./counter { Counter, Event }
 import ./history { History }
 import ./meter { StepSeconds }
+import ./recorder { Tally }
 import ./units { duration_text, short_text, time_text }
 
 fn size_text(bytes: Int) -> Text { printf.format_size(bytes, :binary) }
@@ -39,4 +41,41 @@ pub fn wrap_warning(counter: Counter, step: StepSeconds) -> Text? {
   if counter.can_show(u64(counter.capacity(step))) { return none }
   "at that speed the counter can wrap unseen within {duration_text(step)}, which leaves gaps."
     + " Poll it more often, or use a 64-bit counter"
+}
+
+table event_noun(event: Event) -> Str? {
+  :rise         => none
+  :wrap         => "wrap"
+  :reset        => "reset"
+  :unclear_fall => "unclear fall"
+  :jump         => "impossible jump"
+  :hidden_wraps => "possible unseen wrap"
+  :late         => "late reading"
+}
+
+pub fn tally_line(tally: Tally) -> Text {
+  var line = "{tally.recorded.with_noun("reading")} recorded"
+  for event in Event.all {
+    count = tally.events[Int(event)]
+    if count > 0 and event_noun(event) is some(noun) { line += ", {count.with_noun(noun)}" }
+  }
+
+  if tally.skipped > 0 { line += ", {tally.skipped.with_noun("old reading")} skipped" }
+  line
+}
+
+pub const blocks_header =
+  "start,total_bytes,unplaced_bytes,peak_bytes,peak_at,measured_steps,bits\n"
+
+pub fn block_line(block: Block, grid: Grid) -> Text {
+  summary = block.summary
+  start = grid.block_period(summary.number).from
+  peak = if block.measured_steps() == 0 {
+    ","
+  } else {
+    "{summary.peak},{time_text(start + summary.peak_step * grid.step)}"
+  }
+
+  bits = if block.is_exact() { "exact" } else { "{block.bits}" }
+  "{time_text(start)},{summary.total},{summary.unplaced},{peak},{block.measured_steps()},{bits}\n"
 }

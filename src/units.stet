@@ -33,7 +33,9 @@ pub TypedSpeed is FromText {
   }
 }
 
-pub fn time_text(seconds: Int) -> Text { time.format(Moment.from_seconds(seconds)) }
+pub fn time_text(seconds: Int) -> Text {
+  time.Timestamp.of(Moment.from_seconds(seconds)).format_fixed(0)
+}
 
 pub fn duration_text(seconds: Int) -> Text {
   if seconds % 3600 == 0 { return "{seconds / 3600}h" }
