@@ -35,9 +35,9 @@ pub Catalog is Bytes { is_saved = true }
 
 pub fn Catalog.find_link(self, name: Str) -> Size? { @links.find_where(link => link.name == name) }
 
-// Whether the link's next steps go in this block.
-pub fn Catalog.is_open(self, link: Size, block: Int) -> Bool {
-  @links[link].meter is some(meter) and meter.last.time / @grid.block_seconds() == block
+// The number of the block that the link's next step goes in.
+pub fn Catalog.open_block(self, link: Size) -> Int? {
+  @links[link].meter.map(meter => meter.last.time / @grid.block_seconds())
 }
 
 // The most bytes that the catalog can come to take through recording alone.

@@ -65,7 +65,7 @@ pub fn History.set_link(edit self, name: Name, counter: Counter) {
 pub fn History.open_block(self, link: Size) -> Block? {
   var blocks = @pages.read(try @catalog.links[link].leaves.last())
   last = try blocks.pop()
-  if @catalog.is_open(link, last.summary.number) { last } else { none }
+  if last.summary.number == @catalog.open_block(link) { last } else { none }
 }
 
 // Returns the link's blocks that overlap the period, in order.

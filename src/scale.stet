@@ -5,7 +5,7 @@
 // are so narrow that no two amounts share one. Dropping a code's last bit joins the cells in pairs,
 // so the shorter code is still right, and stands for a range about twice as wide.
 
-const fraction_bits = 52
+pub const fraction_bits = 52
 const one = 1 << fraction_bits
 
 // No code is longer than this.
@@ -15,14 +15,14 @@ pub const max_bits = 58
 pub type Amount = Int where 0 <= it < 1 << 52
 pub type Bits = Int where 0 <= it <= max_bits
 
-type Positive = Int where 1 <= it < 1 << 53
-type Logarithm = Int where 0 <= it < 53 << 52
+pub type Positive = Int where 1 <= it < 1 << 53
+pub type Logarithm = Int where 0 <= it < 53 << 52
 
 // Both ends are included.
 pub data Bounds { low: Int, high: Int }
 
 // A fixed-point logarithm to base 2, which is exact at powers of two and straight between them.
-fn logarithm(number: Positive) -> Logarithm {
+pub fn logarithm(number: Positive) -> Logarithm {
   exponent = number.bit_width() - 1
   exponent * one + (number << (fraction_bits - exponent)) - one
 }

@@ -1,0 +1,90 @@
+// Decides which bits to shave.
+//
+// Each block has a handicap: one bit for each doubling of its age, and half a bit for each halving
+// of its peak below the link's speed. The whole file is shaved down to one level, where a block
+// keeps as many bits as the level is above its handicap. So precision falls off smoothly with age,
+// and busy days outlast quiet ones. Levels and handicaps are in sixteenths of a bit.
+import ./block { Block }
+import ./catalog { Catalog }
+import ./planes
+import ./scale { Bits }
+
+const one_bit = 16
+const max_quiet_handicap = 4 * one_bit
+
+// Above the last bit of any block: no age has more than 40 bits.
+const level_count = (scale.max_bits + 40) * one_bit + max_quiet_handicap
+
+// What the rule needs to know about one link.
+pub data Policy {
+  newest_block: Int,  // of any link
+  open_block: Int?,
+  full_step: Int,  // the bytes in a step at the link's speed
+}
+
+pub fn Policy.new(catalog: Catalog, link: Size, newest_block: Int) -> Policy {
+  Policy {
+    newest_block,
+    open_block: catalog.open_block(link),
+    full_step: catalog.links[link].counter.speed * catalog.grid.step / 8,
+  }
+}
+
+fn sixteenths_of_log2(number: Int) -> Int { scale.logarithm(number) >> (scale.fraction_bits - 4) }
+
+fn Policy.handicap(self, block: Block) -> Int {
+  age = sixteenths_of_log2(1 + @newest_block - block.summary.number)
+  quiet = (sixteenths_of_log2(1 + @full_step) - sixteenths_of_log2(1 + block.summary.peak)) / 2
+  age + quiet.clamp(0, max_quiet_handicap)
+}
+
+// The open block has to stay exact, since it's coded afresh as steps are added.
+pub fn Policy.protects(self, block: Block) -> Bool { block.summary.number == @open_block }
+
+pub fn Policy.shave(self, edit block: Block, level: Size) {
+  if @protects(block) { return }
+  block.shave_to(((level - @handicap(block)) / one_bit).clamp(0, block.bits))
+}
+
+// What shaving could free.
+pub type Survey {
+  bytes_at_level: List<Int>,
+  pub readonly fewest_pages: Int = 0,  // in use, if all that may be shaved were
+  page_size: Size,
+  left_in_page: Int = 0,
+}
+
+pub fn Survey.new(page_size: Size) -> Survey {
+  Survey { bytes_at_level: List.filled(level_count, 0), page_size }
+}
+
+pub fn Survey.start_link(edit self) { @left_in_page = 0 }
+
+pub fn Survey.add(edit self, block: Block, policy: Policy) {
+  var size = block.size()
+  if not policy.protects(block) {
+    size = block.smallest_size()
+    handicap = policy.handicap(block)
+    for bit in 1..=block.bits {
+      @bytes_at_level[handicap + bit * one_bit] += planes.plane_size(block.steps)
+    }
+  }
+
+  if size > @left_in_page {
+    @fewest_pages += 1
+    @left_in_page = @page_size
+  }
+
+  @left_in_page -= size
+}
+
+// Returns the highest level that frees so many bytes, or 0 if none does.
+pub fn Survey.level_freeing(self, bytes: Int) -> Size {
+  var freed = 0
+  for level in reverse 0..level_count {
+    if freed >= bytes { return level }
+    freed += @bytes_at_level[level]
+  }
+
+  0
+}
