@@ -22,12 +22,15 @@ pub data Policy {
   full_step: Int,  // the bytes in a step at the link's speed
 }
 
-pub fn Policy.new(catalog: Catalog, link: Size, newest_block: Int) -> Policy {
-  Policy {
+// Returns one for each link.
+pub fn policies(catalog: Catalog) -> List<Policy> {
+  open_blocks = List.filled_by(catalog.links.size, link => catalog.open_block(link))
+  newest_block = open_blocks.filter_map(number => number).max() else 0
+  List.filled_by(catalog.links.size, link => Policy {
     newest_block,
-    open_block: catalog.open_block(link),
+    open_block: open_blocks[link],
     full_step: catalog.links[link].counter.speed * catalog.grid.step / 8,
-  }
+  })
 }
 
 fn sixteenths_of_log2(number: Int) -> Int { scale.logarithm(number) >> (scale.fraction_bits - 4) }
@@ -39,7 +42,7 @@ fn Policy.handicap(self, block: Block) -> Int {
 }
 
 // The open block has to stay exact, since it's coded afresh as steps are added.
-pub fn Policy.protects(self, block: Block) -> Bool { block.summary.number == @open_block }
+fn Policy.protects(self, block: Block) -> Bool { block.summary.number == @open_block }
 
 pub fn Policy.shave(self, edit block: Block, level: Size) {
   if @protects(block) { return }

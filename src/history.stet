@@ -5,12 +5,16 @@ import bytes
 import ./block { Block }
 import ./catalog { Catalog, Grid, Link, Name, Period }
 import ./counter { Counter }
+import ./fading { Policy, Survey }
 import ./fixed_file { Access, Damage, FileSize }
 import ./meter { Meter }
 import ./pages { Layout, Packed, Pages }
 
 // Links don't share pages, so with fewer than this each, shaving couldn't free any.
 const pages_per_link = 2
+
+// The most pages that compaction holds in memory.
+const max_batch_pages = 64
 
 pub table Refusal  | message: Str {
   too_small        | "that size is too small for blocks of so many steps"
@@ -81,19 +85,87 @@ pub fn History.blocks(self, link: Size, period: Period) -> List<Block> {
 
 // Adds blocks to the end of a link, where the first may replace the open one. `meter` is the state
 // after them. The two change together, so that no reading is lost or counted twice after a crash.
-pub fn History.append(edit self, link: Size, take blocks: List<Block>, meter: Meter) {
-  if not blocks.is_empty() {
-    end = @catalog.links[link].leaves.size
-    start = max(end - 1, 0)
-    var tail = @read(link, start, end)
-    tail.retain(block => block.summary.number < blocks[0].summary.number)
-    tail.append(blocks)
-    packed = @layout().pack(tail)
-    if packed.size - (end - start) > @pages.room() { fail Full {} }
-    @replace(link, start, end, packed)
+pub fn History.append(edit self, link: Size, blocks: [Block], meter: Meter) {
+  if not blocks.is_empty() and not @try_append(link, blocks) {
+    @make_room(@layout().pack(blocks).size)
+    if not @try_append(link, blocks) { panic("there's room for the blocks in pages of their own") }
   }
 
   @catalog.links[link].meter = meter
+}
+
+// Returns false if there's no room.
+fn History.try_append(edit self, link: Size, blocks: [Block]) -> Bool {
+  end = @catalog.links[link].leaves.size
+  start = max(end - 1, 0)
+  var tail = @read(link, start, end)
+  tail.retain(block => block.summary.number < blocks[0].summary.number)
+  tail.extend(blocks)
+  packed = @layout().pack(tail)
+  if packed.size - (end - start) > @pages.room() { return false }
+  @replace(link, start, end, packed)
+  true
+}
+
+// Shaves until that many pages are free. If no shaving would be enough, it fails without any.
+fn History.make_room(edit self, needed: Size) {
+  policies = fading.policies(@catalog)
+  survey = @survey(policies)
+  usable = @layout().usable_pages()
+  surplus = usable - survey.fewest_pages - needed
+  if surplus < 0 {
+    @commit()  // What did fit is kept.
+    fail Full {}
+  }
+
+  // A pass reads the whole file, so it frees a good many pages. But it leaves most of the bits for
+  // later passes, however few there are.
+  var to_free = needed - @pages.room() + min(usable / 16, surplus / 4)
+  loop {
+    level = survey.level_freeing(to_free * @layout().page_size)
+    for link, policy in policies {
+      @compact(link, (edit blocks) => for edit block in blocks { policy.shave(edit block, level) })
+    }
+
+    if @pages.room() >= needed { return }
+    if level == 0 { panic("the survey found that shaving everything makes room") }
+
+    // The bytes were freed at the ends of many links' pages, and didn't add up to whole ones.
+    to_free += 1 + to_free / 4
+  }
+}
+
+fn History.survey(self, policies: [Policy]) -> Survey {
+  var survey = Survey(@layout().page_size)
+  for link, policy in policies {
+    survey.start_link()
+    for leaf in @catalog.links[link].leaves {
+      for block in @pages.read(leaf) { survey.add(block, policy) }
+    }
+  }
+
+  survey
+}
+
+// Passes a link's blocks to `shrink`, a few pages at a time, and packs what's left. Each batch
+// begins with the last page of the one before, to fill it up, so `shrink` sees some blocks twice.
+fn History.compact(edit self, link: Size, shrink: fn(edit List<Block>)) {
+  batch = min(@layout().spare_pages(), max_batch_pages)
+  var start = 0
+  loop {
+    count = @catalog.links[link].leaves.size
+    end = min(start + batch, count)
+    var blocks = @read(link, start, end)
+    shrink(edit blocks)
+    packed = @layout().pack(blocks)
+    sizes_before = @catalog.links[link].leaves[start..end].map(leaf => Int(leaf.size))
+    if packed.map(page => Int(page.bytes.size)) != sizes_before {
+      @replace(link, start, end, packed)
+    }
+
+    if end == count { return }
+    start += max(packed.size - 1, 0)
+  }
 }
 
 fn History.read(self, link: Size, start: Size, end: Size) -> List<Block> {
