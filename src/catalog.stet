@@ -29,7 +29,12 @@ pub fn Grid.block_period(self, number: Int) -> Period {
   Period { from: number * @block_seconds(), to: (number + 1) * @block_seconds() }
 }
 
-pub data Catalog { grid: Grid, links: List<Link> = [] }
+// A pin with no link covers them all, including those that are added later.
+pub data Pin { name: Name, period: Period, link: Name? }
+
+pub fn Pin.covers_link(self, name: Str) -> Bool { @link is none or @link == name }
+
+pub data Catalog { grid: Grid, links: List<Link> = [], pins: List<Pin> = [] }
 
 pub Catalog is Bytes { is_saved = true }
 
@@ -42,5 +47,5 @@ pub fn Catalog.open_block(self, link: Size) -> Int? {
 
 // The most bytes that the catalog can come to take through recording alone.
 pub fn Catalog.largest_size(self, layout: Layout) -> Int {
-  64 + 200 * @links.size + 20 * layout.page_count
+  64 + 200 * @links.size + 160 * @pins.size + 20 * layout.page_count
 }

@@ -17,10 +17,12 @@ test "no catalog is larger than largest_size says" {
     leaves: List.filled(each(0, 1, 300), leaf),
   }
 
+  pin = Pin { name: longest_name, period: Period { from: latest, to: latest }, link: longest_name }
   count = each(0, 1, 30)
   catalog = Catalog {
     grid: Grid { step: 3600, block_steps: 1440 },
     links: List.filled(count, link),
+    pins: List.filled(each(0, 1, 30), pin),
   }
 
   layout = Layout { steps: 1440, page_size: 0xffff, page_count: count * link.leaves.size }

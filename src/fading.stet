@@ -5,7 +5,7 @@
 // keeps as many bits as the level is above its handicap. So precision falls off smoothly with age,
 // and busy days outlast quiet ones. Levels and handicaps are in sixteenths of a bit.
 import ./block { Block }
-import ./catalog { Catalog }
+import ./catalog { Catalog, Grid, Period }
 import ./planes
 import ./scale { Bits }
 
@@ -19,6 +19,8 @@ const level_count = (scale.max_bits + 40) * one_bit + max_quiet_handicap
 pub data Policy {
   newest_block: Int,  // of any link
   open_block: Int?,
+  grid: Grid,
+  pinned: List<Period>,
   full_step: Int,  // the bytes in a step at the link's speed
 }
 
@@ -29,6 +31,10 @@ pub fn policies(catalog: Catalog) -> List<Policy> {
   List.filled_by(catalog.links.size, link => Policy {
     newest_block,
     open_block: open_blocks[link],
+    grid: catalog.grid,
+    pinned: catalog.pins
+      .filter(pin => pin.covers_link(catalog.links[link].name))
+      .map(pin => pin.period),
     full_step: catalog.links[link].counter.speed * catalog.grid.step / 8,
   })
 }
@@ -42,7 +48,10 @@ fn Policy.handicap(self, block: Block) -> Int {
 }
 
 // The open block has to stay exact, since it's coded afresh as steps are added.
-fn Policy.protects(self, block: Block) -> Bool { block.summary.number == @open_block }
+fn Policy.protects(self, block: Block) -> Bool {
+  number = block.summary.number
+  number == @open_block or @pinned.any(period => period.overlaps(@grid.block_period(number)))
+}
 
 pub fn Policy.shave(self, edit block: Block, level: Size) {
   if @protects(block) { return }

@@ -1,6 +1,12 @@
 import ./block { Draft }
 
-const policy = Policy { newest_block: 1000, open_block: 1000, full_step: 1 << 40 }
+const policy = Policy {
+  newest_block: 1000,
+  open_block: 1000,
+  grid: Grid { step: 5, block_steps: 2 },
+  pinned: [],
+  full_step: 1 << 40,
+}
 
 fn block_of(age: Int, peak: Int) -> Block {
   Block(Draft { number: 1000 - age, amounts: [0, peak] })
@@ -39,4 +45,10 @@ fn freed_at(blocks: [Block], level: Size) -> Int {
     policy.shave(edit shaved, level)
     block.size() - shaved.size()
   })
+}
+
+test "a pin protects each block that it touches, and no other" {
+  pinning = Policy { ..policy, pinned: [Period { from: 29, to: 40 }] }
+  protected = [1, 2, 3, 4].map(number => pinning.protects(block_of(1000 - number, 9)))
+  expect protected == [false, true, true, false]
 }

@@ -3,7 +3,7 @@
 // The catalog in memory is complete and consistent between changes, so it can be committed then.
 import bytes
 import ./block { Block }
-import ./catalog { Catalog, Grid, Link, Name, Period }
+import ./catalog { Catalog, Grid, Link, Name, Period, Pin }
 import ./counter { Counter }
 import ./fading { Policy, Survey }
 import ./fixed_file { Access, Damage, FileSize }
@@ -20,6 +20,9 @@ pub table Refusal  | message: Str {
   too_small        | "that size is too small for blocks of so many steps"
   no_room_for_link | "a file of this size has no room for another link"
   unknown_link     | "there's no such link"
+  no_room_for_pin  | "a file of this size has no room for another pin"
+  unknown_pin      | "there's no such pin"
+  pin_name_taken   | "a different pin already has that name"
 }
 
 pub data Full {}
@@ -63,6 +66,23 @@ pub fn History.set_link(edit self, name: Name, counter: Counter) {
   larger.links.push(Link { name, counter })
   if not @can_hold(larger) { fail Refusal.no_room_for_link }
   @catalog = larger
+}
+
+// A pin is never replaced, since that would quietly expose its period.
+pub fn History.pin(edit self, pin: Pin) {
+  if pin.link is some(name) { _ = @link_named(name) }
+  if @catalog.pins.has(pin) { return }
+  if @catalog.pins.any(other => other.name == pin.name) { fail Refusal.pin_name_taken }
+
+  var larger = copy @catalog
+  larger.pins.push(pin)
+  if not @can_hold(larger) { fail Refusal.no_room_for_pin }
+  @catalog = larger
+}
+
+pub fn History.unpin(edit self, name: Str) {
+  position = @catalog.pins.find_where(pin => pin.name == name) else fail Refusal.unknown_pin
+  _ = @catalog.pins.remove(position)
 }
 
 // Returns the link's last block, if it's still being filled.

@@ -1,5 +1,6 @@
 import io
 import system { FakeDisk }
+import ./catalog { all_time }
 import ./samples { expect_truthful, lines, record, saved_blocks, traffic }
 
 with Fs, Disk, FileInfo, FileControl = FakeDisk.new()
@@ -70,4 +71,37 @@ test "a power cut at any point in a compaction loses nothing, and a second run f
   }
 
   expect cut > 40 and not saved_blocks(0)[0].is_exact()
+}
+
+fn add_pin(period: Period, link: Name?) {
+  var history = open("h", :read_write)
+  history.pin(Pin { name: "case", period, link })
+  history.commit()
+}
+
+test "a pinned period stays exact while the blocks around it and other links fade" {
+  samples.create(2)
+  add_pin(Period { from: 3 * 64 * 60 - 1, to: 4 * 64 * 60 }, "1")
+  amounts = traffic(150)
+  record(lines(1, amounts) + lines(0, amounts))
+  expect saved_blocks(1)[..5].map(block => block.is_exact()) == [false, false, true, true, false]
+  expect saved_blocks(0)[..5].all(block => not block.is_exact())
+}
+
+test "a block that's pinned after some shaving keeps what it had" {
+  samples.create(1)
+  readings = lines(0, traffic(300))
+  record(readings[..150 * 64])
+  before = saved_blocks(0)
+  add_pin(Period { from: 0, to: 1 }, none)
+  record(readings)
+  expect not before[0].is_exact() and saved_blocks(0)[0] == before[0]
+  expect saved_blocks(0)[1].bits < before[1].bits
+}
+
+test "a file that's full of pinned blocks refuses readings, and shaves nothing" {
+  samples.create(1)
+  add_pin(all_time, none)
+  expect record(lines(0, traffic(120))) fails Full {}
+  expect saved_blocks(0).size > 100 and saved_blocks(0).all(block => block.is_exact())
 }

@@ -3,7 +3,7 @@ import cli
 import io
 import system
 import ./block { Block }
-import ./catalog { Grid, Period, all_time }
+import ./catalog { Grid, Period, Pin, all_time }
 import ./counter { Counter }
 import ./fixed_file { Damage }
 import ./history { Full, History, Refusal }
@@ -66,6 +66,11 @@ fn run(command: Command) -> u8 {
     })
     :record(file, readings) => return record(file.path(), readings?.path())
     :blocks(file, link) => print_blocks(file.path(), link)
+    :pin(file, name, options) => change(file.path(), (edit opened) => {
+      period = Period { from: options.from.seconds, to: options.to.seconds }
+      opened.pin(Pin { name, period, link: options.link })
+    })
+    :unpin(file, name) => change(file.path(), (edit opened) => opened.unpin(name))
     :status(file) => {
       text = reports.status(history.open(file.path(), :read_only))
       io.with_stdout(add => add(text))

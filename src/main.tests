@@ -152,3 +152,23 @@ test "two pollers, or a poller and a reader, act as if they took turns" with sce
     )
   })
 }
+
+test "pins are listed, never replaced, and removed by name" with scenarios {
+  with_history(() => {
+    _ = output_of("pin h exams --from 2026-05-04 --to 2026-05-08T17:00:00-05:00 --link wan")
+    expect output_of("status h")
+      .ends_with("exams  2026-05-04T00:00:00Z  2026-05-08T22:00:00Z  wan\n")
+    expect run_command("pin h exams --from 0 --to 1")
+      == failure(2, "a different pin already has that name")
+    expect run_command("pin h typo --from 0 --to 1 --link wna")
+      == failure(2, "there's no such link")
+    expect run_command("pin h empty --from 5 --to 5").exit_code == 2
+
+    _ = output_of("unpin h exams")
+    expect run_command("unpin h exams") == failure(2, "there's no such pin")
+  })
+}
+
+test "a pin that was accepted survives whatever fails" with scenarios {
+  with_history(() => check_all_or_nothing("pin h case --from 0 --to 1", reads: ["status h"]))
+}

@@ -4,7 +4,7 @@ import ./block { StepCount }
 import ./catalog { Grid, Name }
 import ./counter { Width }
 import ./meter { StepSeconds }
-import ./units { TypedSize, TypedSpeed }
+import ./units { TypedSize, TypedSpeed, TypedTime }
 
 // Keeps years of network traffic in a file that never grows.
 pub type Command =
@@ -12,6 +12,8 @@ pub type Command =
   | link(file: cli.File, name: Name, LinkOptions)  // add a link, or change its speed or counter
   | record(file: cli.File, readings: cli.FileOrDash?)  // add lines of TIME LINK COUNTER [UPTIME]
   | blocks(file: cli.File, link: Name)  // list each block's total and peak, as CSV
+  | pin(file: cli.File, name: Name, PinOptions)  // keep a period from being shaved
+  | unpin(file: cli.File, name: Name)  // let a pinned period fade again
   | status(file: cli.File)  // show how full the file is, and what's in it
 
 pub data CreateOptions {
@@ -27,14 +29,21 @@ pub data LinkOptions {
   counter: Width,     // the counter's width in bits: 32 or 64
 }
 
+pub data PinOptions {
+  from: TypedTime,  // the start of the period
+  to: TypedTime,    // its end, which isn't included
+  link: Name?,      // pin only this link
+} where from.seconds < to.seconds, "--to has to be after --from"
+
 pub Command is cli.Cli
 pub CreateOptions is cli.Cli
 pub LinkOptions is cli.Cli
+pub PinOptions is cli.Cli
 
 pub fn Command.file(self) -> cli.File {
   match self {
     :create(file, _) | :link(file, _, _) | :status(file) => file
-    :record(file, _) | :blocks(file, _) => file
+    :record(file, _) | :blocks(file, _) | :pin(file, _, _) | :unpin(file, _) => file
   }
 }
 

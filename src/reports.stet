@@ -2,7 +2,7 @@
 import printf
 import unicode
 import ./block { Block }
-import ./catalog { Grid, Link }
+import ./catalog { Grid, Link, Pin }
 import ./counter { Counter, Event }
 import ./history { History }
 import ./meter { StepSeconds }
@@ -25,6 +25,11 @@ pub fn status(history: History) -> Text {
       ["link", "bit/s", "counter", "stored", "last reading"],
       catalog.links.map(link_row),
     )
+    + titled_table(["pin", "from", "to", "link"], catalog.pins.map(pin_row))
+}
+
+fn pin_row(pin: Pin) -> List<Text> {
+  [pin.name, time_text(pin.period.from), time_text(pin.period.to), pin.link else "(all)"]
 }
 
 fn link_row(link: Link) -> List<Text> {

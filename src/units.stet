@@ -1,8 +1,9 @@
 // Sizes, rates and times, as people type and read them.
 import settings { SizeBase }
 import time
-import ./counter { Speed }
+import ./counter { Speed, Time }
 import ./fixed_file { FileSize }
+import ./input
 
 pub data TypedSize { bytes: FileSize }
 
@@ -30,6 +31,21 @@ pub TypedSpeed is FromText {
   fn read(text: Str) -> TypedSpeed? {
     if text.ends_with("B") { return none }  // That would mean bytes.
     TypedSpeed { bits_per_second: try Speed.of(try SizeBase.decimal.parse_size(text)) }
+  }
+}
+
+pub data TypedTime { seconds: Time }
+
+pub TypedTime is Shown {
+  fn text(self) -> Text { time_text(@seconds) }
+}
+
+pub TypedTime is FromText {
+  misfit = "has to be like 2027-01-04 or 2027-01-04T08:00:00Z, or seconds since 1970"
+
+  fn read(text: Str) -> TypedTime? {
+    date = time.Date.parse(text) else return TypedTime { seconds: try input.parse_time(text) }
+    TypedTime { seconds: try Time.of(date.start_of_day().seconds()) }
   }
 }
 
