@@ -1,0 +1,131 @@
+// Works out what's still known about each row of a chart.
+import ./block { Block }
+import ./catalog { Grid, Period }
+import ./scale { Bits, Bounds }
+
+// Years of a fast link's bytes don't fit in an Int.
+pub data Range { low: i128 = 0, high: i128 = 0 }
+
+fn Range.exactly(bytes: Int) -> Range { Range { low: bytes, high: bytes } }
+
+fn Range.plus(self, other: Range) -> Range {
+  Range { low: @low + other.low, high: @high + other.high }
+}
+
+fn Range.larger(self, other: Range) -> Range {
+  Range { low: max(@low, other.low), high: max(@high, other.high) }
+}
+
+// Narrows the range of one part of an exact total, by the range of the rest.
+fn Range.narrowed(self, rest: Range, total: Int) -> Range {
+  Range { low: max(@low, total - rest.high), high: min(@high, total - rest.low) }
+}
+
+// Converts bytes to bits per second, rounding outward.
+pub fn Range.rate(self, seconds: Int) -> Range {
+  require seconds > 0, @low >= 0
+
+  Range { low: @low * 8 / seconds, high: (@high * 8 + seconds - 1) / seconds }
+}
+
+// What's known about a run of steps. The ranges are in bytes.
+pub data Traffic {
+  measured_steps: Int = 0,
+  measured: Range = Range {},
+  unplaced: Range = Range {},
+  peak: Range = Range {},  // of one measured step
+  bits: Bits? = none,      // the fewest that any of its shaved blocks has left
+}
+
+pub fn Traffic.total(self) -> Range { @measured.plus(@unplaced) }
+
+fn Traffic.add(edit self, other: Traffic) {
+  @measured_steps += other.measured_steps
+  @measured = @measured.plus(other.measured)
+  @unplaced = @unplaced.plus(other.unplaced)
+  @peak = @peak.larger(other.peak)
+  if other.bits is some(bits) { @bits = min(@bits else bits, bits) }
+}
+
+fn whole_block(block: Block) -> Traffic {
+  summary = block.summary
+  Traffic {
+    measured_steps: block.measured_steps(),
+    measured: Range.exactly(summary.total - summary.unplaced),
+    unplaced: Range.exactly(summary.unplaced),
+    peak: Range.exactly(summary.peak),
+    bits: if block.is_exact() { none } else { block.bits },
+  }
+}
+
+fn sum_of_steps(ranges: [Bounds?]) -> Traffic {
+  var traffic = Traffic {}
+  for range in ranges {
+    bounds = range else continue
+    step = Range { low: bounds.low, high: bounds.high }
+    traffic.add(Traffic { measured_steps: 1, measured: step, peak: step })
+  }
+
+  traffic
+}
+
+// A block whose codes have been read, for the rows that have only a part of it.
+type Decoded { whole: Traffic, ranges: List<Bounds?>, sum: Range }
+
+fn Decoded.new(block: Block) -> Decoded {
+  ranges = block.ranges()
+  sum = sum_of_steps(ranges).measured
+  Decoded { whole: whole_block(block), ranges, sum }
+}
+
+fn Decoded.part(self, start: Size, end: Size) -> Traffic {
+  var part = sum_of_steps(@ranges[start..end])
+  coded = part.measured
+  rest = Range { low: @sum.low - coded.low, high: @sum.high - coded.high }
+  part.measured = coded.narrowed(rest, Int(@whole.measured.low))
+  part.bits = @whole.bits
+
+  // The peak is at least the mean, and no step is further above its low end than the sum is.
+  if part.measured_steps > 0 {
+    part.peak = Range {
+      low: max(part.peak.low, part.measured.low / part.measured_steps),
+      high: min(part.peak.high, part.peak.low + part.measured.high - coded.low),
+    }
+  }
+
+  // The unplaced bytes may be in any of the block's gaps.
+  gaps = end - start - part.measured_steps
+  if gaps > 0 { part.unplaced.high = @whole.unplaced.high }
+  if gaps == @ranges.size - @whole.measured_steps { part.unplaced.low = @whole.unplaced.low }
+  part
+}
+
+// A period, cut into rows of so many seconds. The last may be shorter. All are whole steps.
+pub data Rows { period: Period, seconds: Int }
+
+// Calls `visit` for each row, in order. The blocks have to be in order too.
+pub fn each_row<E>(blocks: [Block], grid: Grid, rows: Rows, visit: fn(Period, Traffic) fails E) {
+  var next = 0, decoded: Decoded? = none, from = rows.period.from
+  while from < rows.period.to {
+    row = Period { from, to: min(from + rows.seconds, rows.period.to) }
+    var traffic = Traffic {}
+    while blocks.get(next) is some(block) {
+      span = grid.block_period(block.summary.number)
+      if row.from <= span.from and span.to <= row.to {
+        traffic.add(whole_block(block))
+      } else if row.overlaps(span) {
+        if decoded is none { decoded = Decoded(block) }
+        start = (max(row.from, span.from) - span.from) / grid.step
+        end = (min(row.to, span.to) - span.from) / grid.step
+        traffic.add((decoded else panic("it's decoded by now")).part(start, end))
+      }
+
+      if span.to > row.to { break }
+      next += 1
+      decoded = none
+    }
+
+    visit(row, traffic)
+    from = row.to
+  }
+}

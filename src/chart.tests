@@ -1,0 +1,73 @@
+import ./block { Draft }
+import ./scale { Amount }
+
+const grid = Grid { step: 10, block_steps: 4 }
+
+type Slot = measured(Amount) | gap(unplaced: u32)
+type Few = Int where 0 <= it <= 12
+data Sample { slots: [Slot; 4], bits: Few, is_missing: Bool }
+
+fn shaved_block(number: Int, slots: [Slot], bits: Few) -> Block {
+  var draft = Draft(number, 4)
+  for step, slot in slots {
+    match slot {
+      :measured(amount) => draft.amounts[step] = amount
+      :gap(bytes) => draft.unplaced += bytes
+    }
+  }
+
+  var block = Block(draft)
+  block.shave_to(min(bits, block.bits))
+  block
+}
+
+fn Range.holds(self, value: Int) -> Bool { @low <= value <= @high }
+
+test "every row's ranges hold the truth, and rows of whole blocks are exact" (
+  samples: List<Sample>,
+  first_step: Few,
+  extra_steps: Few,
+) {
+  var blocks = List<Block>(), slots = List<Slot>()
+  for number, sample in samples {
+    if sample.is_missing {
+      slots.grow_by(4, :gap(0))
+    } else {
+      slots.extend(sample.slots)
+      blocks.push(shaved_block(number, sample.slots, sample.bits))
+    }
+  }
+
+  period = Period { from: 10 * min(first_step, slots.size), to: 10 * slots.size }
+  var reached = period.from
+  each_row(blocks, grid, Rows { period, seconds: 10 + 10 * extra_steps }, (row, traffic) => {
+    expect row.from == reached
+    reached = row.to
+
+    var amounts = List<Int>(), unplaced = 0
+    for slot in slots[row.from / 10..row.to / 10] {
+      match slot {
+        :measured(amount) => amounts.push(amount)
+        :gap(bytes) => unplaced += bytes
+      }
+    }
+
+    expect traffic.measured_steps == amounts.size and traffic.measured.holds(amounts.sum())
+    expect traffic.total().holds(amounts.sum() + unplaced)
+    expect traffic.peak.holds(amounts.max() else 0)
+    if row.from % 40 == 0 and row.to % 40 == 0 {
+      expect traffic.total().low == traffic.total().high and traffic.peak.low == traffic.peak.high
+    }
+  })
+
+  expect reached == period.to
+}
+
+test "with no bits left, the total still narrows the steps around a burst" {
+  block = shaved_block(0, [:measured(10), :measured(9000), :measured(20), :measured(30)], 0)
+  expect Decoded(block).part(2, 4).measured == Range { low: 20, high: 50 }
+  expect Decoded(block).part(2, 4).peak == Range { low: 10, high: 40 }
+  expect Decoded(block).part(0, 2).peak == Range.exactly(9000)
+}
+
+expect Range { low: 100, high: 100 }.rate(300) == Range { low: 2, high: 3 }
