@@ -1,7 +1,9 @@
 // Works out what's still known about each row of a chart.
 import ./block { Block }
-import ./catalog { Grid, Period }
+import ./catalog { Grid, Period, all_time }
 import ./scale { Bits, Bounds }
+
+const default_row_count = 48
 
 // Years of a fast link's bytes don't fit in an Int.
 pub data Range { low: i128 = 0, high: i128 = 0 }
@@ -22,7 +24,7 @@ fn Range.narrowed(self, rest: Range, total: Int) -> Range {
 }
 
 // Converts bytes to bits per second, rounding outward.
-pub fn Range.rate(self, seconds: Int) -> Range {
+fn Range.rate(self, seconds: Int) -> Range {
   require seconds > 0, @low >= 0
 
   Range { low: @low * 8 / seconds, high: (@high * 8 + seconds - 1) / seconds }
@@ -38,6 +40,10 @@ pub data Traffic {
 }
 
 pub fn Traffic.total(self) -> Range { @measured.plus(@unplaced) }
+
+// Rates are of the measured steps, so there has to be one.
+pub fn Traffic.mean_rate(self, step: Int) -> Range { @measured.rate(@measured_steps * step) }
+pub fn Traffic.peak_rate(self, step: Int) -> Range { @peak.rate(step) }
 
 fn Traffic.add(edit self, other: Traffic) {
   @measured_steps += other.measured_steps
@@ -102,6 +108,38 @@ fn Decoded.part(self, start: Size, end: Size) -> Traffic {
 
 // A period, cut into rows of so many seconds. The last may be shorter. All are whole steps.
 pub data Rows { period: Period, seconds: Int }
+
+// What the user asked for. Whatever is left out is chosen to suit the blocks.
+pub data Request { from: Int?, to: Int?, row_seconds: Int? }
+
+pub table BadRequest | message: Str {
+  uneven_rows        | "--every has to be a whole number of the file's steps"
+  nothing_recorded   | "the link has no history in that period"
+}
+
+pub fn Request.period(self) -> Period {
+  Period { from: @from else all_time.from, to: @to else all_time.to }
+}
+
+// `blocks` are those that overlap the request's period.
+pub fn Request.rows(self, blocks: [Block], grid: Grid) -> Rows {
+  first = blocks.first() else fail BadRequest.nothing_recorded
+  from = @from else grid.block_period(first.summary.number).from
+  to = @to else grid.block_period(blocks[blocks.size - 1].summary.number).to
+  period = Period { from: from.round_down(grid.step), to: to.round_up(grid.step) }
+  steps = (period.to - period.from) / grid.step
+  seconds = @row_seconds else (default_row_steps(steps, grid.block_steps) * grid.step)
+  if seconds % grid.step != 0 { fail BadRequest.uneven_rows }
+  Rows { period, seconds }
+}
+
+// Rows that are made of whole blocks are exact, so a row either divides a block or is several.
+fn default_row_steps(steps: Int, block_steps: Int) -> Int {
+  var row_steps = steps.ceil_div(default_row_count)
+  if row_steps > block_steps { return row_steps.round_up(block_steps) }
+  while block_steps % row_steps != 0 { row_steps += 1 }
+  row_steps
+}
 
 // Calls `visit` for each row, in order. The blocks have to be in order too.
 pub fn each_row<E>(blocks: [Block], grid: Grid, rows: Rows, visit: fn(Period, Traffic) fails E) {

@@ -71,3 +71,10 @@ test "with no bits left, the total still narrows the steps around a burst" {
 }
 
 expect Range { low: 100, high: 100 }.rate(300) == Range { low: 2, high: 3 }
+
+test default_row_steps {
+  1, 288       => 1
+  288, 288     => 6
+  2016, 288    => 48
+  105_120, 288 => 2304
+}

@@ -4,6 +4,8 @@ import io
 import system
 import ./block { Block }
 import ./catalog { Grid, Period, Pin, all_time }
+import ./chart { BadRequest, Request }
+import ./chart_text
 import ./counter { Counter }
 import ./fixed_file { Damage }
 import ./history { Full, History, Refusal }
@@ -56,6 +58,18 @@ fn print_blocks(path: Path, link: Str) {
   })
 }
 
+fn print_chart(path: Path, link: Str, request: Request, as_csv: Bool) {
+  (grid, blocks) = load_blocks(path, link, request.period())
+  rows = request.rows(blocks, grid)
+  io.with_stdout(add => {
+    if as_csv {
+      chart_text.write_csv(blocks, grid, rows, add)
+    } else {
+      chart_text.write_bars(blocks, grid, rows, add)
+    }
+  })
+}
+
 fn run(command: Command) -> u8 {
   match command {
     :create(file, options) => history.create(file.path(), options.size.bytes, options.grid())
@@ -65,6 +79,7 @@ fn run(command: Command) -> u8 {
       if reports.wrap_warning(counter, opened.catalog.grid.step) is some(warning) { warn(warning) }
     })
     :record(file, readings) => return record(file.path(), readings?.path())
+    :chart(file, link, options) => print_chart(file.path(), link, options.request(), options.csv)
     :blocks(file, link) => print_blocks(file.path(), link)
     :pin(file, name, options) => change(file.path(), (edit opened) => {
       period = Period { from: options.from.seconds, to: options.to.seconds }
@@ -90,6 +105,7 @@ fn main() -> u8 {
   run(command) catch failure {
     match failure {
       Refusal(refusal) => report_error(exit_refused, refusal.message)
+      BadRequest(problem) => report_error(exit_refused, problem.message)
       Full(_) => report_error(exit_full, "{file.text()} is full")
       Damage(damage) => report_error(exit_file_trouble, "{file.text()}: {damage.message}")
       io.Error(error) => report_error(exit_file_trouble, error.unquoted())

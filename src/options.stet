@@ -2,6 +2,7 @@
 import cli
 import ./block { StepCount }
 import ./catalog { Grid, Name }
+import ./chart { Request }
 import ./counter { Width }
 import ./meter { StepSeconds }
 import ./units { TypedSize, TypedSpeed, TypedTime }
@@ -11,6 +12,7 @@ pub type Command =
   | create(file: cli.File, CreateOptions)  // make an empty history
   | link(file: cli.File, name: Name, LinkOptions)  // add a link, or change its speed or counter
   | record(file: cli.File, readings: cli.FileOrDash?)  // add lines of TIME LINK COUNTER [UPTIME]
+  | chart(file: cli.File, link: Name, ChartOptions)  // show rates, and how precise they still are
   | blocks(file: cli.File, link: Name)  // list each block's total and peak, as CSV
   | pin(file: cli.File, name: Name, PinOptions)  // keep a period from being shaved
   | unpin(file: cli.File, name: Name)  // let a pinned period fade again
@@ -29,6 +31,15 @@ pub data LinkOptions {
   counter: Width,     // the counter's width in bits: 32 or 64
 }
 
+pub data ChartOptions {
+  from: TypedTime?,  // the start of the chart
+  to: TypedTime?,    // its end, which isn't included
+  row: RowLength?,   // the length of a row, such as 1h
+  csv: Bool,         // print whole numbers, as CSV
+} where (from?.seconds else 0) < (to?.seconds else Int.max_value()), "--to has to be after --from"
+
+type RowLength = Duration where it > 0s and whole_seconds(it) is not none, "has to be whole seconds"
+
 pub data PinOptions {
   from: TypedTime,  // the start of the period
   to: TypedTime,    // its end, which isn't included
@@ -38,16 +49,21 @@ pub data PinOptions {
 pub Command is cli.Cli
 pub CreateOptions is cli.Cli
 pub LinkOptions is cli.Cli
+pub ChartOptions is cli.Cli { row as "--every" }
 pub PinOptions is cli.Cli
 
 pub fn Command.file(self) -> cli.File {
   match self {
-    :create(file, _) | :link(file, _, _) | :status(file) => file
+    :create(file, _) | :link(file, _, _) | :chart(file, _, _) | :status(file) => file
     :record(file, _) | :blocks(file, _) | :pin(file, _, _) | :unpin(file, _) => file
   }
 }
 
 pub fn CreateOptions.grid(self) -> Grid { grid_of(@step, @block) else panic("checked when read") }
+
+pub fn ChartOptions.request(self) -> Request {
+  Request { from: @from?.seconds, to: @to?.seconds, row_seconds: @row.map(row => row.seconds()) }
+}
 
 fn grid_of(step: Duration, block: Duration) -> Grid? {
   seconds = try StepSeconds.of(try whole_seconds(step))
