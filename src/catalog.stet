@@ -45,6 +45,17 @@ pub fn Catalog.open_block(self, link: Size) -> Int? {
   @links[link].meter.map(meter => meter.last.time / @grid.block_seconds())
 }
 
+// From a leaf's first block up to the next leaf's, or else the link's last reading.
+pub fn Catalog.leaf_period(self, link: Size, leaf: Size) -> Period {
+  leaves = @links[link].leaves
+  meter = @links[link].meter else panic("a link with leaves has had readings")
+  Period {
+    from: @grid.block_period(leaves[leaf].first_block).from,
+    to: leaves.get(leaf + 1).map(next => @grid.block_period(next.first_block).from)
+      else meter.last.time,
+  }
+}
+
 // The most bytes that the catalog can come to take through recording alone.
 pub fn Catalog.largest_size(self, layout: Layout) -> Int {
   64 + 200 * @links.size + 160 * @pins.size + 20 * layout.page_count

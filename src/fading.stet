@@ -48,7 +48,7 @@ fn Policy.handicap(self, block: Block) -> Int {
 }
 
 // The open block has to stay exact, since it's coded afresh as steps are added.
-fn Policy.protects(self, block: Block) -> Bool {
+pub fn Policy.protects(self, block: Block) -> Bool {
   number = block.summary.number
   number == @open_block or @pinned.any(period => period.overlaps(@grid.block_period(number)))
 }

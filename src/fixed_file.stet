@@ -26,7 +26,7 @@ pub table Damage | message: Str {
   no_catalog     | "it isn't a traffic history, or both copies of its catalog are damaged"
   resized        | "it isn't the size that it was created with"
   bad_catalog    | "its catalog can't be read"
-  bad_page       | "a page is damaged"
+  bad_page       | "a page is damaged, and the verify command can say which"
 }
 
 pub type Access = read_only | read_write

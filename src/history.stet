@@ -155,6 +155,46 @@ fn History.make_room(edit self, needed: Size) {
   }
 }
 
+// Removes the blocks that ended by that time, unless they're pinned or open. Returns how many.
+pub fn History.forget(edit self, before: Int) -> Int {
+  grid = @catalog.grid
+  var forgotten = 0
+  for link, policy in fading.policies(@catalog) {
+    @compact(link, (edit blocks) => {
+      count = blocks.size
+      blocks.retain(
+        block => policy.protects(block) or grid.block_period(block.summary.number).to > before
+      )
+      forgotten += count - blocks.size
+    })
+  }
+
+  forgotten
+}
+
+// A damaged page.
+pub data Loss { link: Size, leaf: Size, period: Period }
+
+pub fn History.find_losses(self) -> List<Loss> {
+  var losses = List<Loss>()
+  for link in 0..@catalog.links.size {
+    for leaf in 0..@catalog.links[link].leaves.size {
+      _ = @read(link, leaf, leaf + 1) catch Damage.bad_page {
+        losses.push(Loss { link, leaf, period: @catalog.leaf_period(link, leaf) })
+      }
+    }
+  }
+
+  losses
+}
+
+// Gives up the damaged pages, which would otherwise stop every compaction.
+pub fn History.drop_losses(edit self) -> List<Loss> {
+  losses = @find_losses()
+  for loss in reverse losses { @replace(loss.link, loss.leaf, loss.leaf + 1, []) }
+  losses
+}
+
 fn History.survey(self, policies: [Policy]) -> Survey {
   var survey = Survey(@layout().page_size)
   for link, policy in policies {

@@ -105,3 +105,17 @@ test "a file that's full of pinned blocks refuses readings, and shaves nothing" 
   expect record(lines(0, traffic(120))) fails Full {}
   expect saved_blocks(0).size > 100 and saved_blocks(0).all(block => block.is_exact())
 }
+
+test "forgetting frees pages, and spares pinned and open blocks" {
+  samples.create(1)
+  add_pin(Period { from: 50 * 64 * 60, to: 51 * 64 * 60 }, none)
+  record(lines(0, traffic(100)[..99 * 64 + 5]))
+  before = saved_blocks(0)
+
+  var history = open("h", :read_write)
+  expect history.forget(41 * 64 * 60 - 1) == 40
+  expect history.blocks(0, all_time) == before[40..]
+  expect history.forget(1 << 30) == 58
+  expect history.blocks(0, all_time) == [before[50], before[99]]
+  expect history.pages.room() == 9
+}

@@ -19,6 +19,9 @@ const exit_refused = u8(2)
 const exit_file_trouble = u8(3)
 const exit_full = u8(4)
 
+const full_message = "it's full, and shaving can't free enough, so some readings weren't saved."
+  + " Unpin or forget a period, and record them again"
+
 fn change<E>(path: Path, apply: fn(edit History) fails E) {
   var opened = history.open(path, :read_write)
   apply(edit opened)
@@ -70,6 +73,33 @@ fn print_chart(path: Path, link: Str, request: Request, as_csv: Bool) {
   })
 }
 
+fn forget(path: Path, before: Int) {
+  var forgotten = 0
+  change(path, (edit opened) => { forgotten = opened.forget(before) })
+  Console.print("{forgotten.with_noun("block")} forgotten")
+}
+
+fn verify(path: Path) -> u8 {
+  opened = history.open(path, :read_only)
+  losses = opened.find_losses()
+  for loss in losses {
+    Console.print("damaged: {reports.loss_line(loss, opened.catalog)}")
+  }
+
+  if not losses.is_empty() { return exit_file_trouble }
+  Console.print("no page is damaged")
+  0
+}
+
+fn drop_damaged(path: Path) {
+  var opened = history.open(path, :read_write)
+  losses = opened.drop_losses()
+  opened.commit()
+  for loss in losses {
+    Console.print("dropped: {reports.loss_line(loss, opened.catalog)}")
+  }
+}
+
 fn run(command: Command) -> u8 {
   match command {
     :create(file, options) => history.create(file.path(), options.size.bytes, options.grid())
@@ -86,6 +116,9 @@ fn run(command: Command) -> u8 {
       opened.pin(Pin { name, period, link: options.link })
     })
     :unpin(file, name) => change(file.path(), (edit opened) => opened.unpin(name))
+    :forget(file, options) => forget(file.path(), options.before.seconds)
+    :verify(file, options) if options.drop_damaged => drop_damaged(file.path())
+    :verify(file, _) => return verify(file.path())
     :status(file) => {
       text = reports.status(history.open(file.path(), :read_only))
       io.with_stdout(add => add(text))
@@ -106,7 +139,7 @@ fn main() -> u8 {
     match failure {
       Refusal(refusal) => report_error(exit_refused, refusal.message)
       BadRequest(problem) => report_error(exit_refused, problem.message)
-      Full(_) => report_error(exit_full, "{file.text()} is full")
+      Full(_) => report_error(exit_full, "{file.text()}: {full_message}")
       Damage(damage) => report_error(exit_file_trouble, "{file.text()}: {damage.message}")
       io.Error(error) => report_error(exit_file_trouble, error.unquoted())
     }

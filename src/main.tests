@@ -1,6 +1,6 @@
 // These tests run the real main on a simulated machine.
 import server/scenarios {
-  CommandResult, check_all_or_nothing, check_concurrent, run_command, write_file,
+  CommandResult, check_all_or_nothing, check_concurrent, read_file_bytes, run_command, write_file,
 }
 
 // Runs a command that has to succeed, and returns what it printed.
@@ -202,5 +202,31 @@ test "a chart that can't be drawn is refused" with scenarios {
     for options in ["--every 7m", "--every 0s", "--from 9 --to 9"] {
       expect run_command("chart h wan {options}").exit_code == 2
     }
+  })
+}
+
+test "forget deletes whole blocks" with scenarios {
+  with_history(() => {
+    _ = output_of("record h", readings)
+    expect output_of("forget h --before 3599") == "0 blocks forgotten\n"
+    expect output_of("forget h --before 3600") == "1 block forgotten\n"
+    expect output_of("blocks h wan").lines()[1..] == recorded_blocks.lines()[2..]
+  })
+}
+
+test "a damaged page is never charted, and can be given up" with scenarios {
+  with_history(() => {
+    _ = output_of("record h", readings)
+    expect output_of("verify h") == "no page is damaged\n"
+    var bytes = read_file_bytes("h") else panic("no file")
+    bytes[4 * 4096 + 2] ^= 1
+    write_file("h", bytes)
+
+    loss = "wan from 1970-01-01T00:00:00Z to 1970-01-01T01:10:00Z\n"
+    expect run_command("chart h wan").exit_code == 3
+    expect run_command("verify h") == CommandResult { exit_code: 3, stdout: "damaged: {loss}" }
+    expect output_of("verify h --drop-damaged") == "dropped: {loss}"
+    expect output_of("record h", "4500 wan 9000") == "1 reading recorded\n"
+    expect output_of("verify h") == "no page is damaged\n"
   })
 }

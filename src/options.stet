@@ -16,6 +16,8 @@ pub type Command =
   | blocks(file: cli.File, link: Name)  // list each block's total and peak, as CSV
   | pin(file: cli.File, name: Name, PinOptions)  // keep a period from being shaved
   | unpin(file: cli.File, name: Name)  // let a pinned period fade again
+  | forget(file: cli.File, ForgetOptions)  // delete old blocks that aren't pinned
+  | verify(file: cli.File, VerifyOptions)  // look for damaged pages
   | status(file: cli.File)  // show how full the file is, and what's in it
 
 pub data CreateOptions {
@@ -46,16 +48,27 @@ pub data PinOptions {
   link: Name?,      // pin only this link
 } where from.seconds < to.seconds, "--to has to be after --from"
 
+pub data ForgetOptions {
+  before: TypedTime,  // delete the blocks that ended by this time
+}
+
+pub data VerifyOptions {
+  drop_damaged: Bool,  // give up damaged pages, so that the rest can be used
+}
+
 pub Command is cli.Cli
 pub CreateOptions is cli.Cli
 pub LinkOptions is cli.Cli
 pub ChartOptions is cli.Cli { row as "--every" }
 pub PinOptions is cli.Cli
+pub ForgetOptions is cli.Cli
+pub VerifyOptions is cli.Cli
 
 pub fn Command.file(self) -> cli.File {
   match self {
     :create(file, _) | :link(file, _, _) | :chart(file, _, _) | :status(file) => file
     :record(file, _) | :blocks(file, _) | :pin(file, _, _) | :unpin(file, _) => file
+    :forget(file, _) | :verify(file, _) => file
   }
 }
 

@@ -2,9 +2,9 @@
 import printf
 import unicode
 import ./block { Block }
-import ./catalog { Grid, Link, Pin }
+import ./catalog { Catalog, Grid, Link, Pin }
 import ./counter { Counter, Event }
-import ./history { History }
+import ./history { History, Loss }
 import ./meter { StepSeconds }
 import ./recorder { Tally }
 import ./units { duration_text, short_text, time_text }
@@ -83,4 +83,8 @@ pub fn block_line(block: Block, grid: Grid) -> Text {
 
   bits = if block.is_exact() { "exact" } else { "{block.bits}" }
   "{time_text(start)},{summary.total},{summary.unplaced},{peak},{block.measured_steps()},{bits}\n"
+}
+
+pub fn loss_line(loss: Loss, catalog: Catalog) -> Text {
+  "{catalog.links[loss.link].name} from {time_text(loss.period.from)} to {time_text(loss.period.to)}"
 }
