@@ -23,6 +23,7 @@ pub table Event | is_measured: Bool {
   reset         | false
   unclear_fall  | false  // a reset, or a wrap during a burst
   jump          | false  // a rise that's faster than the link
+  rebound       | false  // a return to the count from before a fall, as after a false zero
   hidden_wraps  | false  // there was time for the counter to go all the way round
   late          | false  // the readings are too far apart to give a step's rate
 }
@@ -51,7 +52,7 @@ pub fn Pace.slower(self, other: Pace) -> Pace {
 }
 
 // A burst is a rate that's more than a quarter above the pace.
-fn Pace.is_burst(self, bytes: u64, seconds: Time) -> Bool {
+pub fn Pace.is_burst(self, bytes: u64, seconds: Time) -> Bool {
   4 * i128(bytes) * @seconds > 5 * i128(@bytes) * seconds
 }
 

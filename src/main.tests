@@ -230,3 +230,12 @@ test "a damaged page is never charted, and can be given up" with scenarios {
     expect output_of("verify h") == "no page is damaged\n"
   })
 }
+
+test "moving to a wider counter is a reset" with scenarios {
+  with_history(() => {
+    _ = output_of("record h", readings)
+    _ = output_of("link h wan --speed 100M --counter 64")
+    expect output_of("record h", "4500 wan 3000000000") == "1 reading recorded, 1 reset\n"
+    expect output_of("blocks h wan") == recorded_blocks
+  })
+}

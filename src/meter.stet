@@ -1,5 +1,5 @@
 // Turns readings that come at any time into the bytes of each whole step.
-import ./counter { Counter, Event, Interval, Pace, Reading, Time }
+import ./counter { Counter, Event, Interval, Pace, Reading, Time, Width }
 import ./scale { Amount }
 
 // After a longer silence than this, which is five weeks of 5-minute steps, the meter starts afresh.
@@ -11,15 +11,19 @@ pub type StepSeconds = Int where 1 <= it <= 3600
 // Steps are numbered from 1970. One `is_measured` if every second of it was.
 pub data Step { number: Int, bytes: Amount, is_measured: Bool }
 
+pub data Baseline { count: u64, pace: Pace }
+
 pub data Meter {
   last: Reading,
-  pace: Pace,
-  open_bytes: Amount,  // so far, in the step that `last` is in
+  width: Width,                   // of the counter that gave `last`
+  before_fall: Baseline? = none,  // if `last` fell, and it wasn't a wrap
+  pace: Pace = Pace {},
+  open_bytes: Amount = 0,  // so far, in the step that `last` is in
   is_open_measured: Bool,
 }
 
-pub fn Meter.new(first: Reading, step: StepSeconds) -> Meter {
-  Meter { last: first, pace: Pace {}, open_bytes: 0, is_open_measured: first.time % step == 0 }
+pub fn Meter.new(first: Reading, width: Width, step: StepSeconds) -> Meter {
+  Meter { last: first, width, is_open_measured: first.time % step == 0 }
 }
 
 // Takes the next reading, and passes each step that it completes to `finish`.
@@ -34,23 +38,39 @@ pub fn Meter.advance(
 
   seconds = reading.time - @last.time
   if seconds > max_silent_steps * step {
-    self = Meter(reading, step)
+    self = Meter(reading, counter.width, step)
     return :late
   }
 
-  var interval = counter.judge(@last, reading, @pace)
+  var interval = @judge(reading, counter)
   if interval.event.is_measured and 2 * seconds > 3 * step { interval.event = :late }
   @spread(interval, seconds, step, finish)
+  has_fallen = reading.count < @last.count and interval.event is :reset | :unclear_fall
+  @before_fall = if has_fallen { Baseline { count: @last.count, pace: @pace } } else { none }
   @last = reading
+  @width = counter.width
 
   // A wrap may have been a guess, so it mustn't raise the pace that the next guess goes by.
   @pace = match interval.event {
     :rise => Pace { bytes: interval.bytes, seconds }
     :wrap => @pace.slower(Pace { bytes: interval.bytes, seconds })
-    :reset | :unclear_fall | :jump | :hidden_wraps | :late => Pace {}
+    :reset | :unclear_fall | :jump | :rebound | :hidden_wraps | :late => Pace {}
   }
 
   interval.event
+}
+
+// Adds what two readings of one counter can't show.
+fn Meter.judge(self, reading: Reading, counter: Counter) -> Interval {
+  if counter.width != @width { return Interval { event: :reset, bytes: 0 } }
+
+  // A device that's restarting, or a poller that timed out, may report 0 just once. Measured from
+  // there, the counter's whole value would be a burst.
+  interval = counter.judge(@last, reading, @pace)
+  is_rebound = @before_fall is some(earlier)
+    and reading.count >= earlier.count
+    and earlier.pace.is_burst(interval.bytes, reading.time - @last.time)
+  if is_rebound { Interval { event: :rebound, bytes: 0 } } else { interval }
 }
 
 // Shares an interval's bytes among its steps by time. It rounds the running sum and not each share,

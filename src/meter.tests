@@ -1,6 +1,6 @@
 // Returns the minutes that these times and counts complete, and the bytes of the unfinished one.
-fn minutes(width: counter.Width, readings: [(Int, Int)]) -> (List<Step>, Int) {
-  var meter = Meter(Reading { time: readings[0].0, count: u64(readings[0].1) }, 60)
+fn minutes(width: Width, readings: [(Int, Int)]) -> (List<Step>, Int) {
+  var meter = Meter(Reading { time: readings[0].0, count: u64(readings[0].1) }, width, 60)
   var steps = List<Step>()
   for (time, count) in readings[1..] {
     reading = Reading { time, count: u64(count) }
@@ -52,4 +52,10 @@ test "no byte is lost or made up, and no step is skipped" (start: u8, polls: Lis
   expect steps.sum(step => step.bytes) + unfinished == count
   expect steps.size == time / 60 - start / 60
   for i, step in steps { expect step.number == start / 60 + i }
+}
+
+test "a false zero isn't followed by a burst" {
+  count = 2_000_000_000
+  expect minutes(each(32, 64), [(0, count), (60, 0), (120, count + 50), (180, count + 70)])
+    == ([gap(0, 0), gap(1, 0), measured(2, 20)], 0)
 }

@@ -71,7 +71,7 @@ pub fn Recorder.add_line(edit self, text: [u8]) {
   grid = @history.catalog.grid
   if @tracks[link] is none { @tracks[link] = saved_track(@history, link) }
   edit track = @tracks[link] else {
-    @tracks[link] = Track { meter: Meter(reading, grid.step), backlog: Backlog {} }
+    @tracks[link] = Track { meter: Meter(reading, counter.width, grid.step), backlog: Backlog {} }
     @tally.recorded += 1
     return
   }

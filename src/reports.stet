@@ -54,6 +54,7 @@ table event_noun(event: Event) -> Str? {
   :reset        => "reset"
   :unclear_fall => "unclear fall"
   :jump         => "impossible jump"
+  :rebound      => "rebound"
   :hidden_wraps => "possible unseen wrap"
   :late         => "late reading"
 }
