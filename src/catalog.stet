@@ -58,5 +58,5 @@ pub fn Catalog.leaf_period(self, link: Size, leaf: Size) -> Period {
 
 // The most bytes that the catalog can come to take through recording alone.
 pub fn Catalog.largest_size(self, layout: Layout) -> Int {
-  64 + 240 * @links.size + 160 * @pins.size + 20 * layout.page_count
+  64 + 260 * @links.size + 160 * @pins.size + 20 * layout.page_count
 }

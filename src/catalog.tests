@@ -7,13 +7,14 @@ const longest_name = "n".repeat(64)
 test "no catalog is larger than largest_size says" {
   leaf = Leaf { first_block: latest, page: 0xffff_ffff, size: 0xffff, checksum: 0xffff_ffff }
   pace = Pace { bytes: u64.max_value(), seconds: latest }
+  reading = Reading { time: latest, count: u64.max_value(), uptime: 1 << 56 }
   link = Link {
     name: longest_name,
     counter: Counter { speed: 4_000_000_000_000, width: 64 },
     meter: Meter {
-      last: Reading { time: latest, count: u64.max_value(), uptime: 1 << 56 },
+      last: reading,
       width: 64,
-      before_fall: Baseline { count: u64.max_value(), pace },
+      before_fall: Baseline { reading, pace },
       pace,
       open_bytes: (1 << 52) - 1,
       is_open_measured: true,

@@ -42,9 +42,9 @@ pub fn Counter.capacity(self, seconds: Time) -> i128 {
   i128(@speed) * (seconds + 1 + seconds / 16) / 8
 }
 
-fn has_restarted(before: Reading, after: Reading) -> Bool {
-  uptime = after.uptime else return false
-  uptime <= after.time - before.time or before.uptime is some(earlier) and uptime < earlier
+pub fn Reading.has_restarted_since(self, before: Reading) -> Bool {
+  uptime = @uptime else return false
+  uptime <= @time - before.time or before.uptime is some(earlier) and uptime < earlier
 }
 
 pub fn Pace.slower(self, other: Pace) -> Pace {
@@ -65,7 +65,7 @@ pub fn Counter.judge(self, before: Reading, after: Reading, pace: Pace) -> Inter
 
   // A counter that's too high to have started from zero says nothing about the traffic.
   since_reset = if after.count <= capacity { after.count } else { 0 }
-  if has_restarted(before, after) { return Interval { event: :reset, bytes: since_reset } }
+  if after.has_restarted_since(before) { return Interval { event: :reset, bytes: since_reset } }
 
   has_fallen = after.count < before.count
   bytes = u64(i128(after.count) - before.count + if has_fallen { @modulus() } else { 0 })

@@ -11,7 +11,7 @@ pub type StepSeconds = Int where 1 <= it <= 3600
 // Steps are numbered from 1970. One `is_measured` if every second of it was.
 pub data Step { number: Int, bytes: Amount, is_measured: Bool }
 
-pub data Baseline { count: u64, pace: Pace }
+pub data Baseline { reading: Reading, pace: Pace }
 
 pub data Meter {
   last: Reading,
@@ -46,7 +46,7 @@ pub fn Meter.advance(
   if interval.event.is_measured and 2 * seconds > 3 * step { interval.event = :late }
   @spread(interval, seconds, step, finish)
   has_fallen = reading.count < @last.count and interval.event is :reset | :unclear_fall
-  @before_fall = if has_fallen { Baseline { count: @last.count, pace: @pace } } else { none }
+  @before_fall = if has_fallen { Baseline { reading: @last, pace: @pace } } else { none }
   @last = reading
   @width = counter.width
 
@@ -67,9 +67,10 @@ fn Meter.judge(self, reading: Reading, counter: Counter) -> Interval {
   // A device that's restarting, or a poller that timed out, may report 0 just once. Measured from
   // there, the counter's whole value would be a burst.
   interval = counter.judge(@last, reading, @pace)
-  is_rebound = @before_fall is some(earlier)
-    and reading.count >= earlier.count
+  earlier = @before_fall else return interval
+  is_rebound = reading.count >= earlier.reading.count
     and earlier.pace.is_burst(interval.bytes, reading.time - @last.time)
+    and not reading.has_restarted_since(earlier.reading)
   if is_rebound { Interval { event: :rebound, bytes: 0 } } else { interval }
 }
 

@@ -59,3 +59,10 @@ test "a false zero isn't followed by a burst" {
   expect minutes(each(32, 64), [(0, count), (60, 0), (120, count + 50), (180, count + 70)])
     == ([gap(0, 0), gap(1, 0), measured(2, 20)], 0)
 }
+
+test "a burst after a restart that the uptime confirms is measured" {
+  counter = Counter { speed: 1_000_000, width: 32 }
+  var meter = Meter(Reading { time: 0, count: 900, uptime: 5000 }, 32, 60)
+  expect meter.advance(Reading { time: 60, count: 5, uptime: 9 }, counter, 60, _ => {}) == :reset
+  expect meter.advance(Reading { time: 120, count: 999, uptime: 69 }, counter, 60, _ => {}) == :rise
+}

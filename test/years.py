@@ -1,0 +1,107 @@
+#!/usr/bin/env python3
+"""Records five years of four links in a small file with the built program, $PROGRAM, and compares
+what it reports with the traffic that was made up. The counters wrap and are reset, and the first
+runs are killed partway."""
+import csv
+import os
+import random
+import subprocess
+import time
+
+START = 1609459200  # 2021-01-01
+STEP = 300
+DAY = 288
+DAYS = 1826
+SIZE = 2 << 20
+PINNED_DAYS = range(59, 66)  # the first week of March 2021
+
+# Each link's speed, its counter's width, and whether its poller gives the uptime.
+LINKS = {
+    "uplink": (10**10, 64, False),
+    "high": (10**9, 64, True),
+    "middle": (10**8, 32, True),
+    "depot": (10**8, 32, False),
+}
+
+
+def fade(*arguments):
+    return subprocess.check_output([os.environ["PROGRAM"], *map(str, arguments)], text=True)
+
+
+def rows(*arguments):
+    return list(csv.DictReader(fade(*arguments).splitlines()))
+
+
+def poll(name, truth, doubtful):
+    """Yields a link's readings, and adds each step's bytes to `truth`, or None for a reset.
+    With no uptime, a wrap and the step after any fall may be gaps, so those go in `doubtful`."""
+    speed, width, gives_uptime = LINKS[name]
+    rng = random.Random(name)
+    count, uptime = 2**width - 10**9, 10**6
+    for step in range(DAYS * DAY + 1):
+        yield f"{START + step * STEP} {name} {count} {uptime if gives_uptime else ''}\n"
+        is_school_time = (step // DAY + 4) % 7 < 5 and 96 <= step % DAY < 192
+        load = (0.3 if is_school_time else 0.01) * rng.uniform(0.8, 1.2)
+        amount = int((0.95 if rng.random() < 0.001 else load) * speed * STEP / 8)
+        if step % 5003 == 5002:
+            count, uptime = amount // 10, STEP // 10
+            truth.append(None)
+            if not gives_uptime:
+                doubtful.add(step + 1)
+        else:
+            if count + amount >= 2**width and not gives_uptime:
+                doubtful.update([step, step + 1])
+            count, uptime = (count + amount) % 2**width, uptime + STEP
+            truth.append(amount)
+
+
+def check(name, truth, doubtful):
+    steps = rows("chart", "h", name, "--every", "5m", "--csv")
+    assert len(steps) == DAYS * DAY
+    for step, (row, amount) in enumerate(zip(steps, truth)):
+        if row["measured_steps"] == "0":
+            assert amount is None or step in doubtful, (name, row)
+        elif amount is None:
+            assert name == "depot" and int(row["bytes_low"]) <= 1.25 * truth[step - 1], (name, row)
+        else:
+            assert int(row["bytes_low"]) <= amount <= int(row["bytes_high"]), (name, row)
+            assert int(row["mean_low"]) * STEP <= 8 * amount <= int(row["mean_high"]) * STEP
+            assert int(row["peak_low"]) * STEP <= 8 * amount <= int(row["peak_high"]) * STEP
+            if step // DAY in PINNED_DAYS:
+                assert row["bytes_low"] == row["bytes_high"], (name, row)
+
+    blocks = rows("blocks", "h", name)
+    assert len(blocks) == DAYS and 0 < int(blocks[3]["bits"]) < int(blocks[3 + 7 * 255]["bits"])
+    for day, block in enumerate(blocks):
+        measured = [s for s in range(day * DAY, (day + 1) * DAY) if steps[s]["measured_steps"] == "1"]
+        if any(truth[step] is None for step in measured):
+            continue  # A reset passed for a wrap, and was checked above.
+        busiest = max(measured, key=truth.__getitem__)
+        placed = int(block["total_bytes"]) - int(block["unplaced_bytes"])
+        assert placed == sum(truth[step] for step in measured), (name, block)
+        assert int(block["peak_bytes"]) == truth[busiest], (name, block)
+        assert block["peak_at"] == steps[busiest]["start"], (name, block)
+
+
+truths = {name: ([], set()) for name in LINKS}
+with open("readings", "w") as readings:
+    for lines in zip(*(poll(name, *truths[name]) for name in LINKS)):
+        readings.writelines(lines)
+
+fade("create", "h", "--size", SIZE)
+for name, (speed, width, _) in LINKS.items():
+    fade("link", "h", name, "--speed", speed, "--counter", width)
+fade("pin", "h", "case", "--from", "2021-03-01", "--to", "2021-03-08")
+inode = os.stat("h").st_ino
+
+for _ in range(5):
+    run = subprocess.Popen([os.environ["PROGRAM"], "record", "h", "readings"])
+    time.sleep(0.2)
+    run.kill()
+    run.wait()
+    fade("verify", "h")
+
+print(fade("record", "h", "readings"), end="")
+assert (os.stat("h").st_size, os.stat("h").st_ino) == (SIZE, inode)
+for name in LINKS:
+    check(name, *truths[name])
