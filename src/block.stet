@@ -34,8 +34,21 @@ pub fn Draft.new(number: Int, steps: StepCount) -> Draft {
 }
 
 fn Draft.summary(self) -> Summary {
+  claim result.total == @unplaced + @amounts.sum(measured => measured else 0)
+  claim every measured in @amounts {
+    if measured is some(amount) { result.floor <= amount <= result.peak }
+  }
+
+  claim if @amounts.any(measured => measured is not none) {
+    @amounts[result.peak_step] == result.peak
+  }
+
   var total = @unplaced, floor: Amount? = none, peak: Amount = 0, peak_step = 0
   for step, measured in @amounts {
+    invariant every done in @amounts[..step] {
+      if done is some(seen) { floor is some(lowest) and lowest <= seen <= peak }
+    }
+
     amount = measured else continue
     total += amount
     if floor is none or amount > peak { (peak, peak_step) = (amount, step) }
@@ -55,6 +68,8 @@ pub type Block {
 
 // Returns a block that has lost nothing yet.
 pub fn Block.new(draft: Draft) -> Block {
+  claim result.summary == draft.summary()
+
   summary = draft.summary()
   scale = Scale(summary.floor, summary.peak)
   codes = draft.amounts.map(measured => scale.code(measured else summary.floor))

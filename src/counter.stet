@@ -60,6 +60,25 @@ pub fn Pace.is_burst(self, bytes: u64, seconds: Time) -> Bool {
 pub fn Counter.judge(self, before: Reading, after: Reading, pace: Pace) -> Interval {
   require before.time < after.time, @can_show(before.count), @can_show(after.count)
 
+  // Nothing is counted that the link couldn't have carried.
+  claim result.bytes <= @capacity(after.time - before.time)
+
+  // A restart that the uptime shows is never given a rate.
+  claim if after.uptime is some(uptime) and after.time - uptime >= before.time {
+    not result.event.is_measured and result.bytes <= after.count
+  }
+
+  // With no uptime, a fall is never given a rate that's more than a quarter above the pace.
+  claim if after.uptime is none and after.count < before.count and result.event.is_measured {
+    4 * result.bytes * pace.seconds <= 5 * pace.bytes * (after.time - before.time)
+  }
+
+  // A rise that the link could have carried is measured, unless it could hide a wrap.
+  claim if after.uptime is none
+      and 0 <= after.count - before.count <= @capacity(after.time - before.time) < @modulus() {
+    result.event is :rise
+  }
+
   seconds = after.time - before.time
   capacity = @capacity(seconds)
 
@@ -80,4 +99,25 @@ pub fn Counter.judge(self, before: Reading, after: Reading, pace: Pace) -> Inter
 
   if bytes + @modulus() <= capacity { return Interval { event: :hidden_wraps, bytes } }
   Interval { event: if has_fallen { :wrap } else { :rise }, bytes }
+}
+
+// However often the counter wrapped, what's measured is just what the link carried.
+pub proof fn measures_the_truth(
+  counter: Counter,
+  before: Reading,
+  after: Reading,
+  pace: Pace,
+  carried: u64,
+) {
+  require before.time < after.time, counter.can_show(before.count), counter.can_show(after.count)
+  require 8 * carried <= counter.speed * (after.time - before.time)
+  require after.count
+    == if counter.width == 32 {
+      (before.count + carried) % (1 << 32)
+    } else {
+      (before.count + carried) % (1 << 64)
+    }
+
+  spec interval = counter.judge(before, after, pace)
+  claim if interval.event.is_measured { interval.bytes == carried }
 }

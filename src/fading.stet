@@ -26,6 +26,13 @@ pub data Policy {
 
 // Returns one for each link.
 pub fn policies(catalog: Catalog) -> List<Policy> {
+  claim result.size == catalog.links.size
+  claim every link, policy in result {
+    policy.grid == catalog.grid and every pin in catalog.pins {
+      if pin.link is none or pin.link == catalog.links[link].name { policy.pinned.has(pin.period) }
+    }
+  }
+
   open_blocks = List.filled_by(catalog.links.size, link => catalog.open_block(link))
   newest_block = open_blocks.filter_map(number => number).max() else 0
   List.filled_by(catalog.links.size, link => Policy {
@@ -54,6 +61,17 @@ pub fn Policy.protects(self, block: Block) -> Bool {
 }
 
 pub fn Policy.shave(self, edit block: Block, level: Size) {
+  claim block.summary == old block.summary
+
+  // A block that has even one pinned second loses nothing.
+  claim every period in @pinned {
+    every second in period.from..period.to {
+      if second >= 0 and second / (@grid.step * @grid.block_steps) == old block.summary.number {
+        block == old block
+      }
+    }
+  }
+
   if @protects(block) { return }
   block.shave_to(((level - @handicap(block)) / one_bit).clamp(0, block.bits))
 }

@@ -29,6 +29,8 @@ pub fn logarithm(number: Positive) -> Logarithm {
 
 // Returns the largest number whose logarithm is at most `position`.
 fn antilogarithm(position: Logarithm) -> Positive {
+  claim every number: Positive { (number <= result) == (logarithm(number) <= position) } by bits
+
   (one + position % one) >> (fraction_bits - position / one)
 }
 
@@ -41,6 +43,9 @@ pub type Scale {
   end: Logarithm,
   cell: Int,
 }
+  claim @floor <= @peak and 1 <= @bias <= 1 << 44 and 1 <= @cell <= 1 << 58
+  claim @end - @start < @cell << @exact_bits
+  claim @start == logarithm(@floor + @bias) and @end == logarithm(@peak + @bias)
 
 pub fn Scale.new(floor: Amount, peak: Amount) -> Scale {
   require floor <= peak
@@ -50,6 +55,7 @@ pub fn Scale.new(floor: Amount, peak: Amount) -> Scale {
   bias = 1 + peak / 256
   start = logarithm(floor + bias)
   end = logarithm(peak + bias)
+  proof logarithm_rises(floor + bias, peak + bias)
 
   // Neighboring amounts are closest on the axis at the peak, and no cell may be wider than that.
   closest_shift = fraction_bits + 1 - (peak + bias).bit_width()
@@ -59,7 +65,9 @@ pub fn Scale.new(floor: Amount, peak: Amount) -> Scale {
 
 pub fn Scale.code(self, amount: Amount) -> Int {
   require @floor <= amount <= @peak
+  claim 0 <= result < 1 << @exact_bits
 
+  proof logarithm_rises(@floor + @bias, amount + @bias)
   (logarithm(amount + @bias) - @start) / @cell
 }
 
@@ -75,4 +83,26 @@ pub fn Scale.bounds(self, code: Int, shaved: Bits) -> Bounds? {
     low: if code == 0 { @floor } else { antilogarithm(first - 1) + 1 - @bias },
     high: antilogarithm(min(first + width - 1, @end)) - @bias,
   }
+}
+
+// However many bits are shaved from an amount's code, its range still holds the amount.
+pub proof fn bounds_hold_the_amount(scale: Scale, amount: Amount, shaved: Bits) {
+  require scale.floor <= amount <= scale.peak, shaved <= scale.exact_bits
+
+  claim scale.bounds(scale.code(amount) >> shaved, shaved) is some(bounds)
+    and bounds.low <= amount <= bounds.high
+
+  logarithm_rises(scale.floor + scale.bias, amount + scale.bias)
+  logarithm_rises(amount + scale.bias, scale.peak + scale.bias)
+  cells_nest(logarithm(amount + scale.bias) - scale.start, scale.cell, shaved)
+}
+
+proof fn logarithm_rises(a: Positive, b: Positive) {
+  claim if a <= b { logarithm(a) <= logarithm(b) } by bits
+}
+
+proof fn cells_nest(offset: Int, cell: Int, shaved: Bits) {
+  require offset >= 0, cell > 0
+
+  claim 0 <= offset - ((offset / cell) >> shaved) * (cell << shaved) < cell << shaved
 }
