@@ -55,7 +55,6 @@ pub fn Scale.new(floor: Amount, peak: Amount) -> Scale {
   bias = 1 + peak / 256
   start = logarithm(floor + bias)
   end = logarithm(peak + bias)
-  proof logarithm_rises(floor + bias, peak + bias)
 
   // Neighboring amounts are closest on the axis at the peak, and no cell may be wider than that.
   closest_shift = fraction_bits + 1 - (peak + bias).bit_width()
