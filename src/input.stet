@@ -1,4 +1,5 @@
 // Reads the lines that a poller writes: TIME LINK COUNTER [UPTIME].
+import io
 import time
 import ./counter { Reading, Time }
 
@@ -9,15 +10,35 @@ pub table BadLine | message: Str {
   bad_uptime      | "the uptime has to be whole seconds"
   unknown_link    | "there's no such link"
   in_future       | "the time is in the future"
+  unfinished      | "it has no newline, so it may have been cut short"
 }
 
 pub data Line { link: [u8], reading: Reading }
+
+// Passes on each line with its newline, which the reader's own `each_line` would hide.
+pub fn each_line<E>(edit reader: io.Reader, handle: fn([u8]) fails E) {
+  var left = 0  // the bytes at the start of the buffer that are known to have no newline
+  while reader.fill(left + 1) > left {
+    while reader.buffered()[left..].find('\n') is some(end) {
+      handle(reader.buffered()[..=left + end])
+      reader.skip(left + end + 1)
+      left = 0
+    }
+
+    left = reader.buffered().size
+  }
+
+  if left > 0 { handle(reader.buffered()) }
+}
 
 // Returns none for a blank line or a comment.
 pub fn parse_line(text: [u8]) -> Line? {
   var words = text.words()
   time_word = try words.next()
   if time_word.starts_with("#") { return none }
+
+  // Half of a count would look like a reset.
+  if text.last() != '\n' { fail BadLine.unfinished }
   link = words.next() else fail BadLine.wrong_fields
   count_word = words.next() else fail BadLine.wrong_fields
   uptime_word = words.next()

@@ -1,18 +1,18 @@
 test "a line has three or four fields" {
-  expect parse_line("60 a 18446744073709551615")?.reading
+  expect parse_line("60 a 18446744073709551615\n")?.reading
     == Reading { time: 60, count: u64.max_value() }
-  expect parse_line(" 1970-01-01T01:01:00+01:00\ta  5 7 ")?.reading
+  expect parse_line(" 1970-01-01T01:01:00+01:00\ta  5 7 \r\n")?.reading
     == Reading { time: 60, count: 5, uptime: 7 }
   expect parse_line(" ") is none and parse_line("# a note") is none
-  expect parse_line("60 a") fails BadLine.wrong_fields
-  expect parse_line("60 a 1 2 3") fails BadLine.wrong_fields
+  expect parse_line("60 a\n") fails BadLine.wrong_fields
+  expect parse_line("60 a 1 2 3\n") fails BadLine.wrong_fields
 }
 
 test "each number's range is checked" {
-  for line in ["-1 a 1", "253402300800 a 1", "1969-12-31T23:00:00Z a 1"] {
+  for line in ["-1 a 1\n", "253402300800 a 1\n", "1969-12-31T23:00:00Z a 1\n"] {
     expect parse_line(line) fails BadLine.bad_time
   }
 
-  expect parse_line("60 a 18446744073709551616") fails BadLine.bad_count
-  expect parse_line("60 a 1 1.5") fails BadLine.bad_uptime
+  expect parse_line("60 a 18446744073709551616\n") fails BadLine.bad_count
+  expect parse_line("60 a 1 1.5\n") fails BadLine.bad_uptime
 }

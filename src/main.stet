@@ -32,10 +32,10 @@ fn warn(message: Str) { io.print_error("fade: {message}") }
 
 // A bad line is reported and passed over, so that one broken device doesn't stop the others.
 fn record(path: Path, readings: Path?) -> u8 {
-  reader = io.reader_or_stdin(readings)
+  var reader = io.reader_or_stdin(readings)
   var recorder = Recorder(history.open(path, :read_write))
   var line_number = 0, exit_code = u8(0)
-  reader.each_line(text => {
+  input.each_line(edit reader, text => {
     line_number += 1
     recorder.add_line(text) catch BadLine(problem) {
       exit_code = report_error(exit_bad_lines, "line {line_number}: {problem.message}")

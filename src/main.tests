@@ -109,7 +109,7 @@ test "a wrap is counted, and a reset isn't a burst" with scenarios {
 
 test "readings may come one to a run, and more than once" with scenarios {
   with_history(() => {
-    for line in readings.lines() { _ = output_of("record h", line) }
+    for line in readings.lines() { _ = output_of("record h", "{line}\n") }
     expect output_of("record h -", readings) == "0 readings recorded, 6 old readings skipped\n"
     expect output_of("blocks h wan") == recorded_blocks
   })
@@ -136,7 +136,7 @@ test "bad lines are reported, and the rest are recorded" with scenarios {
 test "whatever fails, a poll is recorded once or not at all" with scenarios {
   with_history(() => {
     _ = output_of("record h", readings)
-    check_all_or_nothing("record h", input: "4500 wan 9000", reads: ["blocks h wan", "status h"])
+    check_all_or_nothing("record h", input: "4500 wan 9000\n", reads: ["blocks h wan", "status h"])
   })
 }
 
@@ -148,7 +148,7 @@ test "two pollers, or a poller and a reader, act as if they took turns" with sce
       "record h",
       reads: ["blocks h wan", "blocks h gym"],
       first_input: readings,
-      second_input: "0 gym 0\n300 gym 70",
+      second_input: "0 gym 0\n300 gym 70\n",
     )
   })
 }
@@ -226,7 +226,7 @@ test "a damaged page is never charted, and can be given up" with scenarios {
     expect run_command("chart h wan").exit_code == 3
     expect run_command("verify h") == CommandResult { exit_code: 3, stdout: "damaged: {loss}" }
     expect output_of("verify h --drop-damaged") == "dropped: {loss}"
-    expect output_of("record h", "4500 wan 9000") == "1 reading recorded\n"
+    expect output_of("record h", "4500 wan 9000\n") == "1 reading recorded\n"
     expect output_of("verify h") == "no page is damaged\n"
   })
 }
@@ -235,7 +235,20 @@ test "moving to a wider counter is a reset" with scenarios {
   with_history(() => {
     _ = output_of("record h", readings)
     _ = output_of("link h wan --speed 100M --counter 64")
-    expect output_of("record h", "4500 wan 3000000000") == "1 reading recorded, 1 reset\n"
+    expect output_of("record h", "4500 wan 3000000000\n") == "1 reading recorded, 1 reset\n"
+    expect output_of("blocks h wan") == recorded_blocks
+  })
+}
+
+test "a line that was cut short is left for the next run" with scenarios {
+  with_history(() => {
+    expect run_command("record h", input: readings[..35]) == CommandResult {
+      exit_code: 1,
+      stdout: "1 reading recorded\n",
+      stderr: "fade: line 2: it has no newline, so it may have been cut short\n",
+    }
+
+    _ = output_of("record h", readings)
     expect output_of("blocks h wan") == recorded_blocks
   })
 }

@@ -28,10 +28,10 @@ pub fn traffic(blocks: Size, seed: Int = 1, limit: Int = 700_000_000_000) -> Lis
 
 // The readings of a link that carried these amounts from 1970 on.
 pub fn lines(link: Size, amounts: [Int]) -> List<Text> {
-  var count = 0, all: List<Text> = ["0 {link} 0"]
+  var count = 0, all: List<Text> = ["0 {link} 0\n"]
   for step, amount in amounts {
     count += amount
-    all.push("{60 * (step + 1)} {link} {count}")
+    all.push("{60 * (step + 1)} {link} {count}\n")
   }
 
   all
