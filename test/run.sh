@@ -1,8 +1,31 @@
 #!/bin/sh
-# Tries the built program, $PROGRAM, on a real disk. It runs in an empty folder.
+# Tries the built program, $PROGRAM, at its limits. It runs in an empty folder.
 set -eu
 
-"$PROGRAM" create traffic.fade --size 1M
-"$PROGRAM" link traffic.fade north.in --speed 100M --counter 32
-"$PROGRAM" status traffic.fade | grep -q north.in
-test "$(wc -c < traffic.fade)" -eq 1048576
+# The fastest link, flat out, with the longest steps and blocks. Its total passes 2^64.
+"$PROGRAM" create fast --size 1M --step 1h --block 1440h
+"$PROGRAM" link fast core --speed 4T --counter 64
+python3 -c '
+for hour in range(8 * 1440 + 1): print(3600 * hour, "core", hour * 18 * 10**14 % 2**64)
+' | "$PROGRAM" record fast
+total=20736000000000000000
+rate=4000000000000
+"$PROGRAM" chart fast core --every 11520h --csv | grep -q ",$total,$total,$rate,$rate,$rate,$rate,"
+
+# The smallest file fills up if everything is pinned, and goes on once it's unpinned.
+"$PROGRAM" create small --size 64K
+"$PROGRAM" link small wan --speed 1G --counter 64
+"$PROGRAM" pin small all --from 1970-01-01 --to 1971-01-01
+python3 -c '
+for step in range(100 * 288 + 1): print(300 * step, "wan", step**3)
+' > readings
+code=0
+"$PROGRAM" record small readings 2> errors || code=$?
+test $code -eq 4
+grep -q "it's full" errors
+test "$("$PROGRAM" blocks small wan | grep -vc exact)" -eq 1
+
+"$PROGRAM" unpin small all
+"$PROGRAM" record small readings
+"$PROGRAM" chart small wan --every 2400h --csv | grep -q ",23887872000000,23887872000000,"
+test "$(wc -c < small)" -eq 65536
