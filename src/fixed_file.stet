@@ -65,10 +65,11 @@ pub fn open(path: Path, access: Access) -> (FixedFile, List<u8>) {
   second = opened.read_copy(1)
   catalog = first else second else fail Damage.no_catalog
 
-  // After a crash the second copy may still point to data that's about to be overwritten. The only
-  // good copy is never written to, and if both are good, the first may not have been synced.
-  if access is :read_write and first != second {
-    if second is not none { opened.write_copy(0, catalog) }
+  // After a crash or a failed sync, the second copy on the disk may point to data that's about to
+  // be overwritten, even if it reads back as new. So a writer always saves it again, after the
+  // first if they differ. The only good copy is never written to.
+  if access is :read_write {
+    if second is not none and first != second { opened.write_copy(0, catalog) }
     if first is not none { opened.write_copy(1, catalog) }
   }
 

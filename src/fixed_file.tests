@@ -58,3 +58,16 @@ test "a power cut leaves the old data or the new" {
   Disk.restart(each(0..10))
   expect saved_word() == "new" or not was_saved and saved_word() == "old"
 }
+
+test "a copy whose sync failed is written again before it's relied on" {
+  create("h", size, [0])
+  save_word(1, "one")
+  Disk.syncs_before_failure = 2
+  expect save_word(2, "two") fails io.Error { .. }
+  Disk.syncs_before_failure = none
+
+  _ = open("h", :read_write)
+  Disk.restart(each(0..10))
+  Fs.files["h"][0] ^= 1
+  expect saved_word() == "two"
+}
