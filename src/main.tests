@@ -252,3 +252,34 @@ test "a line that was cut short is left for the next run" with scenarios {
     expect output_of("blocks h wan") == recorded_blocks
   })
 }
+
+// Records a link's counts, each with any uptime, five minutes apart. Returns what `record` printed,
+// and then the first block.
+fn recorded(link: Str, options: Str, counts: [Str]) -> (Text, Text) {
+  _ = output_of("link h {link} {options}")
+  var input = ""
+  for step, count in counts { input += "{300 * step} {link} {count}\n" }
+  (output_of("record h", input), output_of("blocks h {link}").lines()[1])
+}
+
+test "polls that a device didn't answer are gaps" with scenarios {
+  with_history(() => {
+    counts = ["30000000000", "30003000000", "0", "0", "30012000000", "30015000000"]
+    expect recorded("core", "--speed 1G --counter 64", counts)
+      == (
+        "6 readings recorded, 1 reset, 1 rebound\n",
+        "1970-01-01T00:00:00Z,6000000,0,3000000,1970-01-01T00:00:00Z,2,exact",
+      )
+  })
+}
+
+test "a fall to 0 isn't a wrap, even if the uptime runs on" with scenarios {
+  with_history(() => {
+    counts = ["3000000000 9000", "3003000000 9300", "0 9600", "3009000000 9900", "3012000000 10200"]
+    expect recorded("depot", "--speed 100M --counter 32", counts)
+      == (
+        "5 readings recorded, 1 reset, 1 rebound\n",
+        "1970-01-01T00:00:00Z,6000000,0,3000000,1970-01-01T00:00:00Z,2,exact",
+      )
+  })
+}
