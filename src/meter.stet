@@ -23,8 +23,14 @@ pub data Meter {
 }
 
 pub fn Meter.new(first: Reading, width: Width, step: StepSeconds) -> Meter {
+  claim not result.is_down()
+
   Meter { last: first, width, is_open_measured: first.time % step == 0 }
 }
+
+// Whether the counter fell to 0 and hasn't left it. That may be a poller that gets no answer, or a
+// port that was reset and is idle, and the readings can't say which.
+pub fn Meter.is_down(self) -> Bool { @last.count == 0 and @before_fall is not none }
 
 // Takes the next reading, and passes each step that it completes to `finish`.
 pub fn Meter.advance(
@@ -35,6 +41,15 @@ pub fn Meter.advance(
   finish: fn(Step),
 ) -> Event {
   require @last.time < reading.time
+  claim @last == reading
+
+  // Unless the meter starts afresh, a fall to 0 is remembered for as long as the counter reads 0.
+  spec is_afresh = reading.time - old @last.time > 10_000 * step
+  claim @is_down()
+    == (not is_afresh and reading.count == 0 and (old @last.count > 0 or (old self).is_down()))
+
+  // No rate ever comes from such a 0, whether it's the first of the two readings or the second.
+  claim if (old self).is_down() or @is_down() { not result.is_measured }
 
   seconds = reading.time - @last.time
   if seconds > max_silent_steps * step {

@@ -66,3 +66,36 @@ test "a burst after a restart that the uptime confirms is measured" {
   expect meter.advance(Reading { time: 60, count: 5, uptime: 9 }, counter, 60, _ => {}) == :reset
   expect meter.advance(Reading { time: 120, count: 999, uptime: 69 }, counter, 60, _ => {}) == :rise
 }
+
+// A minute on a link, and the poll that ends it. A poll that isn't answered reads 0.
+data Minute { bytes: u16, is_answered: Bool, has_uptime: Bool }
+
+test "unanswered polls are gaps, and never add a rate or a byte" (polls: List<Minute>) {
+  counter = Counter { speed: 300_000_000, width: each(32, 64) }
+  start = each(1, 2_000_000_000, (1 << 32) - 1000)
+  var meter = Meter(Reading { time: 0, count: u64(start), uptime: 9000 }, counter.width, 60)
+  var carried = 0, counted = 0
+  for minute, poll in polls {
+    carried += poll.bytes
+    time = 60 * (minute + 1)
+    count = if counter.width == 32 { (start + carried) % (1 << 32) } else { start + carried }
+    reading = Reading {
+      time,
+      count: if poll.is_answered { u64(count) } else { 0 },
+      uptime: if poll.has_uptime { 9000 + time } else { none },
+    }
+
+    has_zero = meter.last.count == 0 or reading.count == 0
+    has_risen = meter.last.count <= reading.count
+    _ = meter.advance(reading, counter, 60, step => {
+      counted += step.bytes
+      if has_zero {
+        expect not step.is_measured
+      } else if has_risen or step.is_measured {
+        expect step == measured(minute, poll.bytes)
+      }
+    })
+
+    expect counted <= carried
+  }
+}
