@@ -24,6 +24,7 @@ pub table Event | is_measured: Bool {
   unclear_fall  | false  // a reset, or a wrap during a burst
   jump          | false  // a rise that's faster than the link
   rebound       | false  // a return to the count from before a fall, as after a false zero
+  down          | false  // a counter that fell to 0 stays there, or leaves for less than it had
   hidden_wraps  | false  // there was time for the counter to go all the way round
   late          | false  // the readings are too far apart to give a step's rate
 }
@@ -99,6 +100,16 @@ pub fn Counter.judge(self, before: Reading, after: Reading, pace: Pace) -> Inter
 
   if bytes + @modulus() <= capacity { return Interval { event: :hidden_wraps, bytes } }
   Interval { event: if has_fallen { :wrap } else { :rise }, bytes }
+}
+
+// Judges the next count of a counter that fell from `earlier` to 0. Whether that was a reset or a
+// poll with no answer, it gives no rate.
+pub fn Counter.judge_from_zero(self, earlier: u64, count: u64, seconds: Time) -> Interval {
+  if count >= earlier { return Interval { event: :rebound, bytes: 0 } }
+
+  // A counter that has been changed for a narrower one may be lower for that reason alone.
+  has_started_over = @can_show(earlier) and count <= @capacity(seconds)
+  Interval { event: :down, bytes: if has_started_over { count } else { 0 } }
 }
 
 // However often the counter wrapped, what's measured is just what the link carried.

@@ -283,3 +283,13 @@ test "a fall to 0 isn't a wrap, even if the uptime runs on" with scenarios {
       )
   })
 }
+
+test "a change of width while the counter reads 0 adds no traffic" with scenarios {
+  with_history(() => {
+    _ = recorded("core", "--speed 100M --counter 64", ["27000000000", "27003000000", "0"])
+    _ = output_of("link h core --speed 100M --counter 32")
+    expect output_of("record h", "900 core 0\n1200 core 1242196224\n") == "2 readings recorded\n"
+    expect output_of("blocks h core").lines()[1]
+      == "1970-01-01T00:00:00Z,3000000,0,3000000,1970-01-01T00:00:00Z,1,exact"
+  })
+}

@@ -16,7 +16,7 @@ pub data Baseline { reading: Reading, pace: Pace }
 pub data Meter {
   last: Reading,
   width: Width,                   // of the counter that gave `last`
-  before_fall: Baseline? = none,  // if `last` fell, and it wasn't a wrap
+  before_fall: Baseline? = none,  // if `last` fell and it wasn't a wrap, or it's still down
   pace: Pace = Pace {},
   open_bytes: Amount = 0,  // so far, in the step that `last` is in
   is_open_measured: Bool,
@@ -30,7 +30,7 @@ pub fn Meter.new(first: Reading, width: Width, step: StepSeconds) -> Meter {
 
 // Whether the counter fell to 0 and hasn't left it. That may be a poller that gets no answer, or a
 // port that was reset and is idle, and the readings can't say which.
-pub fn Meter.is_down(self) -> Bool { @last.count == 0 and @before_fall is not none }
+fn Meter.is_down(self) -> Bool { @last.count == 0 and @before_fall is not none }
 
 // Takes the next reading, and passes each step that it completes to `finish`.
 pub fn Meter.advance(
@@ -61,7 +61,11 @@ pub fn Meter.advance(
   if interval.event.is_measured and 2 * seconds > 3 * step { interval.event = :late }
   @spread(interval, seconds, step, finish)
   has_fallen = reading.count < @last.count and interval.event is :reset | :unclear_fall
-  @before_fall = if has_fallen { Baseline { reading: @last, pace: @pace } } else { none }
+  stays_down = @is_down() and reading.count == 0
+  if not stays_down {
+    @before_fall = if has_fallen { Baseline { reading: @last, pace: @pace } } else { none }
+  }
+
   @last = reading
   @width = counter.width
 
@@ -69,7 +73,7 @@ pub fn Meter.advance(
   @pace = match interval.event {
     :rise => Pace { bytes: interval.bytes, seconds }
     :wrap => @pace.slower(Pace { bytes: interval.bytes, seconds })
-    :reset | :unclear_fall | :jump | :rebound | :hidden_wraps | :late => Pace {}
+    :reset | :unclear_fall | :jump | :rebound | :down | :hidden_wraps | :late => Pace {}
   }
 
   interval.event
@@ -77,14 +81,20 @@ pub fn Meter.advance(
 
 // Adds what two readings of one counter can't show.
 fn Meter.judge(self, reading: Reading, counter: Counter) -> Interval {
-  if counter.width != @width { return Interval { event: :reset, bytes: 0 } }
+  seconds = reading.time - @last.time
+  if @is_down() and @before_fall is some(earlier) {
+    return counter.judge_from_zero(earlier.reading.count, reading.count, seconds)
+  }
 
-  // A device that's restarting, or a poller that timed out, may report 0 just once. Measured from
-  // there, the counter's whole value would be a burst.
+  falls_to_zero = @last.count > 0 and reading.count == 0
+  if falls_to_zero or counter.width != @width { return Interval { event: :reset, bytes: 0 } }
+
+  // A device that's restarting may report a low count just once. Measured from there, the
+  // counter's whole value would be a burst.
   interval = counter.judge(@last, reading, @pace)
   earlier = @before_fall else return interval
   is_rebound = reading.count >= earlier.reading.count
-    and earlier.pace.is_burst(interval.bytes, reading.time - @last.time)
+    and earlier.pace.is_burst(interval.bytes, seconds)
     and not reading.has_restarted_since(earlier.reading)
   if is_rebound { Interval { event: :rebound, bytes: 0 } } else { interval }
 }

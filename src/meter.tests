@@ -99,3 +99,57 @@ test "unanswered polls are gaps, and never add a rate or a byte" (polls: List<Mi
     expect counted <= carried
   }
 }
+
+// Returns the event and the bytes of each interval, on a link that can carry 1,000 bytes a minute.
+fn intervals(width: Width, readings: [Reading]) -> List<(Event, Int)> {
+  var meter = Meter(readings[0], width, 60), all = List<(Event, Int)>()
+  for reading in readings[1..] {
+    var bytes = 0
+    event =
+      meter.advance(reading, Counter { speed: 125, width }, 60, step => { bytes += step.bytes })
+
+    all.push((event, bytes))
+  }
+
+  all
+}
+
+fn at(minute: Size, count: u64, uptime: Size? = none) -> Reading {
+  Reading { time: 60 * minute, count, uptime }
+}
+
+test "bytes only count if the counter leaves 0 for less, and the link had time for them" {
+  (earlier, count, expected) = each(
+    (500, 499, (Event.down, 499)),
+    (500, 500, (Event.rebound, 0)),
+    (500, 9000, (Event.rebound, 0)),
+    (9000, 1000, (Event.down, 1000)),
+    (9000, 1001, (Event.down, 0)),
+  )
+
+  uptime: Size? = each(none, 0, 9000)
+  readings = [
+    at(0, u64(earlier), 5000),
+    at(3, 0, uptime),
+    at(9, 0, uptime),
+    at(10, u64(count), uptime),
+    at(11, u64(count + 7)),
+  ]
+
+  expect intervals(each(32, 64), readings) == [(:reset, 0), (:down, 0), expected, (:rise, 7)]
+}
+
+test "a counter stays down for as long as it's polled" {
+  zeros = List.filled_by(10_001, minute => at(minute + 1, 0))
+  expect intervals(64, [at(0, 500)] + zeros + [at(10_002, 600)]).last() == (:rebound, 0)
+}
+
+test "a link that begins at 0, or starts afresh there, hasn't fallen" {
+  expect intervals(64, [at(0, 0), at(1, 0), at(2, 600)]) == [(:rise, 0), (:rise, 600)]
+  expect intervals(64, [at(0, 500), at(1, 0), at(10_002, 0), at(10_003, 600)])
+    == [(:reset, 0), (:late, 0), (:rise, 600)]
+}
+
+test "one low count that isn't 0 is followed by a rebound" {
+  expect intervals(64, [at(0, 500), at(1, 5), at(2, 600)]) == [(:reset, 5), (:rebound, 0)]
+}

@@ -55,6 +55,7 @@ table event_noun(event: Event) -> Str? {
   :unclear_fall => "unclear fall"
   :jump         => "impossible jump"
   :rebound      => "rebound"
+  :down         => none
   :hidden_wraps => "possible unseen wrap"
   :late         => "late reading"
 }
