@@ -293,3 +293,14 @@ test "a change of width while the counter reads 0 adds no traffic" with scenario
       == "1970-01-01T00:00:00Z,3000000,0,3000000,1970-01-01T00:00:00Z,1,exact"
   })
 }
+
+test "an agent that restarts while its counter runs on adds only the rise" with scenarios {
+  with_history(() => {
+    counts = ["30000000000 9000", "30003000000 9300", "30006000000 10", "30009000000 310"]
+    expect recorded("core", "--speed 1G --counter 64", counts)
+      == (
+        "4 readings recorded, 1 reset\n",
+        "1970-01-01T00:00:00Z,9000000,3000000,3000000,1970-01-01T00:00:00Z,2,exact",
+      )
+  })
+}
