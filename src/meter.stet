@@ -99,6 +99,24 @@ fn Meter.judge(self, reading: Reading, counter: Counter) -> Interval {
   if is_rebound { Interval { event: :rebound, bytes: 0 } } else { interval }
 }
 
+// No uptime makes an interval count more than the link carried since the last count that's trusted.
+// The counter may have run on from there, or been reset if the uptime shows a restart.
+pub proof fn never_counts_too_much(meter: Meter, reading: Reading, counter: Counter, carried: u64) {
+  spec trusted = if meter.is_down() and meter.before_fall is some(earlier) {
+    earlier.reading
+  } else {
+    meter.last
+  }
+
+  spec modulus = if counter.width == 32 { 1 << 32 } else { 1 << 64 }
+  spec ran_on = reading.count == (trusted.count + carried) % modulus
+  spec was_reset = reading.has_restarted_since(meter.last) and reading.count <= carried
+
+  require meter.last.time < reading.time, ran_on or was_reset
+
+  claim meter.judge(reading, counter).bytes <= carried
+}
+
 // Shares an interval's bytes among its steps by time. It rounds the running sum and not each share,
 // so that no byte is lost.
 fn Meter.spread(edit self, interval: Interval, seconds: Time, step: StepSeconds, finish: fn(Step)) {
