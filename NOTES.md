@@ -2,6 +2,7 @@
 
 ## Open questions
 - **Should a first reading of 0 be trusted?** A link that begins at 0, or starts afresh at 0 after 10,000 silent steps, hasn't fallen, as the ticket says. But if that 0 was a poll with no answer, the counter's whole value is then measured as a burst, provided that the link could have carried it. That's the one exception to rule 7. Closing it would cost each link that really begins at 0 its first traffic.
+- **Can a device give a false count that isn't 0 as it restarts?** Rule 8 takes such counts to be true. If a counter read 30000000000, then 5, and then 30006000000 with a restarted uptime, the rise from 5 would count, as the ticket says.
 - **What counts if a link is changed from 64 to 32 bits while it reads 0?** If its value before the fall doesn't fit in 32 bits, any new value is less, even if the counter only ran on. So it counts no bytes, as at any change of width, where the ticket's rule would count them all.
 
 ## Rules that must always hold
@@ -12,6 +13,7 @@
 5. The file never grows.
 6. A crash or a power cut, even during compaction, never costs me history that was already saved.
 7. A counter that falls to 0 and reads 0 for a while, however long, never gives me a burst or a false peak.
+8. A restarted uptime never adds bytes to a total that the link may not have carried.
 
 ## Other rules
 - A step is a gap, with no rate, if any part of it lies between two readings that are more than a step and a half apart, or that show a reset, an unclear fall or a rise faster than the link, or that left the counter time to wrap unseen.
@@ -19,10 +21,11 @@
 - With no uptime, a fall counts as a wrap only if that gives a rate at most a quarter above one that the link has just been seen to carry. Any other fall leaves a gap.
 - When a counter falls to exactly 0, whatever its width or the uptimes, every interval is a gap, up to and including the one in which it leaves 0, in this run of `record` or a later one. The fall counts no bytes, and is never a wrap. Leaving for the old value or more counts none either. Leaving for less counts the new value as unplaced, if the link could have carried it in that interval.
 - `record` reports such a fall as one reset, a return to the old value or more as one rebound, and nothing else for that stretch, not even a late reading or a change of width.
+- Outside such a stretch, if the uptime shows a restart but the counter hasn't fallen, the interval is a gap and one reset. Only the rise counts, as unplaced, and nothing does if the link couldn't have carried it.
 - When there's nothing left to shave, new readings are refused until someone unpins or forgets a period.
 - A chart's rates and a block's peak are those of the measured steps. A total also has the bytes that certainly passed during gaps, which `blocks` lists as unplaced. A gap that crosses blocks shares them by time.
 - A link may seem a sixteenth and one second faster than its speed before a rise counts as impossible.
-- A counter that falls to more than 0, and then leaps back to its old value or above, is taken to have given one false reading, unless the uptime confirms a restart. The leap is a gap, and its bytes aren't counted.
+- A counter that falls to more than 0, and then leaps back to its old value or above, is taken to have given one false reading, unless the uptime shows a restart since the reading before the fall. The leap is a gap, and its bytes aren't counted.
 - With no uptime, a reset can't be seen if the counter has already passed its old value by the next reading.
 - After 10,000 steps with no reading, a link starts afresh, and the bytes in between aren't counted. Changing a link's counter width counts as a reset.
 - A step only appears once a reading has reached its end.

@@ -9,7 +9,7 @@ pub type Width = Int where it == 32 or it == 64, "has to be 32 or 64"
 
 pub data Counter { speed: Speed, width: Width }
 
-// `uptime` is the seconds since the counter last started again, if the poller knows.
+// `uptime` is the seconds since the counter or its agent last started again, if the poller knows.
 pub data Reading { time: Time, count: u64, uptime: Size? = none }
 
 // A rate that the link is known to have carried.
@@ -69,6 +69,13 @@ pub fn Counter.judge(self, before: Reading, after: Reading, pace: Pace) -> Inter
     not result.event.is_measured and result.bytes <= after.count
   }
 
+  // After a restart, a counter that hasn't fallen counts its rise, if the link had time for that.
+  spec rise = after.count - before.count
+  claim if after.has_restarted_since(before) and rise >= 0 {
+    result.event is :reset
+      and result.bytes == if rise <= @capacity(after.time - before.time) { rise } else { 0 }
+  }
+
   // With no uptime, a fall is never given a rate that's more than a quarter above the pace.
   claim if after.uptime is none and after.count < before.count and result.event.is_measured {
     4 * result.bytes * pace.seconds <= 5 * pace.bytes * (after.time - before.time)
@@ -85,10 +92,14 @@ pub fn Counter.judge(self, before: Reading, after: Reading, pace: Pace) -> Inter
 
   // A counter that's too high to have started from zero says nothing about the traffic.
   since_reset = if after.count <= capacity { after.count } else { 0 }
-  if after.has_restarted_since(before) { return Interval { event: :reset, bytes: since_reset } }
-
   has_fallen = after.count < before.count
   bytes = u64(i128(after.count) - before.count + if has_fallen { @modulus() } else { 0 })
+  if after.has_restarted_since(before) {
+    // An agent can restart while its counter runs on, so only the rise is certain.
+    possible_rise = if bytes <= capacity { bytes } else { 0 }
+    return Interval { event: :reset, bytes: if has_fallen { since_reset } else { possible_rise } }
+  }
+
   if bytes > capacity {
     if has_fallen { return Interval { event: :reset, bytes: since_reset } }
     return Interval { event: :jump, bytes: 0 }

@@ -19,9 +19,12 @@ test judged {
   100, 64, 9_000_000_000, 8_000_000_000, none => (:reset, 0)
   100, 64, 0xffff_ffff_ffff_ffff, 9, none     => (:wrap, 10)
 
-  // The uptime shows a reset even if the counter has passed its old value.
-  100, 64, 500, 900, 300                      => (:reset, 900)
-  100, 64, 500, 900, 301                      => (:reset, 900)
+  // The uptime shows a reset even if the counter has passed its old value. Only the rise counts.
+  100, 64, 500, 900, 300                      => (:reset, 400)
+  100, 64, 500, 900, 301                      => (:reset, 400)
+  100, 64, 500, 500, 10                       => (:reset, 0)
+  100, 64, 9_000_000_000, 9_000_000_070, 10   => (:reset, 70)
+  100, 64, 500, 4_000_000_000, 10             => (:reset, 0)
 
   100, 32, top - 1_000_000, 250_000, none     => (:wrap, 1_250_000)
   100, 32, top - 1_000_000, 250_001, none     => (:unclear_fall, 250_001)

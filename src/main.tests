@@ -304,3 +304,71 @@ test "an agent that restarts while its counter runs on adds only the rise" with 
       )
   })
 }
+
+test "false zeros, an idle port and a restarted agent are told apart across runs" with scenarios {
+  scenarios.run(main, autostart: false, () => {
+    _ = output_of("create h --size 1M --block 30m")
+    _ = output_of("link h wan --speed 1G --counter 64")
+    _ = output_of("link h depot --speed 100M --counter 32")
+    first_polls = """
+      2026-03-02T00:00:00Z wan 30000000000
+      2026-03-02T00:00:00Z depot 3000000000 9000
+      2026-03-02T00:05:00Z wan 30003000000
+      2026-03-02T00:05:00Z depot 3003000000 9300
+      2026-03-02T00:10:00Z wan 0
+      2026-03-02T00:10:00Z depot 0 9600
+
+      """
+    expect output_of("record h", first_polls) == "6 readings recorded, 2 resets\n"
+
+    later_polls = """
+      2026-03-02T00:15:00Z wan 0
+      2026-03-02T00:15:00Z depot 3009000000 9900
+      2026-03-02T00:20:00Z wan 30012000000
+      2026-03-02T00:20:00Z depot 3012000000 10200
+      2026-03-02T00:25:00Z wan 30015000000
+      2026-03-02T00:25:00Z depot 3015000000 10500
+      2026-03-02T00:30:00Z wan 30018000000 9000
+      2026-03-02T00:30:00Z depot 3018000000 10800
+      2026-03-02T00:35:00Z wan 30021000000 9300
+      2026-03-02T00:35:00Z depot 0 20
+      2026-03-02T00:40:00Z wan 30024000000 10
+      2026-03-02T00:40:00Z depot 0 320
+      2026-03-02T00:45:00Z wan 30028000000 310
+      2026-03-02T00:45:00Z depot 2000000 620
+      2026-03-02T00:50:00Z wan 30031000000 610
+      2026-03-02T00:50:00Z depot 7000000 920
+      2026-03-02T00:55:00Z wan 30034000000 910
+      2026-03-02T00:55:00Z depot 10000000 1220
+      2026-03-02T01:00:00Z wan 30037000000 1210
+      2026-03-02T01:00:00Z depot 13000000 1520
+
+      """
+    expect output_of("record h", later_polls) == "20 readings recorded, 2 resets, 2 rebounds\n"
+
+    expect output_of("blocks h wan") == """
+      start,total_bytes,unplaced_bytes,peak_bytes,peak_at,measured_steps,bits
+      2026-03-02T00:00:00Z,9000000,0,3000000,2026-03-02T00:00:00Z,3,exact
+      2026-03-02T00:30:00Z,19000000,3000000,4000000,2026-03-02T00:40:00Z,5,exact
+
+      """
+    expect output_of("blocks h depot") == """
+      start,total_bytes,unplaced_bytes,peak_bytes,peak_at,measured_steps,bits
+      2026-03-02T00:00:00Z,12000000,0,3000000,2026-03-02T00:00:00Z,4,exact
+      2026-03-02T00:30:00Z,13000000,2000000,5000000,2026-03-02T00:45:00Z,3,exact
+
+      """
+
+    period = "--from 2026-03-02T00:00:00Z --to 2026-03-02T00:30:00Z"
+    expect output_of("chart h wan {period} --every 5m --csv") == """
+      start,bytes_low,bytes_high,mean_low,mean_high,peak_low,peak_high,measured_steps,bits
+      2026-03-02T00:00:00Z,3000000,3000000,80000,80000,80000,80000,1,exact
+      2026-03-02T00:05:00Z,0,0,,,,,0,
+      2026-03-02T00:10:00Z,0,0,,,,,0,
+      2026-03-02T00:15:00Z,0,0,,,,,0,
+      2026-03-02T00:20:00Z,3000000,3000000,80000,80000,80000,80000,1,exact
+      2026-03-02T00:25:00Z,3000000,3000000,80000,80000,80000,80000,1,exact
+
+      """
+  })
+}

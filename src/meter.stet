@@ -112,7 +112,9 @@ pub proof fn never_counts_too_much(meter: Meter, reading: Reading, counter: Coun
   spec ran_on = reading.count == (trusted.count + carried) % modulus
   spec was_reset = reading.has_restarted_since(meter.last) and reading.count <= carried
 
-  require meter.last.time < reading.time, ran_on or was_reset
+  require meter.last.time < reading.time, counter.can_show(reading.count)
+  require meter.width != counter.width or counter.can_show(meter.last.count)
+  require ran_on or was_reset
 
   claim meter.judge(reading, counter).bytes <= carried
 }
