@@ -1,6 +1,7 @@
 import system { FakeDisk }
 import ./catalog { Period }
 import ./history
+import ./meter { Meter }
 import ./samples { expect_truthful, lines, record, saved_blocks, traffic }
 
 with Fs, Disk, FileInfo, FileControl = FakeDisk.new()
@@ -28,4 +29,21 @@ test "a period's blocks are found, whichever pages they're in" {
       == [number - 1, number]
     expect opened.blocks(0, Period { from: edge, to: edge + 64 * 60 }).size == 1
   }
+}
+
+// Leaves link 0 as the first version did, which forgot a fall at the next reading.
+fn forget_fall() {
+  var opened = history.open("h", :read_write)
+  saved = opened.catalog.links[0].meter else panic("the link has had readings")
+  opened.append(0, [], Meter { ..saved, before_fall: none })
+  opened.commit()
+}
+
+test "a link that's down in an older file comes back with no burst" {
+  samples.create(1)
+  record(["0 0 9000\n", "60 0 9007\n", "120 0 0\n", "180 0 0\n"])
+  forget_fall()
+  record(["240 0 0\n", "300 0 9035\n", "360 0 9040\n"])
+  block = saved_blocks(0)[0]
+  expect (block.summary.total, block.summary.peak, block.measured_steps()) == (12, 7, 2)
 }
