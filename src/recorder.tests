@@ -47,3 +47,29 @@ test "a link that's down in an older file comes back with no burst" {
   block = saved_blocks(0)[0]
   expect (block.summary.total, block.summary.peak, block.measured_steps()) == (12, 7, 2)
 }
+
+type Past = began_at_zero | fell_to_zero | started_afresh_at_zero
+
+test "an older file tells a link that fell from one that began at 0, however long ago" {
+  past = each(Past.all)
+  var readings: List<Text> = match past {
+    :began_at_zero => []
+    :fell_to_zero => ["600000 0 9000\n", "600060 0 9007\n"]
+    :started_afresh_at_zero => ["0 0 9000\n", "60 0 9007\n"]
+  }
+
+  // The longest run of zeros takes several pages.
+  wait = 60 * each(1, 9000)
+  var time = 600_120
+  for _ in 0..each(1, 2, 6) {
+    readings.push("{time} 0 0\n")
+    time += wait
+  }
+
+  samples.create(1)
+  record(readings + ["{time} 0 0\n"])
+  forget_fall()
+  record(["{time + 60} 0 50000\n"])
+  peak = saved_blocks(0).map(block => block.summary.peak).max()
+  expect peak == if past is :fell_to_zero { 7 } else { 50_000 }
+}
