@@ -21,6 +21,7 @@
 - With no uptime, a fall counts as a wrap only if that gives a rate at most a quarter above one that the link has just been seen to carry. Any other fall leaves a gap.
 - When a counter falls to exactly 0, whatever its width or the uptimes, every interval is a gap, up to and including the one in which it leaves 0, in this run of `record` or a later one. The fall counts no bytes, and is never a wrap. Leaving for the old value or more counts none either. Leaving for less counts the new value as unplaced, if the link could have carried it in that interval.
 - `record` reports such a fall as one reset, a return to the old value or more as one rebound, and nothing else for that stretch, not even a late reading or a change of width.
+- A file from the first version may have a link at 0, with no record of its fall. It's taken to have fallen if the file holds any of its bytes since it last started afresh. Leaving 0 is then a rebound, whatever the value.
 - Outside such a stretch, if the uptime shows a restart but the counter hasn't fallen, the interval is a gap and one reset. Only the rise counts, as unplaced, and nothing does if the link couldn't have carried it.
 - When there's nothing left to shave, new readings are refused until someone unpins or forgets a period.
 - A chart's rates and a block's peak are those of the measured steps. A total also has the bytes that certainly passed during gaps, which `blocks` lists as unplaced. A gap that crosses blocks shares them by time.

@@ -92,6 +92,22 @@ pub fn History.open_block(self, link: Size) -> Block? {
   if last.summary.number == @catalog.open_block(link) { last } else { none }
 }
 
+// Whether a block has any of the link's bytes since it last started afresh. That takes a silence of
+// several blocks, so it's where their numbers skip. A damaged page ends the search too.
+pub fn History.has_bytes_since_start(self, link: Size) -> Bool {
+  var next = @catalog.open_block(link) else return false
+  for leaf in reverse @catalog.links[link].leaves {
+    blocks = @pages.read(leaf) catch Damage.bad_page { return false }
+    for block in reverse blocks {
+      if block.summary.number < next - 1 { return false }
+      if block.summary.total > 0 { return true }
+      next = block.summary.number
+    }
+  }
+
+  false
+}
+
 // Returns the link's blocks that overlap the period, in order.
 pub fn History.blocks(self, link: Size, period: Period) -> List<Block> {
   grid = @catalog.grid

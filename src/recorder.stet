@@ -1,9 +1,9 @@
 // Gathers readings into blocks, and adds those to a history.
 import ./block { Block, Draft, StepCount }
-import ./counter { Event }
+import ./counter { Event, Reading }
 import ./history { History }
 import ./input { BadLine }
-import ./meter { Meter, Step }
+import ./meter { Baseline, Meter, Step }
 
 // How far a poller's clock may be ahead, in seconds. A link skips readings that are older than its
 // last, so one from next year would silence it until then.
@@ -94,7 +94,16 @@ pub fn Recorder.add_line(edit self, text: [u8]) {
 
 // Returns none if the link has never had a reading.
 fn saved_track(history: History, link: Size) -> Track? {
-  meter = try history.catalog.links[link].meter
+  var meter = try history.catalog.links[link].meter
+
+  // A file from the first version may not record a fall to 0. But a counter that gave bytes wasn't
+  // always 0. Its value is lost, so it's taken to be 1, and leaving 0 counts nothing.
+  if meter.last.count == 0
+      and meter.before_fall is none
+      and (meter.open_bytes > 0 or history.has_bytes_since_start(link)) {
+    meter.before_fall = Baseline { reading: Reading { ..meter.last, count: 1 }, pace: meter.pace }
+  }
+
   Track { meter, backlog: Backlog { draft: history.open_block(link).map(block => block.reopen()) } }
 }
 
