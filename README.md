@@ -37,11 +37,20 @@ That counter wraps at 08:10, which is measured, and is reset at 08:15, which lea
 | `verify FILE [--drop-damaged]` | Finds damaged pages, or gives them up. |
 | `status FILE` | Shows the space in use, the links and the pins. |
 
-A time is seconds since 1970 or RFC 3339, and an option also takes a date. Days are in UTC, and `--to` isn't included. `UPTIME` is the seconds since the counter last restarted, whether the device did or not. Give it if you can, above all for a 32-bit counter: without it, a wrap during a surge can't be told from a reset, and leaves a gap.
+A time is seconds since 1970 or RFC 3339, and an option also takes a date. Days are in UTC, and `--to` isn't included. `UPTIME` is the seconds since the counter or the agent that reports it last restarted, whether the device did or not. Give it if you can, above all for a 32-bit counter: without it, a wrap during a surge can't be told from a reset, and leaves a gap.
+
+A poller may write 0 when a device doesn't answer. A counter that falls to 0 leaves a gap until it has left 0 again. If the uptime restarts and the counter hasn't fallen, that's a gap too, in which only the counter's rise is counted.
 
 Poll at least once a step, and run `record` once for each poll, since it holds the file until its input ends. It skips readings that it already has, so after a crash just run it again.
 
 The exit code is 1 if some lines were bad and the rest were recorded, 2 for a refused command, 3 for a file that's unreadable or damaged, and 4 if the file is so full of pins and totals that shaving can't make room.
+
+## Limits
+
+- A port that was reset to 0 and stays idle shows as not measured.
+- With no uptime, a 32-bit counter's reset can pass for a wrap, at up to a quarter above the rate just before it.
+- Where there are gaps, a total and a chart's `bytes_high` cover only the bytes that were counted, and the link may have carried more.
+- A link's first reading is trusted even if it's 0, and so is the first after 10,000 steps with none. If the device hadn't answered that poll, its next count can show as a burst.
 
 ## How it works
 
@@ -56,7 +65,9 @@ On a four-core machine, five years of 100 links (53 million readings, 1.6 GB of 
 - The shaving rule is given every pin on a link, and leaves alone any block with a pinned second in it.
 - Between two readings, a restart that the uptime shows gets no rate. With no uptime, a fall never gets a rate more than a quarter above the recent one that it's compared with.
 - If a counter wasn't reset and the link kept to its speed, any rate that's given between two readings comes from just the bytes that it carried, wraps included.
+- When a counter falls to 0, no interval gets a rate from that fall up to the one in which it leaves 0, however long that takes, unless the link starts afresh first.
+- Whatever the uptimes, no more bytes are counted between two readings than the link carried, if the counter ran on, or was reset and the uptime shows it. On leaving 0, that's what it carried since the count that was kept from before the fall.
 
 That no write goes past the end of the file is checked on every write, and every page's checksum is checked when it's read.
 
-The rest is only tested: that a wrap in steady traffic does get a rate, keeping track of the recent rate, sharing bytes among steps, that unshaved codes are exact, writing blocks and reading them back, compaction, adding ranges up into a chart's rows, and surviving kills, power cuts and runs at the same time. test/years.py compares five years of made-up traffic with what the built program reports.
+The rest is only tested: that a wrap in steady traffic does get a rate, keeping track of the recent rate and of the count before a fall, remembering a fall between runs and finding one in an older file, sharing bytes and gaps among steps, that unshaved codes are exact, writing blocks and reading them back, compaction, adding ranges up into a chart's rows, and surviving kills, power cuts and runs at the same time. test/years.py compares five years of made-up traffic with what the built program reports.
