@@ -1,6 +1,7 @@
 # Notes
 
 ## Open questions
+- **Should an uptime that runs on vouch for a wrap?** It used to, and a counter that was cleared while its agent ran on then showed as a burst, against rule 4. A real wrap in a surge gives the very same readings, so both now leave a gap. That has a price on 32-bit links with uptimes. The one in test/years.py loses the rate of 0.9% of its steps and about 2% of its bytes, and most of its sudden surges to nearly full speed. If some pollers' uptimes always restart with the counter, an option on the link could trust those. False peaks that are already stored stay as they are.
 - **Should a first reading of 0 be trusted?** A link that begins at 0, or starts afresh at 0 after 10,000 silent steps, hasn't fallen, as the ticket says. But if that 0 was a poll with no answer, the counter's whole value is then measured as a burst, provided that the link could have carried it. That's the one exception to rule 7. Closing it would cost each link that really begins at 0 its first traffic.
 - **Can a device give a false count that isn't 0 as it restarts?** Rule 8 takes such counts to be true. If a counter read 30000000000, then 5, and then 30006000000 with a restarted uptime, the rise from 5 would count, as the ticket says.
 - **What counts if a link is changed from 64 to 32 bits while it reads 0?** If its value before the fall doesn't fit in 32 bits, any new value is less, even if the counter only ran on. So it counts no bytes, as at any change of width, where the ticket's rule would count them all.
@@ -18,7 +19,7 @@
 ## Other rules
 - A step is a gap, with no rate, if any part of it lies between two readings that are more than a step and a half apart, or that show a reset, an unclear fall or a rise faster than the link, or that left the counter time to wrap unseen.
 - A true rate is the average over one step. The bytes between two readings are spread evenly over the time between them.
-- With no uptime, a fall counts as a wrap only if that gives a rate at most a quarter above one that the link has just been seen to carry. Any other fall leaves a gap.
+- Even if the uptime runs on, a fall counts as a wrap only if that gives a rate at most a quarter above one that the link has just been seen to carry. Any other fall leaves a gap, in which the new count is unplaced if the link could have carried it.
 - When a counter falls to exactly 0, whatever its width or the uptimes, every interval is a gap, up to and including the one in which it leaves 0, in this run of `record` or a later one. The fall counts no bytes, and is never a wrap. Leaving for the old value or more counts none either. Leaving for less counts the new value as unplaced, if the link could have carried it in that interval.
 - `record` reports such a fall as one reset, a return to the old value or more as one rebound, and nothing else for that stretch, not even a late reading or a change of width.
 - A file from the first version may have a link at 0, with no record of its fall. It's taken to have fallen if the file holds any of its bytes since it last started afresh. Leaving 0 is then a rebound, whatever the value.
@@ -27,7 +28,7 @@
 - A chart's rates and a block's peak are those of the measured steps. A total also has the bytes that certainly passed during gaps, which `blocks` lists as unplaced. A gap that crosses blocks shares them by time.
 - A link may seem a sixteenth and one second faster than its speed before a rise counts as impossible.
 - A counter that falls to more than 0, and then leaps back to its old value or above, is taken to have given one false reading, unless the uptime shows a restart since the reading before the fall. The leap is a gap, and its bytes aren't counted.
-- With no uptime, a reset can't be seen if the counter has already passed its old value by the next reading.
+- Unless the uptime shows it, a reset can't be seen if the counter has already passed its old value by the next reading.
 - After 10,000 steps with no reading, a link starts afresh, and the bytes in between aren't counted. Changing a link's counter width counts as a reset.
 - A step only appears once a reading has reached its end.
 - A reading is refused if it's more than ten minutes in the future, or if its line has no newline.

@@ -37,7 +37,7 @@ That counter wraps at 08:10, which is measured, and is reset at 08:15, which lea
 | `verify FILE [--drop-damaged]` | Finds damaged pages, or gives them up. |
 | `status FILE` | Shows the space in use, the links and the pins. |
 
-A time is seconds since 1970 or RFC 3339, and an option also takes a date. Days are in UTC, and `--to` isn't included. `UPTIME` is the seconds since the counter or the agent that reports it last restarted, whether the device did or not. Give it if you can, above all for a 32-bit counter: without it, a wrap during a surge can't be told from a reset, and leaves a gap.
+A time is seconds since 1970 or RFC 3339, and an option also takes a date. Days are in UTC, and `--to` isn't included. `UPTIME` is the seconds since the counter or the agent that reports it last restarted, whether the device did or not. Give it if you can: a restart that it shows is never taken for a wrap or a rise. One that runs on settles nothing, since a counter can be cleared while its agent keeps running.
 
 A poller may write 0 when a device doesn't answer. A counter that falls to 0 leaves a gap until it has left 0 again. If the uptime restarts and the counter hasn't fallen, that's a gap too, in which only the counter's rise is counted.
 
@@ -48,7 +48,8 @@ The exit code is 1 if some lines were bad and the rest were recorded, 2 for a re
 ## Limits
 
 - A port that was reset to 0 and stays idle shows as not measured.
-- With no uptime, a 32-bit counter's reset can pass for a wrap, at up to a quarter above the rate just before it.
+- With no uptime, or one that runs on, a 32-bit counter's reset can pass for a wrap, at up to a quarter above the rate just before it.
+- A wrap in a sharper surge than that can't be told from a reset, whatever the uptime. It leaves a gap, so a 32-bit counter can miss a day's real peak. Use a 64-bit counter where you can.
 - Where there are gaps, a total and a chart's `bytes_high` cover only the bytes that were counted, and the link may have carried more.
 - A link's first reading is trusted even if it's 0, and so is the first after 10,000 steps with none. If the device hadn't answered that poll, its next count can show as a burst.
 

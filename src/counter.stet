@@ -76,8 +76,8 @@ pub fn Counter.judge(self, before: Reading, after: Reading, pace: Pace) -> Inter
       and result.bytes == if rise <= @capacity(after.time - before.time) { rise } else { 0 }
   }
 
-  // With no uptime, a fall is never given a rate that's more than a quarter above the pace.
-  claim if after.uptime is none and after.count < before.count and result.event.is_measured {
+  // Whatever the uptime, a fall is never given a rate that's more than a quarter above the pace.
+  claim if after.count < before.count and result.event.is_measured {
     4 * result.bytes * pace.seconds <= 5 * pace.bytes * (after.time - before.time)
   }
 
@@ -105,7 +105,8 @@ pub fn Counter.judge(self, before: Reading, after: Reading, pace: Pace) -> Inter
     return Interval { event: :jump, bytes: 0 }
   }
 
-  if has_fallen and after.uptime is none and pace.is_burst(bytes, seconds) {
+  // An uptime that runs on doesn't make it a wrap: a counter can be cleared while its agent runs.
+  if has_fallen and pace.is_burst(bytes, seconds) {
     return Interval { event: :unclear_fall, bytes: since_reset }
   }
 

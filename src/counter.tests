@@ -30,6 +30,11 @@ test judged {
   100, 32, top - 1_000_000, 250_001, none     => (:unclear_fall, 250_001)
   100, 32, 2_000_000_000, 70, none            => (:unclear_fall, 70)
   100, 32, 2_000_000_000, 70, 20              => (:reset, 70)
-  100, 32, 2_000_000_000, 70, 5300            => (:wrap, 2_294_967_366)
   1000, 32, 500, 900, 5300                    => (:hidden_wraps, 400)
+
+  // An uptime that runs on doesn't rule out a reset.
+  100, 32, top - 1_000_000, 250_000, 5300     => (:wrap, 1_250_000)
+  100, 32, top - 1_000_000, 250_001, 5300     => (:unclear_fall, 250_001)
+  100, 32, 2_000_000_000, 70, 5300            => (:unclear_fall, 70)
+  1000, 32, 2_000_000_000, 70, 5300           => (:unclear_fall, 70)
 }

@@ -284,6 +284,17 @@ test "a fall to 0 isn't a wrap, even if the uptime runs on" with scenarios {
   })
 }
 
+test "a reset isn't a burst, even if the uptime runs on" with scenarios {
+  with_history(() => {
+    counts = ["3000000000 9000", "3003000000 9300", "1000000 9600"]
+    expect recorded("depot", "--speed 100M --counter 32", counts)
+      == (
+        "3 readings recorded, 1 unclear fall\n",
+        "1970-01-01T00:00:00Z,4000000,1000000,3000000,1970-01-01T00:00:00Z,1,exact",
+      )
+  })
+}
+
 test "a change of width while the counter reads 0 adds no traffic" with scenarios {
   with_history(() => {
     _ = recorded("core", "--speed 100M --counter 64", ["27000000000", "27003000000", "0"])

@@ -32,37 +32,55 @@ def rows(*arguments):
     return list(csv.DictReader(fade(*arguments).splitlines()))
 
 
-def poll(name, truth, doubtful):
+class GapRule:
+    """Says which steps NOTES.md leaves as gaps, for a link that keeps to its speed."""
+
+    def __init__(self, width):
+        self.modulus, self.pace, self.fall = 2**width, 0, None
+
+    def is_gap(self, before, after, shows_restart):
+        seen, has_fallen = (after - before) % self.modulus, after < before
+        is_reset = shows_restart or (has_fallen and 4 * seen > 5 * self.pace)
+        is_rebound = self.fall and after >= self.fall["count"] and 4 * seen > 5 * self.fall["pace"]
+        may_rebound = is_reset and not shows_restart
+        self.fall = {"count": before, "pace": self.pace} if may_rebound else None
+        if is_reset or is_rebound:
+            self.pace = 0
+            return True
+        self.pace = min(self.pace, seen) if has_fallen else seen
+        return False
+
+
+def poll(name, truth, gaps):
     """Yields a link's readings, and adds each step's bytes to `truth`, or None for a reset.
-    With no uptime, a wrap and the step after any fall may be gaps, so those go in `doubtful`."""
+    The steps that have to be gaps go in `gaps`. Every other reset leaves the uptime running."""
     speed, width, gives_uptime = LINKS[name]
-    rng = random.Random(name)
+    rng, rule = random.Random(name), GapRule(width)
     count, uptime = 2**width - 10**9, 10**6
     for step in range(DAYS * DAY + 1):
         yield f"{START + step * STEP} {name} {count} {uptime if gives_uptime else ''}\n"
         is_school_time = (step // DAY + 4) % 7 < 5 and 96 <= step % DAY < 192
         load = (0.3 if is_school_time else 0.01) * rng.uniform(0.8, 1.2)
         amount = int((0.95 if rng.random() < 0.001 else load) * speed * STEP / 8)
-        if step % 5003 == 5002:
-            count, uptime = amount // 10, STEP // 10
-            truth.append(None)
-            if not gives_uptime:
-                doubtful.add(step + 1)
-        else:
-            if count + amount >= 2**width and not gives_uptime:
-                doubtful.update([step, step + 1])
-            count, uptime = (count + amount) % 2**width, uptime + STEP
-            truth.append(amount)
+        before, is_reset = count, step % 5003 == 5002
+        restarts = is_reset and step % 2 == 0
+        count = amount // 10 if is_reset else (count + amount) % 2**width
+        uptime = STEP // 10 if restarts else uptime + STEP
+        truth.append(None if is_reset else amount)
+        if rule.is_gap(before, count, restarts and gives_uptime):
+            gaps.add(step)
 
 
-def check(name, truth, doubtful):
+def check(name, truth, gaps):
     steps = rows("chart", "h", name, "--every", "5m", "--csv")
     assert len(steps) == DAYS * DAY
     for step, (row, amount) in enumerate(zip(steps, truth)):
-        if row["measured_steps"] == "0":
-            assert amount is None or step in doubtful, (name, row)
+        assert (row["measured_steps"] == "0") == (step in gaps), (name, row)
+        if step in gaps:
+            assert row["mean_high"] == row["peak_high"] == "", (name, row)
         elif amount is None:
-            assert name == "depot" and int(row["bytes_low"]) <= 1.25 * truth[step - 1], (name, row)
+            assert LINKS[name][1] == 32, (name, row)
+            assert int(row["bytes_low"]) <= 1.25 * truth[step - 1], (name, row)
         else:
             assert int(row["bytes_low"]) <= amount <= int(row["bytes_high"]), (name, row)
             assert int(row["mean_low"]) * STEP <= 8 * amount <= int(row["mean_high"]) * STEP
