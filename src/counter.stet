@@ -37,6 +37,11 @@ fn Counter.modulus(self) -> i128 {
 
 pub fn Counter.can_show(self, count: u64) -> Bool { count < @modulus() }
 
+// Whether a counter that isn't reset goes from one count to the other as so many bytes pass.
+pub spec fn Counter.runs_on(self, from: u64, carried: u64, to: u64) -> Bool {
+  to == if @width == 32 { (from + carried) % (1 << 32) } else { (from + carried) % (1 << 64) }
+}
+
 // The most bytes that can pass between two readings. Times are whole seconds, and devices update
 // their counters lazily, so this allows a second and a sixteenth more.
 pub fn Counter.capacity(self, seconds: Time) -> i128 {
@@ -122,25 +127,4 @@ pub fn Counter.judge_from_zero(self, earlier: u64, count: u64, seconds: Time) ->
   // A counter that has been changed for a narrower one may be lower for that reason alone.
   has_started_over = @can_show(earlier) and count <= @capacity(seconds)
   Interval { event: :down, bytes: if has_started_over { count } else { 0 } }
-}
-
-// However often the counter wrapped, what's measured is just what the link carried.
-pub proof fn measures_the_truth(
-  counter: Counter,
-  before: Reading,
-  after: Reading,
-  pace: Pace,
-  carried: u64,
-) {
-  require before.time < after.time, counter.can_show(before.count), counter.can_show(after.count)
-  require 8 * carried <= counter.speed * (after.time - before.time)
-  require after.count
-    == if counter.width == 32 {
-      (before.count + carried) % (1 << 32)
-    } else {
-      (before.count + carried) % (1 << 64)
-    }
-
-  spec interval = counter.judge(before, after, pace)
-  claim if interval.event.is_measured { interval.bytes == carried }
 }

@@ -23,7 +23,8 @@ pub data Meter {
 }
 
 pub fn Meter.new(first: Reading, width: Width, step: StepSeconds) -> Meter {
-  claim not result.is_down()
+  claim not result.is_down() and result.pace.bytes == 0 and result.pace.seconds == 1
+  claim result.open_bytes == 0 and result.is_open_measured == (first.time % step == 0)
 
   Meter { last: first, width, is_open_measured: first.time % step == 0 }
 }
@@ -32,34 +33,109 @@ pub fn Meter.new(first: Reading, width: Width, step: StepSeconds) -> Meter {
 // port that was reset and is idle, and the readings can't say which.
 fn Meter.is_down(self) -> Bool { @last.count == 0 and @before_fall is not none }
 
-// Takes the next reading, and passes each step that it completes to `finish`.
+// The last count, or while the counter is down, the one before its fall.
+spec fn Meter.trusted_count(self) -> u64 {
+  if @last.count == 0 and @before_fall is some(fall) { fall.reading.count } else { @last.count }
+}
+
+// Takes the next reading, and replaces `finished` with the steps that it completes.
 pub fn Meter.advance(
   edit self,
   reading: Reading,
   counter: Counter,
   step: StepSeconds,
-  finish: fn(Step),
-) -> Event {
+  edit finished: List<Step>,
+) -> Interval {
   require @last.time < reading.time
-  claim @last == reading
+  claim @last == reading and @width == counter.width
 
-  // Unless the meter starts afresh, a fall to 0 is remembered for as long as the counter reads 0.
-  spec is_afresh = reading.time - old @last.time > 10_000 * step
-  claim @is_down()
-    == (not is_afresh and reading.count == 0 and (old @last.count > 0 or (old self).is_down()))
+  spec before = old self
+  spec span = reading.time - before.last.time
+  spec is_afresh = span > 10_000 * step
+  spec fell = reading.count < before.last.count
+  spec shows_restart = reading.uptime is some(uptime)
+    and (uptime <= span or before.last.uptime is some(earlier) and uptime < earlier)
+
+  // The steps get just the bytes and the gaps that the result gives.
+  claim if is_afresh {
+    result.event is :late
+      and result.bytes == 0
+      and finished.is_empty()
+      and self == Meter(reading, counter.width, step)
+  } else {
+    shares(before, self, finished, result.bytes, span, result.event.is_measured, step)
+  }
+
+  // A restart that the uptime shows is never given a rate, and nor is a missed poll.
+  claim if shows_restart or 2 * span > 3 * step { not result.event.is_measured }
+
+  // Whatever the uptime, a fall that's given a rate, or more bytes than the new count, is at most a
+  // quarter above the pace.
+  claim if fell and result.event.is_measured or result.bytes > reading.count {
+    4 * result.bytes * before.pace.seconds <= 5 * before.pace.bytes * span
+  }
+
+  // The pace is the rate that was just measured, or 0 after a gap. But a fall never raises it.
+  claim if not result.event.is_measured {
+    @pace.bytes == 0 and @pace.seconds == 1
+  } else if fell and result.bytes * before.pace.seconds >= before.pace.bytes * span {
+    @pace == before.pace
+  } else {
+    @pace.bytes == result.bytes and @pace.seconds == span
+  }
+
+  // If the counter ran on and the link kept to its speed, a rate is of just the bytes it carried.
+  claim every carried: u64 {
+    if result.event.is_measured
+        and counter.runs_on(before.last.count, carried, reading.count)
+        and 8 * carried <= counter.speed * span {
+      result.bytes == carried
+    }
+  }
+
+  // No more is counted than the link carried, if the counter ran on from the last count that's
+  // trusted, or was reset and the uptime shows it.
+  claim every carried: u64 {
+    if counter.runs_on(before.trusted_count(), carried, reading.count)
+        or shows_restart and reading.count <= carried {
+      result.bytes <= carried
+    }
+  }
+
+  // Ordinary traffic does get a rate: a rise, or a wrap within the margin, that's polled on time.
+  claim every carried: u64 {
+    if before.before_fall is none
+        and before.width == counter.width
+        and 2 * span <= 3 * step
+        and not shows_restart
+        and counter.runs_on(before.last.count, carried, reading.count)
+        and 8 * carried <= counter.speed * span
+        and counter.speed * (span + 1 + span / 16) < 8 << counter.width
+        and (not fell
+          or reading.count > 0
+            and 4 * carried * before.pace.seconds <= 5 * before.pace.bytes * span) {
+      result.event.is_measured
+    }
+  }
+
+  // Unless the meter starts afresh, a fall to 0 is remembered for as long as the counter reads 0,
+  // and so is the count before it.
+  claim @is_down() == (not is_afresh and reading.count == 0 and (fell or before.is_down()))
+  claim @trusted_count() == if @is_down() { before.trusted_count() } else { reading.count }
 
   // No rate ever comes from such a 0, whether it's the first of the two readings or the second.
-  claim if (old self).is_down() or @is_down() { not result.is_measured }
+  claim if before.is_down() or @is_down() { not result.event.is_measured }
 
+  finished.clear()
   seconds = reading.time - @last.time
   if seconds > max_silent_steps * step {
     self = Meter(reading, counter.width, step)
-    return :late
+    return Interval { event: :late, bytes: 0 }
   }
 
   var interval = @judge(reading, counter)
   if interval.event.is_measured and 2 * seconds > 3 * step { interval.event = :late }
-  @spread(interval, seconds, step, finish)
+  @spread(interval, seconds, step, edit finished)
   has_fallen = reading.count < @last.count and interval.event is :reset | :unclear_fall
   stays_down = @is_down() and reading.count == 0
   if not stays_down {
@@ -76,7 +152,49 @@ pub fn Meter.advance(
     :reset | :unclear_fall | :jump | :rebound | :down | :hidden_wraps | :late => Pace {}
   }
 
-  interval.event
+  interval
+}
+
+// A reset never appears as a burst, whatever the uptimes and whatever came before. It counts no
+// more than the link `carried`, or else at most a quarter above a rate that was measured just
+// before it.
+pub fn reset_is_no_burst(
+  start: Meter,
+  before: Reading,
+  after: Reading,
+  counter: Counter,
+  step: StepSeconds,
+  carried: u64,
+) -> ProofOnly<Bool> {
+  require start.last.time < before.time < after.time, after.count <= carried
+  require start.pace.seconds > 0  // `Meter.new` and `advance` claim to keep it so.
+  claim result
+
+  earlier_seconds = before.time - start.last.time
+  var meter = copy start, steps = List<Step>()
+  earlier = meter.advance(before, counter, step, edit steps)
+  spec pace = meter.pace
+  reset = meter.advance(after, counter, step, edit steps)
+  proof margin_carries_over(
+    reset.bytes,
+    after.time - before.time,
+    pace,
+    earlier.bytes,
+    earlier_seconds,
+  )
+  proof_only(
+    reset.bytes <= carried
+      or earlier.event.is_measured
+        and 4 * reset.bytes * earlier_seconds <= 5 * earlier.bytes * (after.time - before.time)
+  )
+}
+
+proof fn margin_carries_over(bytes: u64, span: Time, pace: Pace, more: u64, more_span: Time) {
+  claim if pace.seconds > 0
+      and 4 * bytes * pace.seconds <= 5 * pace.bytes * span
+      and pace.bytes * more_span <= more * pace.seconds {
+    4 * bytes * more_span <= 5 * more * span
+  }
 }
 
 // Adds what two readings of one counter can't show.
@@ -99,32 +217,86 @@ fn Meter.judge(self, reading: Reading, counter: Counter) -> Interval {
   if is_rebound { Interval { event: :rebound, bytes: 0 } } else { interval }
 }
 
-// No uptime makes an interval count more than the link carried since the last count that's trusted.
-// The counter may have run on from there, or been reset if the uptime shows a restart.
-pub proof fn never_counts_too_much(meter: Meter, reading: Reading, counter: Counter, carried: u64) {
-  spec trusted = if meter.is_down() and meter.before_fall is some(earlier) {
-    earlier.reading
-  } else {
-    meter.last
+// How many of the bytes of `span` seconds had passed after `elapsed`, if they were spread evenly.
+spec fn passed(bytes: Int, span: Int, elapsed: Int) -> Int {
+  if elapsed <= 0 or span <= 0 { 0 } else { bytes * elapsed / span }
+}
+
+// Whether a step that ends in an interval has its share of that, on top of what it already had.
+spec fn has_share(
+  done: Step,
+  before: Meter,
+  bytes: Int,
+  span: Int,
+  is_measured: Bool,
+  step: StepSeconds,
+) -> Bool {
+  start = done.number * step - before.last.time
+  share = passed(bytes, span, start + step) - passed(bytes, span, start)
+  if start > 0 {
+    return done.bytes == share and done.is_measured == is_measured
   }
 
-  spec modulus = if counter.width == 32 { 1 << 32 } else { 1 << 64 }
-  spec ran_on = reading.count == (trusted.count + carried) % modulus
-  spec was_reset = reading.has_restarted_since(meter.last) and reading.count <= carried
+  done.bytes == before.open_bytes + share
+    and done.is_measured == (is_measured and before.is_open_measured)
+}
 
-  require meter.last.time < reading.time, counter.can_show(reading.count)
-  require meter.width != counter.width or counter.can_show(meter.last.count)
-  require ran_on or was_reset
-
-  claim meter.judge(reading, counter).bytes <= carried
+// Whether an interval was shared among steps by time. Each step that ends in it is finished, once
+// and in order, no byte is lost or added, and a gap makes a gap of every step that it touches.
+spec fn shares(
+  before: Meter,
+  after: Meter,
+  finished: [Step],
+  bytes: Int,
+  span: Int,
+  is_measured: Bool,
+  step: StepSeconds,
+) -> Bool {
+  first = before.last.time / step
+  end = before.last.time + span
+  is_open_clean = before.is_open_measured or finished.size > 0
+  finished.size == end / step - first
+    and finished.sum(done => done.bytes) + after.open_bytes == before.open_bytes + bytes
+    and after.is_open_measured == (end % step == 0 or is_measured and is_open_clean)
+    and every i, done in finished {
+      done.number == first + i and has_share(done, before, bytes, span, is_measured, step)
+    }
 }
 
 // Shares an interval's bytes among its steps by time. It rounds the running sum and not each share,
 // so that no byte is lost.
-fn Meter.spread(edit self, interval: Interval, seconds: Time, step: StepSeconds, finish: fn(Step)) {
+fn Meter.spread(
+  edit self,
+  interval: Interval,
+  seconds: Time,
+  step: StepSeconds,
+  edit finished: List<Step>,
+) {
+  proved require seconds > 0, finished.is_empty()
+  spec is_measured = interval.event.is_measured
+  claim shares(old self, self, finished, interval.bytes, seconds, is_measured, step)
+  claim self == Meter { ..old self, open_bytes: @open_bytes, is_open_measured: @is_open_measured }
+
   start = @last.time
   var elapsed = 0, given = i128(0)
   while elapsed < seconds {
+    invariant 0 <= elapsed <= seconds and given == passed(interval.bytes, seconds, elapsed)
+    invariant finished.size == (start + elapsed) / step - start / step
+    invariant finished.sum(done => done.bytes) + @open_bytes == old @open_bytes + given
+    invariant if elapsed == 0 {
+      self == old self
+    } else if (start + elapsed) % step == 0 {
+      @open_bytes == 0 and @is_open_measured
+    } else {
+      elapsed == seconds
+        and @is_open_measured == (is_measured and (old @is_open_measured or finished.size > 0))
+    }
+
+    invariant every i, done in finished {
+      done.number == start / step + i
+        and has_share(done, old self, interval.bytes, seconds, is_measured, step)
+    }
+
     number = (start + elapsed) / step
     step_end = (number + 1) * step - start
     elapsed = min(step_end, seconds)
@@ -134,7 +306,7 @@ fn Meter.spread(edit self, interval: Interval, seconds: Time, step: StepSeconds,
     if not interval.event.is_measured { @is_open_measured = false }
 
     if elapsed == step_end {
-      finish(Step { number, bytes: @open_bytes, is_measured: @is_open_measured })
+      finished.push(Step { number, bytes: @open_bytes, is_measured: @is_open_measured })
       @open_bytes = 0
       @is_open_measured = true
     }

@@ -1,10 +1,16 @@
+fn Meter.read(edit self, reading: Reading, counter: Counter) -> (Event, List<Step>) {
+  var steps = List<Step>()
+  event = @advance(reading, counter, 60, edit steps).event
+  (event, steps)
+}
+
 // Returns the minutes that these times and counts complete, and the bytes of the unfinished one.
 fn minutes(width: Width, readings: [(Int, Int)]) -> (List<Step>, Int) {
   var meter = Meter(Reading { time: readings[0].0, count: u64(readings[0].1) }, width, 60)
   var steps = List<Step>()
   for (time, count) in readings[1..] {
     reading = Reading { time, count: u64(count) }
-    _ = meter.advance(reading, Counter { speed: 300_000_000, width }, 60, step => steps.push(step))
+    steps.append(meter.read(reading, Counter { speed: 300_000_000, width }).1)
   }
 
   (steps, meter.open_bytes)
@@ -63,8 +69,8 @@ test "a false zero isn't followed by a burst" {
 test "a burst after a restart that the uptime confirms is measured" {
   counter = Counter { speed: 1_000_000, width: 32 }
   var meter = Meter(Reading { time: 0, count: 900, uptime: 5000 }, 32, 60)
-  expect meter.advance(Reading { time: 60, count: 5, uptime: 9 }, counter, 60, _ => {}) == :reset
-  expect meter.advance(Reading { time: 120, count: 999, uptime: 69 }, counter, 60, _ => {}) == :rise
+  expect meter.read(Reading { time: 60, count: 5, uptime: 9 }, counter).0 == :reset
+  expect meter.read(Reading { time: 120, count: 999, uptime: 69 }, counter).0 == :rise
 }
 
 // A minute on a link, and the poll that ends it. A poll that isn't answered reads 0.
@@ -87,14 +93,14 @@ test "unanswered polls are gaps, and never add a rate or a byte" (polls: List<Mi
 
     has_zero = meter.last.count == 0 or reading.count == 0
     has_risen = meter.last.count <= reading.count
-    _ = meter.advance(reading, counter, 60, step => {
+    for step in meter.read(reading, counter).1 {
       counted += step.bytes
       if has_zero {
         expect not step.is_measured
       } else if has_risen or step.is_measured {
         expect step == measured(minute, poll.bytes)
       }
-    })
+    }
 
     expect counted <= carried
   }
@@ -104,11 +110,8 @@ test "unanswered polls are gaps, and never add a rate or a byte" (polls: List<Mi
 fn intervals(width: Width, readings: [Reading]) -> List<(Event, Int)> {
   var meter = Meter(readings[0], width, 60), all = List<(Event, Int)>()
   for reading in readings[1..] {
-    var bytes = 0
-    event =
-      meter.advance(reading, Counter { speed: 125, width }, 60, step => { bytes += step.bytes })
-
-    all.push((event, bytes))
+    (event, steps) = meter.read(reading, Counter { speed: 125, width })
+    all.push((event, steps.sum(step => step.bytes)))
   }
 
   all

@@ -46,7 +46,8 @@ pub data Tally { recorded: Int = 0, skipped: Int = 0, events: List<Int> }
 pub type Recorder {
   history: History,
   link_by_name: Map<List<u8>, Size>,
-  tracks: List<Track?>,  // for each link that has had a reading in this run
+  tracks: List<Track?>,    // for each link that has had a reading in this run
+  steps: List<Step> = [],  // those that the latest reading completed
   now: Int = 0,
   pub readonly tally: Tally,
 }
@@ -81,9 +82,8 @@ pub fn Recorder.add_line(edit self, text: [u8]) {
     return
   }
 
-  event = track.meter.advance(reading, counter, grid.step, step => {
-    track.backlog.add(step, grid.block_steps)
-  })
+  event = track.meter.advance(reading, counter, grid.step, edit @steps).event
+  for step in @steps { track.backlog.add(step, grid.block_steps) }
 
   @tally.recorded += 1
   @tally.events[Int(event)] += 1
