@@ -45,6 +45,7 @@ pub type Scale {
 }
   claim @floor <= @peak and 1 <= @bias <= 1 << 44 and 1 <= @cell <= 1 << 58
   claim @end - @start < @cell << @exact_bits
+  claim @cell <= 1 << (fraction_bits + 1 - (@peak + @bias).bit_width())
   claim @start == logarithm(@floor + @bias) and @end == logarithm(@peak + @bias)
 
 pub fn Scale.new(floor: Amount, peak: Amount) -> Scale {
@@ -84,16 +85,41 @@ pub fn Scale.bounds(self, code: Int, shaved: Bits) -> Bounds? {
   }
 }
 
-// However many bits are shaved from an amount's code, its range still holds the amount.
+// However many bits are shaved from an amount's code, its range still holds the amount, and
+// lies between the floor and the peak.
 pub proof fn bounds_hold_the_amount(scale: Scale, amount: Amount, shaved: Bits) {
   require scale.floor <= amount <= scale.peak, shaved <= scale.exact_bits
 
   claim scale.bounds(scale.code(amount) >> shaved, shaved) is some(bounds)
-    and bounds.low <= amount <= bounds.high
+    and scale.floor <= bounds.low <= amount <= bounds.high <= scale.peak
 
   logarithm_rises(scale.floor + scale.bias, amount + scale.bias)
   logarithm_rises(amount + scale.bias, scale.peak + scale.bias)
   cells_nest(logarithm(amount + scale.bias) - scale.start, scale.cell, shaved)
+  top = scale.peak + scale.bias
+  logarithms_are_apart(top, top + 1, top + 1)
+}
+
+// A code that has lost nothing stands for just its own amount.
+pub proof fn whole_codes_are_exact(scale: Scale, amount: Amount) {
+  require scale.floor <= amount <= scale.peak
+
+  claim scale.bounds(scale.code(amount), 0) is some(bounds)
+    and bounds.low == amount
+    and bounds.high == amount
+
+  bounds_hold_the_amount(scale, amount, 0)
+  cells_nest(logarithm(amount + scale.bias) - scale.start, scale.cell, 0)
+  if scale.bounds(scale.code(amount), 0) is some(bounds) {
+    logarithms_are_apart(bounds.low + scale.bias, amount + scale.bias, scale.peak + scale.bias)
+    logarithms_are_apart(amount + scale.bias, bounds.high + scale.bias, scale.peak + scale.bias)
+  }
+}
+
+proof fn logarithms_are_apart(a: Positive, b: Positive, top: Positive) {
+  claim if a < b <= top {
+    logarithm(a) + (1 << (fraction_bits + 1 - top.bit_width())) <= logarithm(b)
+  } by bits
 }
 
 proof fn logarithm_rises(a: Positive, b: Positive) {
