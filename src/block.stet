@@ -7,10 +7,12 @@
 //   1 byte   how many bits each code still has, plus 128 if there are gaps
 //   1 plane  if there are gaps, a 1 for each step that wasn't measured
 //   planes   the codes
+part proofs/block
+
 import cursor
 import leb128
-import ./planes { plane_size }
-import ./scale { Amount, Bits, Bounds, Scale }
+import ./planes { are_planes_of, plane_size }
+import ./scale { Amount, Bits, Bounds, Scale, bounds_hold_the_amount, whole_codes_are_exact }
 
 const has_gaps_flag = u8(0x80)
 
@@ -33,20 +35,34 @@ pub fn Draft.new(number: Int, steps: StepCount) -> Draft {
   Draft { number, amounts: List.filled(steps, none) }
 }
 
-fn Draft.summary(self) -> Summary {
-  claim result.total == @unplaced + @amounts.sum(measured => measured else 0)
-  claim every measured in @amounts {
-    if measured is some(amount) { result.floor <= amount <= result.peak }
-  }
+// Whether this is the draft's exact total and peak.
+pub spec fn Summary.describes(self, draft: Draft) -> Bool {
+  @number == draft.number
+    and @unplaced == draft.unplaced
+    and @total == draft.unplaced + draft.amounts.sum(measured => measured else 0)
+    and (every measured in draft.amounts {
+      if measured is some(amount) { @floor <= amount <= @peak }
+    })
+    and if every measured in draft.amounts { measured is none } {
+      @floor == 0 and @peak == 0 and @peak_step == 0
+    } else {
+      0 <= @peak_step < draft.amounts.size and draft.amounts[@peak_step] == @peak
+    }
+}
 
-  claim if @amounts.any(measured => measured is not none) {
-    @amounts[result.peak_step] == result.peak
-  }
+fn Draft.summary(self) -> Summary {
+  claim result.describes(self)
 
   var total = @unplaced, floor: Amount? = none, peak: Amount = 0, peak_step = 0
   for step, measured in @amounts {
     invariant every done in @amounts[..step] {
       if done is some(seen) { floor is some(lowest) and lowest <= seen <= peak }
+    }
+
+    invariant if floor is none {
+      peak == 0 and peak_step == 0
+    } else {
+      0 <= peak_step < step and @amounts[peak_step] == peak
     }
 
     amount = measured else continue
@@ -65,15 +81,55 @@ pub type Block {
   gaps: List<u8>,  // empty if there are none
   codes: List<u8>,
 }
+  claim @summary.floor <= @summary.peak and @bits <= Scale(@summary.floor, @summary.peak).exact_bits
+  claim @summary.peak_step < @steps
+  claim @gaps.is_empty() or @gaps.size == plane_size(@steps)
+  claim @codes.size == @bits * plane_size(@steps)
+
+spec fn Draft.gap_flags(self) -> [Int] { @amounts.map(measured => Int(measured is none)) }
+
+// Each step's code, less its last `shaved` bits.
+spec fn Draft.codes(self, scale: Scale, shaved: Bits) -> [Int] {
+  @amounts.map(measured => scale.cell_of(measured else scale.floor) >> shaved)
+}
+
+// Whether the block stands for that traffic, with however many bits it has left.
+pub spec fn Block.holds(self, draft: Draft) -> Bool {
+  opaque
+
+  claim if result { @summary.describes(draft) and @steps == draft.amounts.size }
+
+  scale = @scale()
+  @summary.describes(draft)
+    and @steps == draft.amounts.size
+    and are_planes_of(@codes, draft.codes(scale, scale.exact_bits - @bits), @bits)
+    and if @gaps.is_empty() {
+      every measured in draft.amounts { measured is not none }
+    } else {
+      are_planes_of(@gaps, draft.gap_flags(), 1)
+    }
+}
+
+// Whether each measured step lies in its range, and just the gaps have none.
+pub spec fn ranges_hold(ranges: [Bounds?], amounts: [Amount?]) -> Bool {
+  ranges.size == amounts.size and every step, measured in amounts {
+    if measured is some(amount) {
+      ranges[step] is some(bounds) and bounds.low <= amount <= bounds.high
+    } else {
+      ranges[step] is none
+    }
+  }
+}
 
 // Returns a block that has lost nothing yet.
 pub fn Block.new(draft: Draft) -> Block {
-  claim result.summary == draft.summary()
+  claim result.holds(draft) and result.is_exact()
 
   summary = draft.summary()
   scale = Scale(summary.floor, summary.peak)
   codes = draft.amounts.map(measured => scale.code(measured else summary.floor))
   gaps = draft.amounts.map(measured => Int(measured is none))
+  prove codes == draft.codes(scale, 0) and gaps == draft.gap_flags()
   Block {
     summary,
     steps: draft.amounts.size,
@@ -91,12 +147,28 @@ fn Block.is_gap(self, step: Size) -> Bool {
   not @gaps.is_empty() and (@gaps[step / 8] >> (step % 8)) & 1 == 1
 }
 
-pub fn Block.measured_steps(self) -> Int { @steps - @gaps.sum(byte => byte.count_ones()) }
+pub fn Block.measured_steps(self) -> Int {
+  claim every draft: Draft {
+    if @holds(draft) {
+      result == draft.amounts.count(measured => measured is not none)
+    }
+  } by {
+    gaps_are_flagged(self, draft)
+  }
+
+  @steps - @gaps.sum(byte => byte.count_ones())
+}
 
 // Keeps only the first `bits` bits of each code.
 pub fn Block.shave_to(edit self, bits: Bits) {
   require bits <= @bits
   claim @summary == old @summary and @bits == bits
+  claim if bits == old @bits { self == old self }
+  claim every draft: Draft {
+    if (old self).holds(draft) { @holds(draft) }
+  } by {
+    shaving_keeps_the_draft(old self, self, draft)
+  }
 
   @codes.truncate(bits * plane_size(@steps))
   @bits = bits
@@ -104,9 +176,29 @@ pub fn Block.shave_to(edit self, bits: Bits) {
 
 // Returns the range of each step's amount, or none for a gap.
 pub fn Block.ranges(self) -> List<Bounds?> {
+  // Every true amount lies in its range, which is just that amount until the block is shaved.
+  claim every draft: Draft {
+    if @holds(draft) {
+      ranges_hold(result, draft.amounts) and every range in result {
+        if range is some(bounds) {
+          @summary.floor <= bounds.low
+            and bounds.high <= @summary.peak
+            and (bounds.low == bounds.high or not @is_exact())
+        }
+      }
+    }
+  } by {
+    gaps_are_flagged(self, draft)
+    codes_hold_the_amounts(self, draft)
+  }
+
   scale = @scale()
   shaved = scale.exact_bits - @bits
   codes = planes.unpack(@codes, @steps, @bits)
+  prove every draft: Draft {
+    if @holds(draft) { codes == draft.codes(scale, shaved) }
+  }
+
   List.filled_by(@steps, step => {
     if @is_gap(step) { return none }
     if step == @summary.peak_step { return Bounds { low: @summary.peak, high: @summary.peak } }
@@ -117,6 +209,9 @@ pub fn Block.ranges(self) -> List<Bounds?> {
 // Undoes `Block.new`, so that more steps can be added.
 pub fn Block.reopen(self) -> Draft {
   require @is_exact()
+  claim every draft: Draft {
+    if @holds(draft) { result == draft }
+  }
 
   amounts: List<Amount?> = @ranges().map(range => range.map(bounds => Amount(bounds.low)))
   Draft { number: @summary.number, amounts, unplaced: @summary.unplaced }

@@ -50,12 +50,15 @@ pub type Scale {
 
 pub fn Scale.new(floor: Amount, peak: Amount) -> Scale {
   require floor <= peak
+  claim never panics
+  claim result.floor == floor and result.peak == peak
 
   // As in mu-law audio, the bias makes the axis linear below 1/256 of the peak. Without it, one
   // idle step would spend most of the codes on rates that are too small to see.
   bias = 1 + peak / 256
   start = logarithm(floor + bias)
   end = logarithm(peak + bias)
+  proof logarithm_rises(floor + bias, peak + bias)
 
   // Neighboring amounts are closest on the axis at the peak, and no cell may be wider than that.
   closest_shift = fraction_bits + 1 - (peak + bias).bit_width()
@@ -63,9 +66,14 @@ pub fn Scale.new(floor: Amount, peak: Amount) -> Scale {
   Scale { floor, peak, exact_bits, bias, start, end, cell: ((end - start) >> exact_bits) + 1 }
 }
 
+pub spec fn Scale.cell_of(self, amount: Amount) -> Int {
+  (logarithm(amount + @bias) - @start) / @cell
+}
+
 pub fn Scale.code(self, amount: Amount) -> Int {
   require @floor <= amount <= @peak
   claim 0 <= result < 1 << @exact_bits
+  claim result == @cell_of(amount)
 
   proof logarithm_rises(@floor + @bias, amount + @bias)
   (logarithm(amount + @bias) - @start) / @cell
