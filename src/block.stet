@@ -19,13 +19,15 @@ const has_gaps_flag = u8(0x80)
 // A day of minutes. The total of that many of the largest Amount fits in an Int.
 pub type StepCount = Int where 1 <= it <= 1440
 
+type Natural = Int where it >= 0
+
 pub data Summary {
-  number: Int,    // blocks are counted from 1970
-  total: Int,     // every byte that was counted
-  unplaced: Int,  // the part of the total that's in gaps
+  number: Natural,    // blocks are counted from 1970
+  total: Natural,     // every byte that was counted
+  unplaced: Natural,  // the part of the total that's in gaps
   floor: Amount,
   peak: Amount,
-  peak_step: Int,  // the first step that reached the peak
+  peak_step: Natural,  // the first step that reached the peak
 }
 
 // A block that's being filled. A step that's none is a gap: its rate isn't known.
@@ -226,19 +228,56 @@ pub fn Block.smallest_size(self) -> Int { @summary.numbers().sum(varint_size) + 
 
 pub fn Block.size(self) -> Int { @smallest_size() + @codes.size }
 
+spec fn Summary.encoding(self) -> [u8] {
+  leb128.encoding(@number)
+    + leb128.encoding(@total)
+    + leb128.encoding(@unplaced)
+    + leb128.encoding(@floor)
+    + leb128.encoding(@peak)
+    + leb128.encoding(@peak_step)
+}
+
+fn Block.flags(self) -> u8 {
+  u8(@bits) | if @gaps.is_empty() { 0 } else { has_gaps_flag }
+}
+
+pub spec fn encoding(block: Block) -> [u8] {
+  opaque
+
+  claim result.size > 0
+
+  block.summary.encoding() + [block.flags()] + block.gaps + block.codes
+}
+
 pub fn Block.write(self, edit output: List<u8>) {
+  claim output == old output + encoding(self)
+
   for number in @summary.numbers() { leb128.put(edit output, u64(number)) }
-  output.push(u8(@bits) | if @gaps.is_empty() { 0 } else { has_gaps_flag })
+  output.push(@flags())
   output.extend(@gaps)
   output.extend(@codes)
 }
 
 type Malformed {}
 
-fn read_number(edit input: cursor.Cursor) -> Int { Int.of(input.varint()) else fail Malformed {} }
+fn read_number(edit input: cursor.Cursor) -> Natural {
+  claim every number: Natural {
+    if (old input.rest).starts_with(leb128.encoding(number)) {
+      succeeds and result == number and old input.rest == leb128.encoding(number) + input.rest
+    }
+  }
 
-fn read_block(edit input: cursor.Cursor, steps: StepCount) -> Block {
-  summary = Summary {
+  Natural.of(input.varint()) else fail Malformed {}
+}
+
+fn read_summary(edit input: cursor.Cursor) -> Summary {
+  claim every summary: Summary {
+    if (old input.rest).starts_with(summary.encoding()) {
+      succeeds and result == summary and old input.rest == summary.encoding() + input.rest
+    }
+  }
+
+  Summary {
     number: read_number(edit input),
     total: read_number(edit input),
     unplaced: read_number(edit input),
@@ -246,7 +285,16 @@ fn read_block(edit input: cursor.Cursor, steps: StepCount) -> Block {
     peak: Amount.of(read_number(edit input)) else fail Malformed {},
     peak_step: read_number(edit input),
   }
+}
 
+fn read_block(edit input: cursor.Cursor, steps: StepCount) -> Block {
+  claim every block: Block {
+    if block.steps == steps and (old input.rest).starts_with(encoding(block)) {
+      succeeds and result == block and old input.rest == encoding(block) + input.rest
+    }
+  }
+
+  summary = read_summary(edit input)
   flags = input.u8()
   bits = Int(flags & ~has_gaps_flag)
   if summary.floor > summary.peak or summary.peak_step >= steps { fail Malformed {} }
@@ -258,8 +306,21 @@ fn read_block(edit input: cursor.Cursor, steps: StepCount) -> Block {
 
 // Reads blocks that were written end to end.
 pub fn read_blocks(bytes: [u8], steps: StepCount) -> List<Block>? {
+  // Whatever blocks were written read back just as they were.
+  claim every written: List<Block> {
+    if bytes == written.flat_map(encoding) and written.all(block => block.steps == steps) {
+      result == written
+    }
+  }
+
   var input = cursor.new(bytes), blocks = List<Block>()
   while not input.is_at_end() {
+    invariant every written: List<Block> {
+      if bytes == written.flat_map(encoding) and written.all(block => block.steps == steps) {
+        blocks.is_prefix_of(written) and input.rest == written[blocks.size..].flat_map(encoding)
+      }
+    }
+
     blocks.push(read_block(edit input, steps) catch _ { return none })
   }
 

@@ -4,7 +4,7 @@
 // becomes free itself at the next commit. Some pages are kept spare, so that this works in a full
 // file too.
 import crc
-import ./block { Block, StepCount }
+import ./block { Block, StepCount, encoding }
 import ./fixed_file { Damage, FileSize, FixedFile }
 import ./planes
 import ./scale
@@ -13,7 +13,21 @@ import ./scale
 pub data Leaf { first_block: Int, page: u32, size: u32, checksum: u32 }
 
 // What's to be written to one page.
-pub data Packed { first_block: Int, bytes: List<u8> }
+pub type Packed {
+  first_block: Int,
+  pub readonly bytes: List<u8> = [],
+  pub readonly blocks: ProofOnly<List<Block>> = proof_only([]),
+}
+  claim @bytes == @blocks.flat_map(encoding)
+
+fn Packed.add(edit self, block: Block) {
+  claim @blocks == old @blocks + [block] and @first_block == old @first_block
+
+  block.write(edit @bytes)
+  @blocks = proof_only(@blocks + [block])
+}
+
+pub spec fn blocks_in(packed: [Packed]) -> [Block] { packed.flat_map(page => page.blocks) }
 
 pub data Layout { steps: StepCount, page_size: Size, page_count: Size }
 
@@ -29,14 +43,22 @@ pub fn Layout.usable_pages(self) -> Int { @page_count - @spare_pages() }
 
 // Fills as few pages as it can, keeping the blocks in order.
 pub fn Layout.pack(self, blocks: [Block]) -> List<Packed> {
+  claim blocks_in(result) == blocks
+  claim every page in result {
+    page.blocks.size > 0 and page.first_block == page.blocks[0].summary.number
+  }
+
   var packed = List<Packed>()
-  for block in blocks {
-    fits = packed.last() is some(page) and page.bytes.size + block.size() <= @page_size
-    if not fits {
-      packed.push(Packed { first_block: block.summary.number, bytes: [] })
+  for at, block in blocks {
+    invariant blocks_in(packed) == blocks[..at]
+    invariant every page in packed {
+      page.blocks.size > 0 and page.first_block == page.blocks[0].summary.number
     }
 
-    block.write(edit packed[packed.size - 1].bytes)
+    fits = packed.last() is some(page) and page.bytes.size + block.size() <= @page_size
+    if not fits { packed.push(Packed { first_block: block.summary.number }) }
+
+    packed[packed.size - 1].add(block)
   }
 
   packed
