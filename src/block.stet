@@ -37,11 +37,13 @@ pub fn Draft.new(number: Int, steps: StepCount) -> Draft {
   Draft { number, amounts: List.filled(steps, none) }
 }
 
+pub spec fn sum_of(amounts: [Amount?]) -> Int { amounts.sum(measured => measured else 0) }
+
 // Whether this is the draft's exact total and peak.
 pub spec fn Summary.describes(self, draft: Draft) -> Bool {
   @number == draft.number
     and @unplaced == draft.unplaced
-    and @total == draft.unplaced + draft.amounts.sum(measured => measured else 0)
+    and @total == draft.unplaced + sum_of(draft.amounts)
     and (every measured in draft.amounts {
       if measured is some(amount) { @floor <= amount <= @peak }
     })

@@ -1,6 +1,7 @@
 // Gathers readings into blocks, and adds those to a history.
-import ./block { Block, Draft, StepCount }
-import ./counter { Event, Reading }
+import ./block { Block, Draft, StepCount, sum_of }
+import ./catalog { Grid }
+import ./counter { Counter, Event, Interval, Reading }
 import ./history { History }
 import ./input { BadLine }
 import ./meter { Baseline, Meter, Step }
@@ -12,7 +13,46 @@ const max_clock_lead = 600
 // The steps that the history doesn't have yet.
 type Backlog { finished: List<Block> = [], finished_size: Int = 0, draft: Draft? = none }
 
+spec fn Backlog.total(self) -> Int {
+  @finished.sum(block => block.summary.total)
+    + if @draft is some(draft) { draft.unplaced + sum_of(draft.amounts) } else { 0 }
+}
+
+// Whether the draft has no amount yet for this step or a later one.
+spec fn Backlog.is_blank_from(self, step: Int, steps: StepCount) -> Bool {
+  draft = @draft else return true
+  every at, measured in draft.amounts { draft.number * steps + at < step or measured is none }
+}
+
 fn Backlog.add(edit self, step: Step, steps: StepCount) {
+  proved require step.number >= 0
+
+  // The step goes in its own place in its own block, and the other places stay as they were.
+  spec had = if old @draft is some(open) and open.number == step.number / steps {
+    open
+  } else {
+    Draft(step.number / steps, steps)
+  }
+
+  claim @draft is some(now)
+    and now.number == had.number
+    and if step.is_measured {
+      now.amounts == had.amounts.with_item_at(step.number % steps, step.bytes)
+        and now.unplaced == had.unplaced
+    } else {
+      now.amounts == had.amounts and now.unplaced == had.unplaced + step.bytes
+    }
+
+  claim if old @draft is some(open) and open.number != had.number {
+    @finished.last() is some(coded) and coded.holds(open) and @finished == old @finished + [coded]
+  } else {
+    @finished == old @finished
+  }
+
+  claim if (old self).is_blank_from(step.number, steps) {
+    @is_blank_from(step.number + 1, steps) and @total() == (old self).total() + step.bytes
+  }
+
   number = step.number / steps
   if @draft?.number != number {
     if replace(edit @draft, Draft(number, steps)) is some(earlier) {
@@ -32,6 +72,14 @@ fn Backlog.add(edit self, step: Step, steps: StepCount) {
 
 // The draft is among the blocks returned, and it also stays, to be filled further.
 fn Backlog.drain(edit self) -> List<Block> {
+  claim result.sum(block => block.summary.total) == (old self).total()
+  claim @draft == old @draft and @finished.is_empty()
+  claim if @draft is some(open) {
+    result.last() is some(coded) and coded.holds(open) and result == old @finished + [coded]
+  } else {
+    result == old @finished
+  }
+
   var blocks = replace(edit @finished, [])
   @finished_size = 0
   if @draft is some(draft) { blocks.push(Block(draft)) }
@@ -39,6 +87,42 @@ fn Backlog.drain(edit self) -> List<Block> {
 }
 
 type Track { meter: Meter, backlog: Backlog }
+
+// Whether the backlog has none of the steps that the meter has yet to finish.
+spec fn Track.is_in_step(self, grid: Grid) -> Bool {
+  @backlog.is_blank_from(@meter.last.time / grid.step, grid.block_steps)
+}
+
+// `steps` is scratch space.
+fn Track.advance(
+  edit self,
+  reading: Reading,
+  counter: Counter,
+  grid: Grid,
+  edit steps: List<Step>,
+) -> Interval {
+  // Each byte that's counted ends up in one block's total, or waits in the unfinished step.
+  // Starting afresh gives up that step.
+  spec is_afresh = reading.time - old @meter.last.time > 10_000 * grid.step
+  claim if (old self).is_in_step(grid) {
+    @is_in_step(grid)
+      and @backlog.total() + @meter.open_bytes
+        == (old @backlog).total() + if is_afresh { 0 } else { old @meter.open_bytes + result.bytes }
+  }
+
+  spec first = @meter.last.time / grid.step
+  interval = @meter.advance(reading, counter, grid.step, edit steps)
+  for at, step in steps {
+    invariant if (old self).is_in_step(grid) {
+      @backlog.is_blank_from(first + at, grid.block_steps)
+        and @backlog.total() == (old @backlog).total() + steps[..at].sum(done => done.bytes)
+    }
+
+    @backlog.add(step, grid.block_steps)
+  }
+
+  interval
+}
 
 // `events` has a count for each Event.
 pub data Tally { recorded: Int = 0, skipped: Int = 0, events: List<Int> }
@@ -82,9 +166,7 @@ pub fn Recorder.add_line(edit self, text: [u8]) {
     return
   }
 
-  event = track.meter.advance(reading, counter, grid.step, edit @steps).event
-  for step in @steps { track.backlog.add(step, grid.block_steps) }
-
+  event = track.advance(reading, counter, grid, edit @steps).event
   @tally.recorded += 1
   @tally.events[Int(event)] += 1
   if 2 * track.backlog.finished_size >= @history.layout().page_size {
