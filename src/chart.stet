@@ -1,7 +1,9 @@
 // Works out what's still known about each row of a chart.
-import ./block { Block }
+part proofs/chart
+
+import ./block { Block, Draft, ranges_hold, sum_of }
 import ./catalog { Grid, Period, all_time }
-import ./scale { Bits, Bounds }
+import ./scale { Amount, Bits, Bounds }
 
 const default_row_count = 48
 
@@ -39,11 +41,47 @@ pub data Traffic {
   bits: Bits? = none,      // the fewest that any of its shaved blocks has left
 }
 
+spec fn count_of(amounts: [Amount?]) -> Int { amounts.count(measured => measured is not none) }
+
+spec fn peak_of(amounts: [Amount?]) -> Int {
+  claim result >= 0 and every measured in amounts { (measured else 0) <= result }
+  claim result == 0 or any measured in amounts { (measured else 0) == result }
+
+  if amounts.is_empty() { return 0 }
+  max(peak_of(amounts[..amounts.size - 1]), Int(amounts[amounts.size - 1] else 0))
+}
+
+// Whether the sum and the peak of these steps lie in their ranges.
+pub spec fn Traffic.holds(self, amounts: [Amount?]) -> Bool {
+  @measured_steps == count_of(amounts)
+    and @measured.low <= sum_of(amounts) <= @measured.high
+    and @peak.low <= peak_of(amounts) <= @peak.high
+}
+
 pub fn Traffic.total(self) -> Range { @measured.plus(@unplaced) }
 
 // Rates are of the measured steps, so there has to be one.
-pub fn Traffic.mean_rate(self, step: Int) -> Range { @measured.rate(@measured_steps * step) }
-pub fn Traffic.peak_rate(self, step: Int) -> Range { @peak.rate(step) }
+pub fn Traffic.mean_rate(self, step: Int) -> Range {
+  claim every amounts: List<Amount?> {
+    if @holds(amounts) {
+      result.low * (count_of(amounts) * step)
+        <= 8 * sum_of(amounts)
+        <= result.high * (count_of(amounts) * step)
+    }
+  }
+
+  @measured.rate(@measured_steps * step)
+}
+
+pub fn Traffic.peak_rate(self, step: Int) -> Range {
+  claim every amounts: List<Amount?> {
+    if @holds(amounts) {
+      result.low * step <= 8 * peak_of(amounts) <= result.high * step
+    }
+  }
+
+  @peak.rate(step)
+}
 
 fn Traffic.add(edit self, other: Traffic) {
   @measured_steps += other.measured_steps
@@ -54,6 +92,16 @@ fn Traffic.add(edit self, other: Traffic) {
 }
 
 fn whole_block(block: Block) -> Traffic {
+  // However much was shaved, the total and the peak are exact.
+  claim every draft: Draft {
+    if block.holds(draft) {
+      result.holds(draft.amounts) and result.unplaced.low == draft.unplaced
+    }
+  }
+
+  claim result.measured.low == result.measured.high and result.peak.low == result.peak.high
+  claim result.unplaced.low == result.unplaced.high
+
   summary = block.summary
   Traffic {
     measured_steps: block.measured_steps(),
@@ -64,9 +112,26 @@ fn whole_block(block: Block) -> Traffic {
   }
 }
 
+// When steps' ranges are added up, the peak is no further above its low end than the sum is.
+spec fn Traffic.holds_by_steps(self, amounts: [Amount?]) -> Bool {
+  @holds(amounts) and peak_of(amounts) - @peak.low <= sum_of(amounts) - @measured.low
+}
+
 fn sum_of_steps(ranges: [Bounds?]) -> Traffic {
+  claim result.measured.low == ranges.sum(range => range?.low else 0)
+  claim result.measured.high == ranges.sum(range => range?.high else 0)
+  claim every amounts: List<Amount?> {
+    if ranges_hold(ranges, amounts) { result.holds_by_steps(amounts) }
+  }
+
   var traffic = Traffic {}
-  for range in ranges {
+  for at, range in ranges {
+    invariant traffic.measured.low == ranges[..at].sum(done => done?.low else 0)
+    invariant traffic.measured.high == ranges[..at].sum(done => done?.high else 0)
+    invariant every amounts: List<Amount?> {
+      if ranges_hold(ranges, amounts) { traffic.holds_by_steps(amounts[..at]) }
+    }
+
     bounds = range else continue
     step = Range { low: bounds.low, high: bounds.high }
     traffic.add(Traffic { measured_steps: 1, measured: step, peak: step })
@@ -77,15 +142,39 @@ fn sum_of_steps(ranges: [Bounds?]) -> Traffic {
 
 // A block whose codes have been read, for the rows that have only a part of it.
 type Decoded { whole: Traffic, ranges: List<Bounds?>, sum: Range }
+  claim @sum.low == @ranges.sum(range => range?.low else 0)
+  claim @sum.high == @ranges.sum(range => range?.high else 0)
+
+spec fn Decoded.holds(self, amounts: [Amount?]) -> Bool {
+  ranges_hold(@ranges, amounts) and @whole.measured.low == sum_of(amounts)
+}
 
 fn Decoded.new(block: Block) -> Decoded {
+  claim every draft: Draft {
+    if block.holds(draft) { result.holds(draft.amounts) }
+  }
+
   ranges = block.ranges()
   sum = sum_of_steps(ranges).measured
   Decoded { whole: whole_block(block), ranges, sum }
 }
 
 fn Decoded.part(self, start: Size, end: Size) -> Traffic {
+  require start <= end <= @ranges.size
+  claim every amounts: List<Amount?> {
+    if @holds(amounts) { result.holds(amounts[start..end]) }
+  } by {
+    the_rest_is_bounded(@ranges, amounts, start, end)
+    mean_is_at_most_peak(amounts[start..end])
+  }
+
   var part = sum_of_steps(@ranges[start..end])
+  prove every amounts: List<Amount?> {
+    if @holds(amounts) { part.holds_by_steps(amounts[start..end]) }
+  } by {
+    prove ranges_hold(@ranges[start..end], amounts[start..end])
+  }
+
   coded = part.measured
   rest = Range { low: @sum.low - coded.low, high: @sum.high - coded.high }
   part.measured = coded.narrowed(rest, Int(@whole.measured.low))
