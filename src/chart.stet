@@ -230,29 +230,153 @@ fn default_row_steps(steps: Int, block_steps: Int) -> Int {
   row_steps
 }
 
-// Calls `visit` for each row, in order. The blocks have to be in order too.
-pub fn each_row<E>(blocks: [Block], grid: Grid, rows: Rows, visit: fn(Period, Traffic) fails E) {
-  var next = 0, decoded: Decoded? = none, from = rows.period.from
-  while from < rows.period.to {
-    row = Period { from, to: min(from + rows.seconds, rows.period.to) }
-    var traffic = Traffic {}
-    while blocks.get(next) is some(block) {
-      span = grid.block_period(block.summary.number)
-      if row.from <= span.from and span.to <= row.to {
-        traffic.add(whole_block(block))
-      } else if row.overlaps(span) {
-        if decoded is none { decoded = Decoded(block) }
-        start = (max(row.from, span.from) - span.from) / grid.step
-        end = (min(row.to, span.to) - span.from) / grid.step
-        traffic.add((decoded else panic("it's decoded by now")).part(start, end))
-      }
+// Whether the blocks stand for these drafts, which are on the grid and in order.
+spec fn stand_for(blocks: [Block], drafts: [Draft], grid: Grid) -> Bool {
+  blocks.size == drafts.size and every i, draft in drafts {
+    blocks[i].holds(draft)
+      and draft.amounts.size == grid.block_steps
+      and every earlier in 0..i { drafts[earlier].number < draft.number }
+  }
+}
 
-      if span.to > row.to { break }
-      next += 1
-      decoded = none
+// The draft's steps that lie in the row.
+spec fn steps_in(draft: Draft, grid: Grid, row: Period) -> [Amount?] {
+  first = draft.number * grid.block_steps
+  start = min(max(row.from / grid.step - first, 0), draft.amounts.size)
+  end = min(max(row.to / grid.step - first, start), draft.amounts.size)
+  draft.amounts[start..end]
+}
+
+spec fn true_steps(drafts: [Draft], grid: Grid, row: Period) -> [Amount?] {
+  drafts.flat_map(draft => steps_in(draft, grid, row))
+}
+
+spec fn is_whole_steps(period: Period, grid: Grid) -> Bool {
+  period.from % grid.step == 0 and period.to % grid.step == 0
+}
+
+// How far a chart has got through its blocks. `decoded` is the next one, if a row had part of it.
+type Walk { next: Size = 0, decoded: Decoded? = none }
+
+spec fn Walk.is_at(self, time: Int, drafts: [Draft], grid: Grid) -> Bool {
+  @next <= drafts.size
+    and (every i in 0..@next {
+      (drafts[i].number + 1) * (grid.step * grid.block_steps) <= time
+    })
+    and if @decoded is some(decoded) {
+      @next < drafts.size and decoded.holds(drafts[@next].amounts)
+    } else {
+      true
+    }
+}
+
+fn Walk.read_row(edit self, blocks: [Block], grid: Grid, row: Period) -> Traffic {
+  proved require is_whole_steps(row, grid), row.from < row.to
+  claim every drafts: List<Draft> {
+    if stand_for(blocks, drafts, grid) and (old self).is_at(row.from, drafts, grid) {
+      result.holds(true_steps(drafts, grid, row)) and @is_at(row.to, drafts, grid)
+    }
+  }
+
+  prove every drafts: List<Draft> {
+    if stand_for(blocks, drafts, grid) and @is_at(row.from, drafts, grid) {
+      true_steps(drafts[..@next], grid, row).is_empty()
+    }
+  } by {
+    others_add_nothing(drafts[..@next], grid, row)
+  }
+
+  var traffic = Traffic {}
+  while blocks.get(@next) is some(block) {
+    invariant every drafts: List<Draft> {
+      if stand_for(blocks, drafts, grid) and (old self).is_at(row.from, drafts, grid) {
+        traffic.holds(true_steps(drafts[..@next], grid, row)) and @is_at(row.to, drafts, grid)
+      }
     }
 
-    visit(row, traffic)
+    share = share_of(block, edit @decoded, grid, row)
+    traffic.add(share)
+    prove every drafts: List<Draft> {
+      if stand_for(blocks, drafts, grid) and (old self).is_at(row.from, drafts, grid) {
+        traffic.holds(true_steps(drafts[..@next + 1], grid, row))
+      }
+    } by {
+      prove share.holds(steps_in(drafts[@next], grid, row))
+      one_more_block(drafts, @next, grid, row)
+    }
+
+    if grid.block_period(block.summary.number).to > row.to {
+      prove every drafts: List<Draft> {
+        if stand_for(blocks, drafts, grid) {
+          true_steps(drafts, grid, row) == true_steps(drafts[..@next + 1], grid, row)
+        }
+      } by {
+        later_ones_add_nothing(blocks, drafts, @next, grid, row)
+      }
+
+      break
+    }
+
+    @next += 1
+    @decoded = none
+  }
+
+  traffic
+}
+
+// Returns the part of a block that lies in the row.
+fn share_of(block: Block, edit decoded: Decoded?, grid: Grid, row: Period) -> Traffic {
+  proved require is_whole_steps(row, grid)
+  claim every draft: Draft {
+    if block.holds(draft) and block.steps == grid.block_steps and is_cache_of(old decoded, draft) {
+      result.holds(steps_in(draft, grid, row)) and is_cache_of(decoded, draft)
+    }
+  } by {
+    seconds_are_steps(row.from, draft.number, grid)
+    seconds_are_steps(row.to, draft.number, grid)
+  }
+
+  span = grid.block_period(block.summary.number)
+  if row.from <= span.from and span.to <= row.to { return whole_block(block) }
+  if not row.overlaps(span) { return Traffic {} }
+
+  if decoded is none { decoded = Decoded(block) }
+  start = (max(row.from, span.from) - span.from) / grid.step
+  end = (min(row.to, span.to) - span.from) / grid.step
+  (decoded else panic("it's decoded by now")).part(start, end)
+}
+
+spec fn is_cache_of(decoded: Decoded?, draft: Draft) -> Bool {
+  cached = decoded else return true
+  cached.holds(draft.amounts)
+}
+
+// Calls `visit` for each row, in order. The blocks have to be in order too.
+pub fn each_row<E>(blocks: [Block], grid: Grid, rows: Rows, visit: fn(Period, Traffic) fails E) {
+  require rows.seconds > 0, rows.seconds % grid.step == 0
+  require rows.period.from % grid.step == 0, rows.period.to % grid.step == 0
+
+  // Every row's ranges hold the true sum and peak of its steps.
+  claim before show(row, traffic, _) {
+    every drafts: List<Draft> {
+      if stand_for(blocks, drafts, grid) { traffic.holds(true_steps(drafts, grid, row)) }
+    }
+  }
+
+  var walk = Walk {}, from = rows.period.from
+  while from < rows.period.to {
+    invariant from % grid.step == 0
+    invariant every drafts: List<Draft> {
+      if stand_for(blocks, drafts, grid) { walk.is_at(from, drafts, grid) }
+    }
+
+    row = Period { from, to: min(from + rows.seconds, rows.period.to) }
+    show(row, walk.read_row(blocks, grid, row), visit)
     from = row.to
   }
+}
+
+// Gives the calls of `visit` a name that a claim can use.
+fn show<E>(row: Period, traffic: Traffic, visit: fn(Period, Traffic) fails E) {
+  visit(row, traffic)
 }

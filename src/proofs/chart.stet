@@ -30,3 +30,70 @@ proof fn mean_is_at_most_peak(amounts: [Amount?]) {
 
   if amounts.size > 0 { mean_is_at_most_peak(amounts[..amounts.size - 1]) }
 }
+
+// Counting from the start of a block gives the same in seconds as in steps.
+proof fn seconds_are_steps(time: Int, number: Int, grid: Grid) {
+  require time % grid.step == 0
+
+  spec length = grid.step * grid.block_steps
+  spec place = time / grid.step - number * grid.block_steps
+  claim (time - number * length) / grid.step == place
+  claim (time <= number * length) == (place <= 0)
+  claim (time >= (number + 1) * length) == (place >= grid.block_steps)
+  claim ((number + 1) * length - number * length) / grid.step == grid.block_steps
+
+  prove time - number * length == place * grid.step
+}
+
+proof fn others_add_nothing(drafts: [Draft], grid: Grid, row: Period) {
+  spec length = grid.step * grid.block_steps
+
+  require is_whole_steps(row, grid),
+    every draft in drafts {
+      draft.amounts.size == grid.block_steps
+        and ((draft.number + 1) * length <= row.from or row.to <= draft.number * length)
+    }
+
+  claim true_steps(drafts, grid, row).is_empty()
+
+  if drafts.last() is some(last) {
+    others_add_nothing(drafts[..drafts.size - 1], grid, row)
+    seconds_are_steps(row.from, last.number, grid)
+    seconds_are_steps(row.to, last.number, grid)
+  }
+}
+
+proof fn later_ones_add_nothing(
+  blocks: [Block],
+  drafts: [Draft],
+  at: Size,
+  grid: Grid,
+  row: Period,
+) {
+  spec length = grid.step * grid.block_steps
+
+  require stand_for(blocks, drafts, grid), is_whole_steps(row, grid)
+  require at < drafts.size, row.to < (drafts[at].number + 1) * length
+
+  claim true_steps(drafts, grid, row) == true_steps(drafts[..at + 1], grid, row)
+
+  prove every later in at + 1..drafts.size { row.to <= drafts[later].number * length } by {
+    prove drafts[at].number + 1 <= drafts[later].number
+  }
+
+  others_add_nothing(drafts[at + 1..], grid, row)
+  prove drafts == drafts[..at + 1] + drafts[at + 1..]
+}
+
+proof fn one_more_block(drafts: [Draft], at: Size, grid: Grid, row: Period) {
+  require at < drafts.size
+
+  spec so_far = true_steps(drafts[..at], grid, row)
+  spec added = steps_in(drafts[at], grid, row)
+  spec all = true_steps(drafts[..at + 1], grid, row)
+  claim count_of(all) == count_of(so_far) + count_of(added)
+  claim sum_of(all) == sum_of(so_far) + sum_of(added)
+  claim peak_of(all) == max(peak_of(so_far), peak_of(added))
+
+  prove all == so_far + added
+}
