@@ -163,6 +163,13 @@ pub fn Block.measured_steps(self) -> Int {
   @steps - @gaps.sum(byte => byte.count_ones())
 }
 
+// Whether the block has the same summary, and still stands for the same traffic.
+pub spec fn Block.is_faded_from(self, before: Block) -> Bool {
+  @summary == before.summary and every draft: Draft {
+    if before.holds(draft) { @holds(draft) }
+  }
+}
+
 // Keeps only the first `bits` bits of each code.
 pub fn Block.shave_to(edit self, bits: Bits) {
   require bits <= @bits

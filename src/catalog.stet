@@ -45,6 +45,29 @@ pub fn Catalog.open_block(self, link: Size) -> Int? {
   @links[link].meter.map(meter => meter.last.time / @grid.block_seconds())
 }
 
+// Whether a block has a pinned second in it, or the link's last reading.
+pub spec fn Catalog.must_keep(self, link: Size, number: Int) -> Bool {
+  owner = @links.get(link) else return false
+  length = @grid.step * @grid.block_steps
+  owner.meter is some(meter) and meter.last.time / length == number or any pin in @pins {
+    (pin.link is none or pin.link == owner.name)
+      and pin.period.from < (number + 1) * length
+      and number * length < pin.period.to
+  }
+}
+
+// Whether the two differ only in where their blocks are stored.
+pub spec fn Catalog.has_settings_of(self, other: Catalog) -> Bool {
+  @grid == other.grid
+    and @pins == other.pins
+    and @links.size == other.links.size
+    and every i, link in @links {
+      link.name == other.links[i].name
+        and link.counter == other.links[i].counter
+        and link.meter == other.links[i].meter
+    }
+}
+
 // From a leaf's first block up to the next leaf's, or else the link's last reading.
 pub fn Catalog.leaf_period(self, link: Size, leaf: Size) -> Period {
   leaves = @links[link].leaves

@@ -33,6 +33,10 @@ pub fn policies(catalog: Catalog) -> List<Policy> {
     }
   }
 
+  claim every link, policy in result {
+    every number: Int { policy.must_keep(number) == catalog.must_keep(link, number) }
+  }
+
   open_blocks = List.filled_by(catalog.links.size, link => catalog.open_block(link))
   newest_block = open_blocks.filter_map(number => number).max() else 0
   List.filled_by(catalog.links.size, link => Policy {
@@ -54,14 +58,24 @@ fn Policy.handicap(self, block: Block) -> Int {
   age + quiet.clamp(0, max_quiet_handicap)
 }
 
+pub spec fn Policy.must_keep(self, number: Int) -> Bool {
+  length = @grid.step * @grid.block_steps
+  @open_block is some(open) and open == number or any period in @pinned {
+    period.from < (number + 1) * length and number * length < period.to
+  }
+}
+
 // The open block has to stay exact, since it's coded afresh as steps are added.
 pub fn Policy.protects(self, block: Block) -> Bool {
+  claim result == @must_keep(block.summary.number)
+
   number = block.summary.number
   number == @open_block or @pinned.any(period => period.overlaps(@grid.block_period(number)))
 }
 
 pub fn Policy.shave(self, edit block: Block, level: Size) {
-  claim block.summary == old block.summary
+  claim block.is_faded_from(old block)
+  claim if @must_keep(old block.summary.number) { block == old block }
 
   // A block that has even one pinned second loses nothing.
   claim every period in @pinned {
@@ -74,6 +88,21 @@ pub fn Policy.shave(self, edit block: Block, level: Size) {
 
   if @protects(block) { return }
   block.shave_to(((level - @handicap(block)) / one_bit).clamp(0, block.bits))
+}
+
+pub fn Policy.shave_all(self, edit blocks: List<Block>, level: Size) {
+  claim blocks.size == old blocks.size and every i, was in old blocks {
+    blocks[i].is_faded_from(was) and (blocks[i] == was or not @must_keep(was.summary.number))
+  }
+
+  for at in 0..blocks.size {
+    invariant blocks.size == old blocks.size and every i, was in old blocks {
+      blocks[i].is_faded_from(was)
+        and (blocks[i] == was or i < at and not @must_keep(was.summary.number))
+    }
+
+    @shave(edit blocks[at], level)
+  }
 }
 
 // What shaving could free.

@@ -8,7 +8,7 @@ import ./counter { Counter }
 import ./fading { Policy, Survey }
 import ./fixed_file { Access, Damage, FileSize }
 import ./meter { Meter }
-import ./pages { Layout, Packed, Pages }
+import ./pages { Layout, Packed, Pages, blocks_in }
 
 // Links don't share pages, so with fewer than this each, shaving couldn't free any.
 const pages_per_link = 2
@@ -28,6 +28,8 @@ pub table Refusal  | message: Str {
 pub data Full {}
 
 pub type History { pub readonly catalog: Catalog, pub readonly size: FileSize, pages: Pages }
+  // Only `unpin` ever removes a pin.
+  claim every method except [unpin] { (old @catalog).pins.is_prefix_of(@catalog.pins) }
 
 pub fn create(path: Path, size: FileSize, grid: Grid) {
   if Layout(size, grid.block_steps).usable_pages() < pages_per_link { fail Refusal.too_small }
@@ -70,6 +72,8 @@ pub fn History.set_link(edit self, name: Name, counter: Counter) {
 
 // A pin is never replaced, since that would quietly expose its period.
 pub fn History.pin(edit self, pin: Pin) {
+  claim if succeeds { @catalog.pins.has(pin) }
+
   if pin.link is some(name) { _ = @link_named(name) }
   if @catalog.pins.has(pin) { return }
   if @catalog.pins.any(other => other.name == pin.name) { fail Refusal.pin_name_taken }
@@ -122,6 +126,12 @@ pub fn History.blocks(self, link: Size, period: Period) -> List<Block> {
 // Adds blocks to the end of a link, where the first may replace the open one. `meter` is the state
 // after them. The two change together, so that no reading is lost or counted twice after a crash.
 pub fn History.append(edit self, link: Size, blocks: [Block], meter: Meter) {
+  claim if succeeds {
+    @catalog.links[link].meter == meter and (blocks.is_empty() or History.try_append returned true)
+  } else {
+    @catalog.has_settings_of(old @catalog)
+  }
+
   if not blocks.is_empty() and not @try_append(link, blocks) {
     @make_room(@layout().pack(blocks).size)
     if not @try_append(link, blocks) { panic("there's room for the blocks in pages of their own") }
@@ -132,6 +142,19 @@ pub fn History.append(edit self, link: Size, blocks: [Block], meter: Meter) {
 
 // Returns false if there's no room.
 fn History.try_append(edit self, link: Size, blocks: [Block]) -> Bool {
+  require not blocks.is_empty()
+
+  // The new blocks are stored as they are, and so are all those before the first of them.
+  claim before History.replace(_, owner, from, to, pages) {
+    owner == link
+      and last History.read(_, source, first, limit) returned was
+      and (source, first, limit) == (owner, from, to)
+      and blocks_in(pages)
+        == was.filter(block => block.summary.number < blocks[0].summary.number) + blocks
+  }
+
+  claim if succeeds and result { History.replace returned _ }
+
   end = @catalog.links[link].leaves.size
   start = max(end - 1, 0)
   var tail = @read(link, start, end)
@@ -143,8 +166,23 @@ fn History.try_append(edit self, link: Size, blocks: [Block]) -> Bool {
   true
 }
 
+spec fn is_fair_shave(was: [Block], now: [Block], catalog: Catalog, link: Size) -> Bool {
+  now.size == was.size and every i, block in was {
+    now[i].is_faded_from(block)
+      and (now[i] == block or not catalog.must_keep(link, block.summary.number))
+  }
+}
+
 // Shaves until that many pages are free. If no shaving would be enough, it fails without any.
 fn History.make_room(edit self, needed: Size) {
+  // No block is lost, each keeps its total, its peak and true ranges, and one that's pinned or
+  // unfinished doesn't change at all.
+  claim before History.replace(_, link, start, end, packed) {
+    last History.read(_, source, first, limit) returned was
+      and (source, first, limit) == (link, start, end)
+      and is_fair_shave(was, blocks_in(packed), old @catalog, link)
+  }
+
   policies = fading.policies(@catalog)
   survey = @survey(policies)
   usable = @layout().usable_pages()
@@ -160,7 +198,7 @@ fn History.make_room(edit self, needed: Size) {
   loop {
     level = survey.level_freeing(to_free * @layout().page_size)
     for link, policy in policies {
-      @compact(link, (edit blocks) => for edit block in blocks { policy.shave(edit block, level) })
+      @compact(link, (edit blocks) => policy.shave_all(edit blocks, level))
     }
 
     if @pages.room() >= needed { return }
@@ -173,6 +211,17 @@ fn History.make_room(edit self, needed: Size) {
 
 // Removes the blocks that ended by that time, unless they're pinned or open. Returns how many.
 pub fn History.forget(edit self, before: Int) -> Int {
+  // What's written back is just the blocks that are pinned, unfinished or too new, unchanged.
+  spec catalog = old @catalog
+  claim before History.replace(_, link, start, end, packed) {
+    last History.read(_, source, first, limit) returned was
+      and (source, first, limit) == (link, start, end)
+      and blocks_in(packed) == was.filter(
+        block => catalog.must_keep(link, block.summary.number)
+          or (block.summary.number + 1) * (catalog.grid.step * catalog.grid.block_steps) > before
+      )
+  }
+
   grid = @catalog.grid
   var forgotten = 0
   for link, policy in fading.policies(@catalog) {
@@ -251,6 +300,22 @@ fn History.read(self, link: Size, start: Size, end: Size) -> List<Block> {
 // Replaces some of a link's leaves. If the free pages have run out, it first commits the earlier
 // changes, which frees the pages that they replaced.
 fn History.replace(edit self, link: Size, start: Size, end: Size, packed: [Packed]) {
+  require start <= end
+
+  // Nothing else in the catalog changes.
+  spec had = (old @catalog).links[link].leaves
+  claim @catalog.has_settings_of(old @catalog)
+  claim every other, entry in @catalog.links {
+    other == link or entry == (old @catalog).links[other]
+  }
+
+  claim if succeeds {
+    @catalog.links[link].leaves.size == had.size - (end - start) + packed.size
+      and @catalog.links[link].leaves[..start] == had[..start]
+      and @catalog.links[link].leaves[start + packed.size..] == had[end..]
+      and every i, page in packed { @catalog.links[link].leaves[start + i].lists(page) }
+  }
+
   if not @pages.can_write(packed.size) { @commit() }
   written = packed.map(page => @pages.write(page))
   edit leaves = @catalog.links[link].leaves

@@ -22,6 +22,14 @@ const exit_full = u8(4)
 const full_message = "it's full, and shaving can't free enough, so some readings weren't saved."
   + " Unpin or forget a period, and record them again"
 
+// Stored blocks are only ever rewritten by these. All but `drop_losses` claim what they write.
+claim never uses History.replace except [
+  History.try_append,
+  History.make_room,
+  History.forget,
+  History.drop_losses,
+]
+
 fn change<E>(path: Path, apply: fn(edit History) fails E) {
   var opened = history.open(path, :read_write)
   apply(edit opened)

@@ -27,6 +27,12 @@ fn Packed.add(edit self, block: Block) {
   @blocks = proof_only(@blocks + [block])
 }
 
+pub spec fn Leaf.lists(self, packed: Packed) -> Bool {
+  @first_block == packed.first_block
+    and @size == packed.bytes.size
+    and @checksum == crc.crc32c(0, packed.bytes)
+}
+
 pub spec fn blocks_in(packed: [Packed]) -> [Block] { packed.flat_map(page => page.blocks) }
 
 pub data Layout { steps: StepCount, page_size: Size, page_count: Size }
@@ -102,6 +108,7 @@ pub fn Pages.read(self, leaf: Leaf) -> List<Block> {
 
 pub fn Pages.write(edit self, packed: Packed) -> Leaf {
   require packed.bytes.size <= @layout.page_size
+  claim if succeeds { result.lists(packed) }
 
   page = @free.pop() else panic("the caller has checked can_write")
   @file.write_data(page * @layout.page_size, packed.bytes)
