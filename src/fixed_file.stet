@@ -85,7 +85,13 @@ pub fn FixedFile.write_data(self, offset: Size, data: [u8]) {
 }
 
 pub fn FixedFile.save_catalog(self, catalog: [u8]) {
-  @file.sync()  // The data has to reach the disk before anything that points to it.
+  // The data has to reach the disk before anything that points to it.
+  claim before FixedFile.write_copy(_, _, _) { io.File.sync returned _ }
+  claim if succeeds {
+    FixedFile.write_copy(slot: 0) returned _ and FixedFile.write_copy(slot: 1) returned _
+  }
+
+  @file.sync()
   @write_copy(0, catalog)
   @write_copy(1, catalog)
 }
@@ -104,6 +110,9 @@ fn FixedFile.read_copy(self, slot: u8) -> List<u8>? {
 
 fn FixedFile.write_copy(self, slot: u8, catalog: [u8]) {
   require catalog.size <= catalog_capacity(@size)
+  claim if succeeds {
+    after FixedFile.write(_, _, _) returned _ { io.File.sync returned _ }
+  }
 
   checked = concat([u64(@size).le_bytes(), u64(catalog.size).le_bytes(), catalog])
   @write(slot * slot_size(@size), concat([magic, crc.crc32c(0, checked).le_bytes(), checked]))

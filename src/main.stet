@@ -7,7 +7,7 @@ import ./catalog { Grid, Period, Pin, all_time }
 import ./chart { BadRequest, Request }
 import ./chart_text
 import ./counter { Counter }
-import ./fixed_file { Damage }
+import ./fixed_file { Damage, FixedFile }
 import ./history { Full, History, Refusal }
 import ./input { BadLine }
 import ./options { Command }
@@ -21,6 +21,16 @@ const exit_full = u8(4)
 
 const full_message = "it's full, and shaving can't free enough, so some readings weren't saved."
   + " Unpin or forget a period, and record them again"
+
+// Once a file is created, every write to it goes through the check that it doesn't grow.
+claim never uses files except [
+  files.read,
+  fixed_file.create,
+  io.open_to_write,
+  io.File.lock,
+  io.File.sync,
+  FixedFile.write,
+]
 
 // Stored blocks are only ever rewritten by these. All but `drop_losses` claim what they write.
 claim never uses History.replace except [

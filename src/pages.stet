@@ -76,9 +76,15 @@ pub type Pages {
   free: List<u32>,
   released: List<u32>,
 }
+  // Only a commit makes a page free.
+  claim every method except [commit] { @free.is_prefix_of(old @free) }
 
 // `leaves` are all those in the saved catalog.
 pub fn Pages.new(take file: FixedFile, steps: StepCount, leaves: [Leaf]) -> Pages {
+  claim if succeeds {
+    every leaf in leaves { not result.free.has(leaf.page) }
+  }
+
   layout = Layout(file.size, steps)
   var is_used = List.filled(layout.page_count, false)
   for leaf in leaves {
@@ -108,7 +114,12 @@ pub fn Pages.read(self, leaf: Leaf) -> List<Block> {
 
 pub fn Pages.write(edit self, packed: Packed) -> Leaf {
   require packed.bytes.size <= @layout.page_size
-  claim if succeeds { result.lists(packed) }
+  claim if succeeds { result.lists(packed) and old @free == @free + [result.page] }
+  claim before FixedFile.write_data(_, offset, data) {
+    (old @free).last() is some(next)
+      and offset == next * old @layout.page_size
+      and data == packed.bytes
+  }
 
   page = @free.pop() else panic("the caller has checked can_write")
   @file.write_data(page * @layout.page_size, packed.bytes)
@@ -119,6 +130,8 @@ pub fn Pages.write(edit self, packed: Packed) -> Leaf {
 pub fn Pages.release(edit self, leaf: Leaf) { @released.push(leaf.page) }
 
 pub fn Pages.commit(edit self, catalog: [u8]) {
+  claim @free == old @free or FixedFile.save_catalog returned _
+
   @file.save_catalog(catalog)
   @free.extend(@released)
   @released.clear()
