@@ -1,7 +1,8 @@
 import io
+import random
 import system { FakeDisk }
 import ./catalog { all_time }
-import ./samples { expect_truthful, lines, record, saved_blocks, traffic }
+import ./samples { expect_block_truthful, expect_truthful, lines, record, saved_blocks, traffic }
 
 with Fs, Disk, FileInfo, FileControl = FakeDisk.new()
 
@@ -73,10 +74,14 @@ test "a power cut at any point in a compaction loses nothing, and a second run f
   expect cut > 40 and not saved_blocks(0)[0].is_exact()
 }
 
-fn add_pin(period: Period, link: Name?) {
+fn change<E>(apply: fn(edit History) fails E) {
   var history = open("h", :read_write)
-  history.pin(Pin { name: "case", period, link })
+  apply(edit history)
   history.commit()
+}
+
+fn add_pin(period: Period, link: Name?) {
+  change((edit history) => history.pin(Pin { name: "case", period, link }))
 }
 
 test "a pinned period stays exact while the blocks around it and other links fade" {
@@ -118,4 +123,74 @@ test "forgetting frees pages, and spares pinned and open blocks" {
   expect history.forget(1 << 30) == 58
   expect history.blocks(0, all_time) == [before[50], before[99]]
   expect history.pages.room() == 9
+}
+
+// What a link was given, and the blocks that the file had of it after the last command.
+data Model { amounts: List<Int>, readings: List<Text>, steps: Size = 0, blocks: List<Block> = [] }
+
+const block_seconds = 64 * 60
+
+// Checks a link after a command that may have taken it up to `steps`, or forgotten up to `before`.
+fn Model.check(edit self, link: Size, steps: Size, pins: [Pin], before: Int) {
+  blocks = saved_blocks(link)
+  var numbers = List<Int>()
+  for was in @blocks {
+    number = was.summary.number
+    if number == @steps / 64 { continue }
+    is_pinned = pins.any(pin => {
+      (pin.link is none or pin.link == "{link}")
+        and pin.period.from / block_seconds <= number <= (pin.period.to - 1) / block_seconds
+    })
+
+    if is_pinned { expect blocks.has(was) }
+    if is_pinned or number >= before / block_seconds { numbers.push(number) }
+  }
+
+  for number in @steps / 64..steps.ceil_div(64) { numbers.push(number) }
+  expect blocks.map(block => Int(block.summary.number)) == numbers
+  for block in blocks { expect_block_truthful(block, @amounts[..steps]) }
+  (@steps, @blocks) = (steps, blocks)
+}
+
+test "any mix of recording, pinning and forgetting keeps just the right blocks" {
+  set_time_limit(120s)
+  seed = each(0..6)
+  var rng = random.new(seed), pins = List<Pin>(), has_faded = false
+  samples.create(2)
+  var models = List.filled_by(2, link => {
+    amounts = traffic(300, seed: 2 * seed + link)
+    Model { amounts, readings: lines(link, amounts) }
+  })
+
+  for turn in 0..40 {
+    link = rng.below(2)
+    var steps = models.map(model => model.steps), before = 0
+    time = rng.below(60 * steps[link] + 5 * block_seconds)
+    match rng.below(8) {
+      0 | 1 if pins.size < 3 => {
+        period = Period { from: time, to: time + 1 + rng.below(5 * block_seconds) }
+        pin = Pin { name: "case-{turn}", period, link: if turn % 2 == 0 { "{link}" } else { none } }
+        change((edit history) => history.pin(pin))
+        pins.push(pin)
+      }
+      2 if not pins.is_empty() => {
+        pin = pins.remove(rng.below(pins.size))
+        change((edit history) => history.unpin(pin.name))
+      }
+      3 if turn > 15 => {
+        before = time
+        change((edit history) => { _ = history.forget(time) })
+      }
+      else => {
+        steps[link] = min(steps[link] + rng.below(30 * 64), 300 * 64)
+        record(models[link].readings[models[link].steps..=steps[link]])
+      }
+    }
+
+    for checked in 0..2 { models[checked].check(checked, steps[checked], pins, before) }
+    if models[link].blocks.any(block => not block.is_exact()) { has_faded = true }
+    expect Fs.files["h"].size == samples.file_size
+  }
+
+  expect has_faded
 }

@@ -17,6 +17,33 @@ test "it makes no difference where one run ends and the next begins" (a: u8, b: 
   expect saved_blocks(0).all(block => block.is_exact())
 }
 
+type Mishap = nothing_wrong | cleared | restarted | agent_restarted | unanswered | false_low
+data Poll { wait: Int, bytes: u16, mishap: Mishap, has_uptime: Bool } where 1 <= wait <= 130
+type Polls = List<Poll> where it.size <= 12
+
+test "uneven polls and mishaps give the same blocks in one run as in a run each" (polls: Polls) {
+  samples.create(2)
+  var time = 62 * 60, count = 1 << 40, started = 0, in_one_run = List<Text>()
+  for poll in polls {
+    time += poll.wait
+    if poll.mishap is :cleared | :restarted { count = 0 }
+    if poll.mishap is :restarted | :agent_restarted { started = time }
+    count += poll.bytes
+    shown = match poll.mishap {
+      :unanswered => 0
+      :false_low => 5
+      else => count
+    }
+
+    uptime = if poll.has_uptime { "{time - started}" } else { "" }
+    record(["{time} 0 {shown} {uptime}\n"])
+    in_one_run.push("{time} 1 {shown} {uptime}\n")
+  }
+
+  record(in_one_run)
+  expect saved_blocks(0) == saved_blocks(1)
+}
+
 test "a period's blocks are found, whichever pages they're in" {
   samples.create(1)
   record(lines(0, traffic(30)))

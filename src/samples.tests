@@ -51,12 +51,17 @@ pub fn saved_blocks(link: Size) -> List<Block> {
 pub fn expect_truthful(blocks: [Block], amounts: [Int]) {
   expect blocks.size == amounts.size.ceil_div(64)
   for number, block in blocks {
-    truth = amounts[number * 64..].first_items(64)
-    expect block.summary.number == number and block.measured_steps() == truth.size
-    expect block.summary.total == truth.sum() and block.summary.peak == truth.max()
-    ranges = block.ranges()
-    for step, amount in truth {
-      expect ranges[step] is some(bounds) and bounds.low <= amount <= bounds.high
-    }
+    expect block.summary.number == number
+    expect_block_truthful(block, amounts)
+  }
+}
+
+pub fn expect_block_truthful(block: Block, amounts: [Int]) {
+  truth = amounts[block.summary.number * 64..].first_items(64)
+  expect block.measured_steps() == truth.size
+  expect block.summary.total == truth.sum() and block.summary.peak == truth.max()
+  ranges = block.ranges()
+  for step, amount in truth {
+    expect ranges[step] is some(bounds) and bounds.low <= amount <= bounds.high
   }
 }
