@@ -125,13 +125,7 @@ fn sum_of_steps(ranges: [Bounds?]) -> Traffic {
   }
 
   var traffic = Traffic {}
-  for at, range in ranges {
-    invariant traffic.measured.low == ranges[..at].sum(done => done?.low else 0)
-    invariant traffic.measured.high == ranges[..at].sum(done => done?.high else 0)
-    invariant every amounts: List<Amount?> {
-      if ranges_hold(ranges, amounts) { traffic.holds_by_steps(amounts[..at]) }
-    }
-
+  for range in ranges {
     bounds = range else continue
     step = Range { low: bounds.low, high: bounds.high }
     traffic.add(Traffic { measured_steps: 1, measured: step, peak: step })
@@ -171,8 +165,6 @@ fn Decoded.part(self, start: Size, end: Size) -> Traffic {
   var part = sum_of_steps(@ranges[start..end])
   prove every amounts: List<Amount?> {
     if @holds(amounts) { part.holds_by_steps(amounts[start..end]) }
-  } by {
-    prove ranges_hold(@ranges[start..end], amounts[start..end])
   }
 
   coded = part.measured

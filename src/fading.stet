@@ -95,14 +95,7 @@ pub fn Policy.shave_all(self, edit blocks: List<Block>, level: Size) {
     blocks[i].is_faded_from(was) and (blocks[i] == was or not @must_keep(was.summary.number))
   }
 
-  for at in 0..blocks.size {
-    invariant blocks.size == old blocks.size and every i, was in old blocks {
-      blocks[i].is_faded_from(was)
-        and (blocks[i] == was or i < at and not @must_keep(was.summary.number))
-    }
-
-    @shave(edit blocks[at], level)
-  }
+  for at in 0..blocks.size { @shave(edit blocks[at], level) }
 }
 
 // What shaving could free.

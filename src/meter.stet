@@ -173,28 +173,12 @@ pub fn reset_is_no_burst(
   earlier_seconds = before.time - start.last.time
   var meter = copy start, steps = List<Step>()
   earlier = meter.advance(before, counter, step, edit steps)
-  spec pace = meter.pace
   reset = meter.advance(after, counter, step, edit steps)
-  proof margin_carries_over(
-    reset.bytes,
-    after.time - before.time,
-    pace,
-    earlier.bytes,
-    earlier_seconds,
-  )
   proof_only(
     reset.bytes <= carried
       or earlier.event.is_measured
         and 4 * reset.bytes * earlier_seconds <= 5 * earlier.bytes * (after.time - before.time)
   )
-}
-
-proof fn margin_carries_over(bytes: u64, span: Time, pace: Pace, more: u64, more_span: Time) {
-  claim if pace.seconds > 0
-      and 4 * bytes * pace.seconds <= 5 * pace.bytes * span
-      and pace.bytes * more_span <= more * pace.seconds {
-    4 * bytes * more_span <= 5 * more * span
-  }
 }
 
 // Adds what two readings of one counter can't show.
@@ -290,11 +274,6 @@ fn Meter.spread(
     } else {
       elapsed == seconds
         and @is_open_measured == (is_measured and (old @is_open_measured or finished.size > 0))
-    }
-
-    invariant every i, done in finished {
-      done.number == start / step + i
-        and has_share(done, old self, interval.bytes, seconds, is_measured, step)
     }
 
     number = (start + elapsed) / step

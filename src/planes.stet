@@ -53,22 +53,16 @@ pub fn pack(codes: [Int], width: Bits) -> List<u8> {
   stride = plane_size(codes.size)
   var planes = List.filled(stride * width, u8(0))
   for column in 0..stride {
-    invariant are_filled(planes, codes, width, column, 0)
-
     var group = [0; 8]
     for i, code in codes[column * 8..].first_items(8) { group[i] = code }
-    prove every i in 0..8 { group[i] == code_at(codes, column * 8 + i) }
 
     for band in 0..(width + 7) / 8 {
-      invariant are_filled(planes, codes, width, column, 8 * band)
-
       low_bit = 8 * band
       by_plane = band_of(group, band)
       for i in 0..min(8, width - low_bit) {
         invariant are_filled(planes, codes, width, column, low_bit + i)
 
         prove has_bits(row(by_plane, i), codes, column, low_bit + i)
-        proof place_is_unique(width - 1 - low_bit - i, column, stride)
         planes[(width - 1 - low_bit - i) * stride + column] = row(by_plane, i)
       }
     }
@@ -148,14 +142,9 @@ pub proof fn cutting_shaves(planes: [u8], codes: [Int], width: Bits, kept: Bits)
   spec shorter = codes.map(code => code >> (width - kept))
   claim are_planes_of(planes[..kept * stride], shorter, kept)
 
-  prove every code in codes { 0 <= code >> (width - kept) < 1 << kept } by {
-    shifting_moves_bits(code, width, kept)
-  }
-
   prove every at in 0..kept * stride {
     has_bits(planes[at], shorter, at % stride, kept - 1 - at / stride)
   } by {
-    prove 0 <= at / stride < kept
     byte_survives(planes[at], codes, width, kept, at % stride, kept - 1 - at / stride)
   }
 }
@@ -166,10 +155,6 @@ pub proof fn one_plane_has_flags(plane: [u8], flags: [Int]) {
 
   claim every i, flag in flags { (plane[i / 8] >> (i % 8)) & 1 == flag }
   claim plane.sum(byte => byte.count_ones()) == flags.sum()
-
-  prove every at, byte in plane { has_bits(byte, flags, at, 0) } by {
-    place_is_unique(0, at, plane.size)
-  }
 
   ones_add_up(plane, flags, plane.size)
 }

@@ -117,7 +117,6 @@ pub proof fn whole_codes_are_exact(scale: Scale, amount: Amount) {
     and bounds.high == amount
 
   bounds_hold_the_amount(scale, amount, 0)
-  cells_nest(logarithm(amount + scale.bias) - scale.start, scale.cell, 0)
   if scale.bounds(scale.code(amount), 0) is some(bounds) {
     logarithms_are_apart(bounds.low + scale.bias, amount + scale.bias, scale.peak + scale.bias)
     logarithms_are_apart(amount + scale.bias, bounds.high + scale.bias, scale.peak + scale.bias)

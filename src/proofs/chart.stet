@@ -41,8 +41,6 @@ proof fn seconds_are_steps(time: Int, number: Int, grid: Grid) {
   claim (time <= number * length) == (place <= 0)
   claim (time >= (number + 1) * length) == (place >= grid.block_steps)
   claim ((number + 1) * length - number * length) / grid.step == grid.block_steps
-
-  prove time - number * length == place * grid.step
 }
 
 proof fn others_add_nothing(drafts: [Draft], grid: Grid, row: Period) {
@@ -56,11 +54,7 @@ proof fn others_add_nothing(drafts: [Draft], grid: Grid, row: Period) {
 
   claim true_steps(drafts, grid, row).is_empty()
 
-  if drafts.last() is some(last) {
-    others_add_nothing(drafts[..drafts.size - 1], grid, row)
-    seconds_are_steps(row.from, last.number, grid)
-    seconds_are_steps(row.to, last.number, grid)
-  }
+  if drafts.last() is some(last) { others_add_nothing(drafts[..drafts.size - 1], grid, row) }
 }
 
 proof fn later_ones_add_nothing(
@@ -77,12 +71,7 @@ proof fn later_ones_add_nothing(
 
   claim true_steps(drafts, grid, row) == true_steps(drafts[..at + 1], grid, row)
 
-  prove every later in at + 1..drafts.size { row.to <= drafts[later].number * length } by {
-    prove drafts[at].number + 1 <= drafts[later].number
-  }
-
   others_add_nothing(drafts[at + 1..], grid, row)
-  prove drafts == drafts[..at + 1] + drafts[at + 1..]
 }
 
 proof fn one_more_block(drafts: [Draft], at: Size, grid: Grid, row: Period) {
@@ -94,6 +83,4 @@ proof fn one_more_block(drafts: [Draft], at: Size, grid: Grid, row: Period) {
   claim count_of(all) == count_of(so_far) + count_of(added)
   claim sum_of(all) == sum_of(so_far) + sum_of(added)
   claim peak_of(all) == max(peak_of(so_far), peak_of(added))
-
-  prove all == so_far + added
 }

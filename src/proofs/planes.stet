@@ -26,37 +26,7 @@ proof fn bits_give_the_code(
   spec packed = code_at(codes, column * 8 + lane)
   claim code == packed
 
-  prove every bit in 0..width {
-    has_bits(byte_at(planes, stride, width, column, bit), codes, column, bit)
-  } by {
-    place_is_unique(width - 1 - bit, column, stride)
-  }
-
-  prove packed < 1 << width
   prove every bit in width..64 { (packed >> bit) & 1 == 0 }
-  same_bits(code, packed)
-}
-
-proof fn same_bits(a: Int, b: Code) {
-  require Int.min_value() <= a <= Int.max_value()
-  require every bit in 0..64 { (a >> bit) & 1 == (b >> bit) & 1 }
-  claim a == b by bits
-}
-
-proof fn place_is_unique(plane: Int, column: Int, stride: Int) {
-  require plane >= 0, 0 <= column < stride
-  claim (plane * stride + column) / stride == plane and (plane * stride + column) % stride == column
-}
-
-proof fn shifting_moves_bits(code: Code, width: Bits, kept: Bits) {
-  require kept <= width, code < 1 << width
-
-  claim 0 <= code >> (width - kept) < 1 << kept
-  claim every bit in 0..58 {
-    if bit < kept {
-      ((code >> (width - kept)) >> bit) & 1 == (code >> (width - kept + bit)) & 1
-    }
-  }
 }
 
 proof fn byte_survives(byte: u8, codes: [Int], width: Bits, kept: Bits, column: Int, bit: Bits) {
@@ -65,13 +35,6 @@ proof fn byte_survives(byte: u8, codes: [Int], width: Bits, kept: Bits, column: 
 
   spec shorter = codes.map(code => code >> (width - kept))
   claim has_bits(byte, shorter, column, bit)
-
-  prove every i in 0..8 {
-    (byte >> i) & 1 == (code_at(shorter, column * 8 + i) >> bit) & 1
-  } by {
-    shifting_moves_bits(code_at(codes, column * 8 + i), width, kept)
-    prove code_at(shorter, column * 8 + i) == code_at(codes, column * 8 + i) >> (width - kept)
-  }
 }
 
 proof fn ones_add_up(plane: [u8], flags: [Int], size: Int) {
