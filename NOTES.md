@@ -29,7 +29,7 @@
 - A link may seem a sixteenth and one second faster than its speed before a rise counts as impossible.
 - A counter that falls to more than 0, and then leaps back to its old value or above, is taken to have given one false reading, unless the uptime shows a restart since the reading before the fall. The leap is a gap, and its bytes aren't counted.
 - Unless the uptime shows it, a reset can't be seen if the counter has already passed its old value by the next reading.
-- After 10,000 steps with no reading, a link starts afresh, and the bytes in between aren't counted. Changing a link's counter width counts as a reset.
+- After 10,000 steps with no reading, a link starts afresh, and the bytes in between aren't counted. Those of the step that it left unfinished are unplaced. Changing a link's counter width counts as a reset.
 - A step only appears once a reading has reached its end.
 - A reading is refused if it's more than ten minutes in the future, or if its line has no newline.
 - A pin protects every block that it touches, and may be in the future. It can't bring back bits that are already gone. `forget` spares pinned blocks, but `verify --drop-damaged` can't.

@@ -60,7 +60,12 @@ pub fn Meter.advance(
   claim if is_afresh {
     result.event is :late
       and result.bytes == 0
-      and finished.is_empty()
+      and finished.size == min(before.open_bytes, 1)
+      and (every done in finished {
+        done.number == before.last.time / step
+          and done.bytes == before.open_bytes
+          and not done.is_measured
+      })
       and self == Meter(reading, counter.width, step)
   } else {
     shares(before, self, finished, result.bytes, span, result.event.is_measured, step)
@@ -129,6 +134,10 @@ pub fn Meter.advance(
   finished.clear()
   seconds = reading.time - @last.time
   if seconds > max_silent_steps * step {
+    if @open_bytes > 0 {
+      finished.push(Step { number: @last.time / step, bytes: @open_bytes, is_measured: false })
+    }
+
     self = Meter(reading, counter.width, step)
     return Interval { event: :late, bytes: 0 }
   }

@@ -46,6 +46,10 @@ test "after a very long silence the meter starts afresh" {
   expect minutes(64, [(0, 0), (600_060, 10_000), (600_120, 10_007)]) == ([measured(10_001, 7)], 0)
 }
 
+test "starting afresh keeps the bytes that were counted before the silence" {
+  expect minutes(64, [(0, 0), (90, 900), (700_020, 5000)]) == ([measured(0, 600), gap(1, 300)], 0)
+}
+
 test "no byte is lost or made up, and no step is skipped" (start: u8, polls: List<(u8, u16)>) {
   var time = Int(start), count = 0, readings: List<(Int, Int)> = [(time, count)]
   for (wait, bytes) in polls {

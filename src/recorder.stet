@@ -102,12 +102,10 @@ fn Track.advance(
   edit steps: List<Step>,
 ) -> Interval {
   // Each byte that's counted ends up in one block's total, or waits in the unfinished step.
-  // Starting afresh gives up that step.
-  spec is_afresh = reading.time - old @meter.last.time > 10_000 * grid.step
   claim if (old self).is_in_step(grid) {
     @is_in_step(grid)
       and @backlog.total() + @meter.open_bytes
-        == (old @backlog).total() + if is_afresh { 0 } else { old @meter.open_bytes + result.bytes }
+        == (old @backlog).total() + old @meter.open_bytes + result.bytes
   }
 
   spec first = @meter.last.time / grid.step
