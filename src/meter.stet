@@ -23,7 +23,7 @@ pub data Meter {
 }
 
 pub fn Meter.new(first: Reading, width: Width, step: StepSeconds) -> Meter {
-  claim not result.is_down() and result.pace.bytes == 0 and result.pace.seconds == 1
+  claim result.before_fall is none and result.pace.bytes == 0 and result.pace.seconds == 1
   claim result.open_bytes == 0 and result.is_open_measured == (first.time % step == 0)
 
   Meter { last: first, width, is_open_measured: first.time % step == 0 }
@@ -122,6 +122,9 @@ pub fn Meter.advance(
       result.event.is_measured
     }
   }
+
+  // That leaves out just the reading after a fall that was a gap, and a counter that's down.
+  claim @before_fall is none or @is_down() or fell and not result.event.is_measured
 
   // Unless the meter starts afresh, a fall to 0 is remembered for as long as the counter reads 0,
   // and so is the count before it.
