@@ -61,14 +61,45 @@ On a four-core machine, five years of 100 links (53 million readings, 1.6 GB of 
 
 ## What's proved
 
-- A new block's total is the sum of its steps, and its peak is the largest of them. Shaving changes neither.
-- An amount's code fits its bits, and however many are shaved, the range of what's left holds the amount.
-- The shaving rule is given every pin on a link, and leaves alone any block with a pinned second in it.
-- Between two readings, a restart that the uptime shows gets no rate. With no uptime, a fall never gets a rate more than a quarter above the recent one that it's compared with.
+Each claim is about one stage, and the calls of it that return. The longer arguments are in src/proofs/.
+
+**Readings** (`Meter.advance`, `reset_is_no_burst`)
+- Whatever the uptimes, a reset counts no more bytes than the link carried, or else at most a quarter above the rate that was measured in the interval before. A fall never raises the rate that the next one is compared with.
+- A restart that the uptime shows gets no rate, and nor do readings more than a step and a half apart.
 - If a counter wasn't reset and the link kept to its speed, any rate that's given between two readings comes from just the bytes that it carried, wraps included.
+- Such an interval does get a rate if it's a rise, or a wrap within that quarter to more than 0. That takes a poll on time, no restart or change of width, no time to wrap unseen, and no fall just before that left a gap.
 - When a counter falls to 0, no interval gets a rate from that fall up to the one in which it leaves 0, however long that takes, unless the link starts afresh first.
-- Whatever the uptimes, no more bytes are counted between two readings than the link carried, if the counter ran on, or was reset and the uptime shows it. On leaving 0, that's what it carried since the count that was kept from before the fall.
+- Whatever the uptimes, no more bytes are counted between two readings than the link carried, if the counter ran on, or was reset and the uptime shows it. On leaving 0, that's what it carried since the count before the fall.
 
-That no write goes past the end of the file is checked on every write, and every page's checksum is checked when it's read.
+Only tested: reading lines, the rebound from a false count that isn't 0, carrying a link's state from one run to the next, and finding a fall in an older file.
 
-The rest is only tested: that a wrap in steady traffic does get a rate, keeping track of the recent rate and of the count before a fall, remembering a fall between runs and finding one in an older file, sharing bytes and gaps among steps, that unshaved codes are exact, writing blocks and reading them back, compaction, adding ranges up into a chart's rows, and surviving kills, power cuts and runs at the same time. test/years.py compares five years of made-up traffic with what the built program reports.
+**Steps and blocks** (`Meter.advance`, `Track.advance`, `Block`, `Layout.pack`)
+- An interval's bytes are shared among its steps by time, with none lost or added, and a gap makes a gap of every step that it touches.
+- Each step goes in its own place in its own block. Every counted byte is in one block's total or in the unfinished step, provided that the block that a run began with had no steps from after the link's last reading.
+- A block's total is the sum of its steps and its unplaced bytes, and its peak is its largest step. Each measured step lies in its range, and just the gaps have none. No shaving changes any of that.
+- Until a block is shaved, each range is a single amount, and reopening the block gives back just what it was made from.
+- Packing blocks into pages keeps them all, in order, and a page's bytes decode to the same blocks.
+
+Only tested: that proviso, and that `record` passes each of its blocks on to be stored.
+
+**Charts** (`chart.each_row`, `Traffic`)
+- Given a link's blocks in order, each row has the right number of measured steps, and its ranges hold their true sum and peak. So do the mean and peak rates that are worked out from it.
+
+Only tested: finding a period's blocks in order, cutting the period into rows, a row's unplaced bytes, that a row of whole blocks is exact, how narrow the other ranges are, and printing them.
+
+**Pins, compaction and `forget`** (`History`)
+- When compaction rewrites pages, it writes every block that it has just read from them, with the same total and peak, and ranges that are still true. A block with a pinned second in it, or an unfinished one, is unchanged.
+- When `forget` does, it writes just the blocks that are pinned, unfinished or too new, unchanged.
+- When recording does, it writes the new blocks, and all those that it read from before them, unchanged.
+- Only those three and `verify --drop-damaged` call the code that replaces pages, and only `unpin` removes a pin.
+
+Only tested: that compaction and `forget` reach every page that they should, which blocks fade first, and that shaving makes room.
+
+**The file** (`Pages`, `FixedFile`)
+- A page is only written if it's on the free list. That starts with none of the catalog's pages, and only grows once a catalog has been saved.
+- Saving a catalog syncs the data first, and then each copy.
+- Once the file is made, every write goes through one function. That it doesn't pass the end of the file is checked there, on every call.
+
+Every page's checksum is checked when it's read. Only tested: that a page comes back from the disk as it was written, and surviving kills, power cuts and runs at the same time.
+
+test/years.py tries all the stages together. It compares five years of made-up traffic with what the built program reports.
