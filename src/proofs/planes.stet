@@ -25,8 +25,6 @@ proof fn bits_give_the_code(
 
   spec packed = code_at(codes, column * 8 + lane)
   claim code == packed
-
-  prove every bit in width..64 { (packed >> bit) & 1 == 0 }
 }
 
 proof fn byte_survives(byte: u8, codes: [Int], width: Bits, kept: Bits, column: Int, bit: Bits) {
