@@ -11,6 +11,7 @@ import ./fixed_file { Damage, FixedFile }
 import ./history { Full, History, Refusal }
 import ./input { BadLine }
 import ./options { Command }
+import ./pages { Pages }
 import ./recorder { Recorder }
 import ./reports
 
@@ -31,6 +32,9 @@ claim never uses files except [
   io.File.sync,
   FixedFile.write,
 ]
+
+// Data is only written by the function that claims to take a free page for it.
+claim never uses FixedFile.write_data except [Pages.write]
 
 // Stored blocks are only ever rewritten by these. All but `drop_losses` claim what they write.
 claim never uses History.replace except [
