@@ -295,6 +295,18 @@ test "a reset isn't a burst, even if the uptime runs on" with scenarios {
   })
 }
 
+test "a link that's busy enough to wrap in most steps is measured" with scenarios {
+  with_history(() => {
+    // A steady 80 Mbit/s. Only the first wrap has no rate to be compared with.
+    counts = List.filled_by(13, step => "{(2_000_000_000 + step * 3_000_000_000) % (1 << 32)}")
+    expect recorded("depot", "--speed 100M --counter 32", counts.map(count => count[..]))
+      == (
+        "13 readings recorded, 7 wraps, 1 unclear fall\n",
+        "1970-01-01T00:00:00Z,33705032704,705032704,3000000000,1970-01-01T00:05:00Z,11,exact",
+      )
+  })
+}
+
 test "a change of width while the counter reads 0 adds no traffic" with scenarios {
   with_history(() => {
     _ = recorded("core", "--speed 100M --counter 64", ["27000000000", "27003000000", "0"])
