@@ -38,6 +38,50 @@ spec fn Meter.trusted_count(self) -> u64 {
   if @last.count == 0 and @before_fall is some(fall) { fall.reading.count } else { @last.count }
 }
 
+spec fn restarts(from: Reading, to: Reading) -> Bool {
+  to.uptime is some(uptime)
+    and (uptime <= to.time - from.time or from.uptime is some(earlier) and uptime < earlier)
+}
+
+// Whether a counter ran on as a link that kept to its speed `carried` so much, and was polled on
+// time, with no restart and no time to wrap unseen.
+spec fn is_ordinary(
+  from: Reading,
+  carried: u64,
+  to: Reading,
+  counter: Counter,
+  step: StepSeconds,
+) -> Bool {
+  span = to.time - from.time
+  0 < 2 * span <= 3 * step
+    and not restarts(from, to)
+    and counter.runs_on(from.count, carried, to.count)
+    and 8 * carried <= counter.speed * span
+    and counter.speed * (span + 1 + span / 16) < 8 << counter.width
+}
+
+// Whether the last reading was an ordinary wrap, to well above 0, that had no pace to go by, and
+// the next is an ordinary rise. Neither's rate may be more than a quarter above the other's.
+spec fn Meter.is_steady_after_gap(
+  self,
+  next: Reading,
+  counter: Counter,
+  step: StepSeconds,
+) -> Bool {
+  fall = @before_fall else return false
+  wrap = u64.of((1 << counter.width) - fall.reading.count + @last.count) else return false
+  rise = u64.of(next.count - @last.count) else return false
+  wrap_span = @last.time - fall.reading.time
+  rise_span = next.time - @last.time
+  fall.pace == Pace {}
+    and @width == counter.width
+    and wrap / 256 < @last.count < fall.reading.count
+    and is_ordinary(fall.reading, wrap, @last, counter, step)
+    and is_ordinary(@last, rise, next, counter, step)
+    and 4 * wrap * rise_span <= 5 * rise * wrap_span
+    and 4 * rise * wrap_span <= 5 * wrap * rise_span
+}
+
 // Takes the next reading, and replaces `finished` with the steps that it completes.
 pub fn Meter.advance(
   edit self,
@@ -53,8 +97,7 @@ pub fn Meter.advance(
   spec span = reading.time - before.last.time
   spec is_afresh = span > 10_000 * step
   spec fell = reading.count < before.last.count
-  spec shows_restart = reading.uptime is some(uptime)
-    and (uptime <= span or before.last.uptime is some(earlier) and uptime < earlier)
+  spec shows_restart = restarts(before.last, reading)
 
   // The steps get just the bytes and the gaps that the result gives.
   claim if is_afresh {
@@ -111,11 +154,7 @@ pub fn Meter.advance(
   claim every carried: u64 {
     if before.before_fall is none
         and before.width == counter.width
-        and 2 * span <= 3 * step
-        and not shows_restart
-        and counter.runs_on(before.last.count, carried, reading.count)
-        and 8 * carried <= counter.speed * span
-        and counter.speed * (span + 1 + span / 16) < 8 << counter.width
+        and is_ordinary(before.last, carried, reading, counter, step)
         and (not fell
           or reading.count > 0
             and 4 * carried * before.pace.seconds <= 5 * before.pace.bytes * span) {
@@ -125,6 +164,12 @@ pub fn Meter.advance(
 
   // That leaves out just the reading after a fall that was a gap, and a counter that's down.
   claim @before_fall is none or @is_down() or fell and not result.event.is_measured
+  claim if @before_fall is some(fall) and not before.is_down() {
+    fall.reading == before.last and fall.pace == before.pace
+  }
+
+  // Steady traffic ends a run of gaps, however busy the link is.
+  claim if before.is_steady_after_gap(reading, counter, step) { result.event.is_measured }
 
   // Unless the meter starts afresh, a fall to 0 is remembered for as long as the counter reads 0,
   // and so is the count before it.
