@@ -119,6 +119,18 @@ pub fn Counter.judge(self, before: Reading, after: Reading, pace: Pace) -> Inter
   Interval { event: if has_fallen { :wrap } else { :rise }, bytes }
 }
 
+// Whether a fall, if it was a wrap, and the leap back from it have about the same rate. A fall to
+// nearly 0 is left out, since that's where false counts are, and few wraps end there.
+pub fn Counter.wraps_steadily(self, before: Reading, low: Reading, after: Reading) -> Bool {
+  require low.count < before.count <= after.count, @can_show(after.count)
+
+  wrap = Pace { bytes: u64(@modulus() - before.count + low.count), seconds: low.time - before.time }
+  rise = Pace { bytes: after.count - low.count, seconds: after.time - low.time }
+  low.count > wrap.bytes / 256
+    and not wrap.is_burst(rise.bytes, rise.seconds)
+    and not rise.is_burst(wrap.bytes, wrap.seconds)
+}
+
 // Judges the next count of a counter that fell from `earlier` to 0. Whether that was a reset or a
 // poll with no answer, it gives no rate.
 pub fn Counter.judge_from_zero(self, earlier: u64, count: u64, seconds: Time) -> Interval {

@@ -255,7 +255,12 @@ fn Meter.judge(self, reading: Reading, counter: Counter) -> Interval {
   is_rebound = reading.count >= earlier.reading.count
     and earlier.pace.is_burst(interval.bytes, seconds)
     and not reading.has_restarted_since(earlier.reading)
-  if is_rebound { Interval { event: :rebound, bytes: 0 } } else { interval }
+  if not is_rebound { return interval }
+
+  // But a counter that goes over halfway round between polls passes its old value after every wrap.
+  // So if a gap left no pace to go by, a wrap and a rise at the same rate bear each other out.
+  is_busy = earlier.pace == Pace {} and counter.wraps_steadily(earlier.reading, @last, reading)
+  if is_busy { interval } else { Interval { event: :rebound, bytes: 0 } }
 }
 
 // How many of the bytes of `span` seconds had passed after `elapsed`, if they were spread evenly.

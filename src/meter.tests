@@ -160,3 +160,46 @@ test "a link that begins at 0, or starts afresh there, hasn't fallen" {
 test "one low count that isn't 0 is followed by a rebound" {
   expect intervals(64, [at(0, 500), at(1, 5), at(2, 600)]) == [(:reset, 5), (:rebound, 0)]
 }
+
+// Returns the events of a 32-bit link that can carry most of its counter's range in a minute.
+fn busy_events(counts: [Int]) -> List<Event> {
+  counter = Counter { speed: 500_000_000, width: 32 }
+  var meter = Meter(at(0, u64(counts[0])), 32, 60), all = List<Event>()
+  for minute in 1..counts.size {
+    all.push(meter.read(at(minute, u64(counts[minute] % (1 << 32))), counter).0)
+  }
+
+  all
+}
+
+test "after any surge to a steady rate, the gaps end by the second rise" {
+  start = 1001 + each(0..16) * (1 << 28)
+  bytes = each(1..=15) * 250_000_000
+  events = busy_events([start - 1000] + List.filled_by(30, minute => start + minute * bytes))
+  var rises = 0
+  for minute, event in events[1..] {
+    if (start + minute * bytes) % (1 << 32) + bytes < 1 << 32 { rises += 1 }
+    expect event.is_measured or rises < 2
+  }
+
+  expect rises >= 2
+}
+
+test "false low counts on a quiet link are no burst, wherever the counter stands" {
+  count = each(1..64) * (1 << 26)
+  low = each(5, count / 8)
+  counts = [count - each(0, 1000), count, low, count + 2000, 5, count + 4000, count + 5000]
+  expect busy_events(counts).map(event => event.is_measured)
+    == [true, false, false, false, false, true]
+}
+
+test "with no pace, a leap is a rebound unless it's within a quarter of the wrap before it" {
+  (leap, event) = each(
+    (2_079_999_999, Event.rebound),
+    (2_080_000_000, Event.rise),
+    (3_250_000_000, Event.rise),
+    (3_250_000_001, Event.rebound),
+  )
+
+  expect busy_events([2_000_000_000, 4_600_000_000, 4_600_000_000 + leap]) == [:unclear_fall, event]
+}

@@ -36,15 +36,20 @@ class GapRule:
     """Says which steps NOTES.md leaves as gaps, for a link that keeps to its speed."""
 
     def __init__(self, width):
-        self.modulus, self.pace, self.fall = 2**width, 0, None
+        self.modulus, self.pace, self.fall, self.was_gap = 2**width, 0, None, True
 
     def is_gap(self, before, after, shows_restart):
         seen, has_fallen = (after - before) % self.modulus, after < before
         is_reset = shows_restart or (has_fallen and 4 * seen > 5 * self.pace)
         is_rebound = self.fall and after >= self.fall["count"] and 4 * seen > 5 * self.fall["pace"]
+        if is_rebound and self.fall["follows_gap"]:
+            wrapped = (before - self.fall["count"]) % self.modulus
+            is_rebound = 4 * max(seen, wrapped) > 5 * min(seen, wrapped) or before <= wrapped // 256
         may_rebound = is_reset and not shows_restart
-        self.fall = {"count": before, "pace": self.pace} if may_rebound else None
-        if is_reset or is_rebound:
+        fall = {"count": before, "pace": self.pace, "follows_gap": self.was_gap}
+        self.fall = fall if may_rebound else None
+        self.was_gap = is_reset or is_rebound
+        if self.was_gap:
             self.pace = 0
             return True
         self.pace = min(self.pace, seen) if has_fallen else seen
@@ -60,7 +65,8 @@ def poll(name, truth, gaps):
     for step in range(DAYS * DAY + 1):
         yield f"{START + step * STEP} {name} {count} {uptime if gives_uptime else ''}\n"
         is_school_time = (step // DAY + 4) % 7 < 5 and 96 <= step % DAY < 192
-        load = (0.3 if is_school_time else 0.01) * rng.uniform(0.8, 1.2)
+        is_backup_time = step % (30 * DAY) < 48
+        load = (0.75 if is_backup_time else 0.3 if is_school_time else 0.01) * rng.uniform(0.8, 1.2)
         amount = int((0.95 if rng.random() < 0.001 else load) * speed * STEP / 8)
         before, is_reset = count, step % 5003 == 5002
         restarts = is_reset and step % 2 == 0
