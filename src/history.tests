@@ -44,6 +44,14 @@ test "when only summaries are left, readings are refused and no total is dropped
   expect_truthful(blocks, amounts[..blocks.sum(block => block.measured_steps())])
 }
 
+test "readings are taken while shaving can make room in the last page" {
+  samples.create(1)
+  add_pin(Period { from: 0, to: 100 * 64 * 60 }, none)
+  amounts = traffic(130)
+  expect record(lines(0, amounts)) succeeds
+  expect_truthful(saved_blocks(0), amounts)
+}
+
 test "a power cut at any point in a compaction loses nothing, and a second run finishes" {
   set_time_limit(120s)
   samples.create(1)
