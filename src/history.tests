@@ -1,6 +1,7 @@
 import io
 import random
 import system { FakeDisk }
+import ./block { Draft }
 import ./catalog { all_time }
 import ./samples { expect_block_truthful, expect_truthful, lines, record, saved_blocks, traffic }
 
@@ -50,6 +51,50 @@ test "readings are taken while shaving can make room in the last page" {
   amounts = traffic(130)
   expect record(lines(0, amounts)) succeeds
   expect_truthful(saved_blocks(0), amounts)
+}
+
+// The pages that a link needs for these steps, if it already has the first `saved` of them, and all
+// of its finished blocks after the `pinned` ones lose every bit.
+fn fewest_pages(amounts: [Int], saved: Size, pinned: Size) -> Int {
+  blocks = List.filled_by(amounts.size.ceil_div(64), number => {
+    var draft = Draft(number, 64)
+    for step, amount in amounts[number * 64..].first_items(64) { draft.amounts[step] = amount }
+    var block = Block(draft)
+    if pinned <= number < saved / 64 { block.shave_to(0) }
+    block
+  })
+
+  Layout(samples.file_size, 64).pack(blocks).size
+}
+
+test "readings are refused just when no shaving could make room, and then no bit is lost" {
+  set_time_limit(120s)
+  seed = each(0..9)
+  links = 1 + seed % 3
+  var rng = random.new(seed), saved = List.filled(links, 0)
+  pinned = (100 + rng.below(10)) / links
+  amounts = traffic(400, seed: seed)
+  readings = List.filled_by(links, link => lines(link, amounts))
+  samples.create(links)
+  add_pin(Period { from: 0, to: pinned * block_seconds }, none)
+
+  var pages = List.filled(links, 0)
+  loop {
+    link = rng.below(links)
+    steps = saved[link] + 1 + rng.below(4 * 64)
+    more = readings[link][saved[link]..=steps]
+    pages[link] = fewest_pages(amounts[..steps], saved[link], pinned)
+    if pages.sum() > Layout(samples.file_size, 64).usable_pages() {
+      before = List.filled_by(links, saved_blocks)
+      expect record(more) fails Full {}
+      expect List.filled_by(links, saved_blocks) == before
+      return
+    }
+
+    expect record(more) succeeds
+    saved[link] = steps
+    pages[link] = fewest_pages(amounts[..steps], steps, pinned)
+  }
 }
 
 test "a power cut at any point in a compaction loses nothing, and a second run finishes" {
