@@ -24,7 +24,7 @@
 - `record` reports such a fall as one reset, a return to the old value or more as one rebound, and nothing else for that stretch, not even a late reading or a change of width.
 - A file from the first version may have a link at 0, with no record of its fall. It's taken to have fallen if the file holds any of its bytes since it last started afresh. Leaving 0 is then a rebound, whatever the value.
 - Outside such a stretch, if the uptime shows a restart but the counter hasn't fallen, the interval is a gap and one reset. Only the rise counts, as unplaced, and nothing does if the link couldn't have carried it.
-- When there's nothing left to shave, new readings are refused until someone unpins or forgets a period.
+- When no shaving could make room for a link's new blocks, `record` shaves nothing more and stops, until someone unpins or forgets a period. Some bits may be left even then, since links don't share pages, and a long run stores about half a page of exact blocks at once.
 - A chart's rates and a block's peak are those of the measured steps. A total also has the bytes that certainly passed during gaps, which `blocks` lists as unplaced. A gap that crosses blocks shares them by time.
 - A link may seem a sixteenth and one second faster than its speed before a rise counts as impossible.
 - A counter that falls to more than 0, and then leaps back to its old value or above, is taken to have given one false reading, unless the uptime shows a restart since the reading before the fall. The leap is a gap, and its bytes aren't counted. But if the fall came straight after a gap or the first reading, and as a wrap would have a rate within a quarter of the leap's, the link is taken to be busy, and the leap is a rise. That doesn't apply to a fall to nearly 0, which is 1/256 of the wrap's bytes or less.

@@ -98,19 +98,26 @@ pub fn Policy.shave_all(self, edit blocks: List<Block>, level: Size) {
   for at in 0..blocks.size { @shave(edit blocks[at], level) }
 }
 
+// A block's number, and the fewest bytes that it may take.
+data Placed { number: Int, size: Int }
+
 // What shaving could free.
 pub type Survey {
   bytes_at_level: List<Int>,
   pub readonly fewest_pages: Int = 0,  // in use, if all that may be shaved were
   page_size: Size,
   left_in_page: Int = 0,
+  last: Placed? = none,  // of this link
 }
 
 pub fn Survey.new(page_size: Size) -> Survey {
   Survey { bytes_at_level: List.filled(level_count, 0), page_size }
 }
 
-pub fn Survey.start_link(edit self) { @left_in_page = 0 }
+pub fn Survey.start_link(edit self) {
+  @left_in_page = 0
+  @last = none
+}
 
 pub fn Survey.add(edit self, block: Block, policy: Policy) {
   var size = block.size()
@@ -122,12 +129,25 @@ pub fn Survey.add(edit self, block: Block, policy: Policy) {
     }
   }
 
-  if size > @left_in_page {
+  @place(Placed { number: block.summary.number, size })
+}
+
+// Ends the link with new blocks, which are stored whole. The first may replace its last block.
+pub fn Survey.append(edit self, blocks: [Block]) {
+  if @last is some(last) and last.number == blocks[0].summary.number { @left_in_page += last.size }
+  for block in blocks {
+    @place(Placed { number: block.summary.number, size: block.size() })
+  }
+}
+
+fn Survey.place(edit self, block: Placed) {
+  if block.size > @left_in_page {
     @fewest_pages += 1
     @left_in_page = @page_size
   }
 
-  @left_in_page -= size
+  @left_in_page -= block.size
+  @last = block
 }
 
 // Returns the highest level that frees so many bytes, or 0 if none does.

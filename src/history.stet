@@ -133,8 +133,8 @@ pub fn History.append(edit self, link: Size, blocks: [Block], meter: Meter) {
   }
 
   if not blocks.is_empty() and not @try_append(link, blocks) {
-    @make_room(@layout().pack(blocks).size)
-    if not @try_append(link, blocks) { panic("there's room for the blocks in pages of their own") }
+    @make_room(link, blocks)
+    if not @try_append(link, blocks) { panic("room has just been made") }
   }
 
   @catalog.links[link].meter = meter
@@ -155,15 +155,24 @@ fn History.try_append(edit self, link: Size, blocks: [Block]) -> Bool {
 
   claim if succeeds and result { History.replace returned _ }
 
+  tail = @tail_with(link, blocks)
+  if tail.missing_pages > 0 { return false }
+  @replace(link, tail.start, tail.end, tail.packed)
+  true
+}
+
+// The pages that would replace a link's leaves from `start` to `end`, and how many don't fit.
+data Tail { start: Size, end: Size, packed: List<Packed>, missing_pages: Int }
+
+// Packs the link's last page again, with new blocks at its end.
+fn History.tail_with(self, link: Size, blocks: [Block]) -> Tail {
   end = @catalog.links[link].leaves.size
   start = max(end - 1, 0)
-  var tail = @read(link, start, end)
-  tail.retain(block => block.summary.number < blocks[0].summary.number)
-  tail.extend(blocks)
-  packed = @layout().pack(tail)
-  if packed.size - (end - start) > @pages.room() { return false }
-  @replace(link, start, end, packed)
-  true
+  var joined = @read(link, start, end)
+  joined.retain(block => block.summary.number < blocks[0].summary.number)
+  joined.extend(blocks)
+  packed = @layout().pack(joined)
+  Tail { start, end, missing_pages: packed.size - (end - start) - @pages.room(), packed }
 }
 
 spec fn is_fair_shave(was: [Block], now: [Block], catalog: Catalog, link: Size) -> Bool {
@@ -173,8 +182,8 @@ spec fn is_fair_shave(was: [Block], now: [Block], catalog: Catalog, link: Size) 
   }
 }
 
-// Shaves until that many pages are free. If no shaving would be enough, it fails without any.
-fn History.make_room(edit self, needed: Size) {
+// Shaves until a link's new blocks fit. If no shaving would be enough, it fails without any.
+fn History.make_room(edit self, owner: Size, added: [Block]) {
   // No block is lost, each keeps its total, its peak and true ranges, and one that's pinned or
   // unfinished doesn't change at all.
   claim before History.replace(_, link, start, end, packed) {
@@ -184,9 +193,9 @@ fn History.make_room(edit self, needed: Size) {
   }
 
   policies = fading.policies(@catalog)
-  survey = @survey(policies)
+  survey = @survey(policies, owner, added)
   usable = @layout().usable_pages()
-  surplus = usable - survey.fewest_pages - needed
+  surplus = usable - survey.fewest_pages
   if surplus < 0 {
     @commit()  // What did fit is kept.
     fail Full {}
@@ -194,14 +203,14 @@ fn History.make_room(edit self, needed: Size) {
 
   // A pass reads the whole file, so it frees a good many pages. But it leaves most of the bits for
   // later passes, however few there are.
-  var to_free = needed - @pages.room() + min(usable / 16, surplus / 4)
+  var to_free = @tail_with(owner, added).missing_pages + min(usable / 16, surplus / 4)
   loop {
     level = survey.level_freeing(to_free * @layout().page_size)
     for link, policy in policies {
       @compact(link, (edit blocks) => policy.shave_all(edit blocks, level))
     }
 
-    if @pages.room() >= needed { return }
+    if @tail_with(owner, added).missing_pages <= 0 { return }
     if level == 0 { panic("the survey found that shaving everything makes room") }
 
     // The bytes were freed at the ends of many links' pages, and didn't add up to whole ones.
@@ -260,13 +269,15 @@ pub fn History.drop_losses(edit self) -> List<Loss> {
   losses
 }
 
-fn History.survey(self, policies: [Policy]) -> Survey {
+fn History.survey(self, policies: [Policy], owner: Size, added: [Block]) -> Survey {
   var survey = Survey(@layout().page_size)
   for link, policy in policies {
     survey.start_link()
     for leaf in @catalog.links[link].leaves {
       for block in @pages.read(leaf) { survey.add(block, policy) }
     }
+
+    if link == owner { survey.append(added) }
   }
 
   survey
