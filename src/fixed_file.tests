@@ -71,3 +71,22 @@ test "a copy whose sync failed is written again before it's relied on" {
   Fs.files["h"][0] ^= 1
   expect saved_word() == "two"
 }
+
+test "a power cut loses nothing after a writer was killed as it mended a copy" {
+  create("h", size, [0])
+  save_word(1, "old")
+  var damaged = copy Fs.files["h"]
+  damaged[each(0, slot_size(size))] ^= 1
+  io.save("h", damaged)
+  Disk.snapshot_at = each(0..4)
+  _ = open("h", :read_write)
+
+  with Fs, Disk, FileInfo, FileControl = Disk.at_snapshot() {
+    Disk.garbles_torn_writes = true
+    Disk.power_loss_after = each(0..3)
+    save_word(2, "new") catch _ {}
+    Disk.power_loss_after = -1
+    Disk.restart(each(0..40))
+    expect saved_word() == "old"
+  }
+}
