@@ -36,6 +36,12 @@ claim never uses files except [
 // Data is only written by the function that claims to take a free page for it.
 claim never uses FixedFile.write_data except [Pages.write]
 
+// A copy of the catalog is only written once all else has been synced, even an earlier run's
+// writes.
+claim before FixedFile.write_copy(_, _, _) {
+  io.File.sync returned _ and after FixedFile.write(_, _, _) returned _ { io.File.sync returned _ }
+}
+
 // Stored blocks are only ever rewritten by these. All but `drop_losses` claim what they write.
 claim never uses History.replace except [
   History.try_append,
