@@ -98,7 +98,7 @@ Only tested: that compaction and `forget` reach every page that they should, whi
 
 **The file** (`Pages`, `FixedFile`)
 - A page is only written if it's on the free list. That starts with none of the catalog's pages, and only grows once a catalog has been saved.
-- Saving a catalog syncs the data first, and then each copy.
+- Saving a catalog syncs the data first, and then each copy. No command writes a copy until it has synced everything else.
 - Once the file is made, every write goes through one function. That it doesn't pass the end of the file is checked there, on every call.
 
 Every page's checksum is checked when it's read. Only tested: that a page comes back from the disk as it was written, and surviving kills, power cuts and runs at the same time.

@@ -69,6 +69,7 @@ pub fn open(path: Path, access: Access) -> (FixedFile, List<u8>) {
   // be overwritten, even if it reads back as new. So a writer always saves it again, after the
   // first if they differ. The only good copy is never written to.
   if access is :read_write {
+    opened.file.sync()  // A writer that was killed may have left a copy that's only in the cache.
     if second is not none and first != second { opened.write_copy(0, catalog) }
     if first is not none { opened.write_copy(1, catalog) }
   }

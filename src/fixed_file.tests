@@ -62,7 +62,7 @@ test "a power cut leaves the old data or the new" {
 test "a copy whose sync failed is written again before it's relied on" {
   create("h", size, [0])
   save_word(1, "one")
-  Disk.syncs_before_failure = 2
+  Disk.syncs_before_failure = 3
   expect save_word(2, "two") fails io.Error { .. }
   Disk.syncs_before_failure = none
 
