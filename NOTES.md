@@ -1,9 +1,15 @@
 # Notes
 
 ## Open questions
-- **Should an uptime that runs on vouch for a wrap?** It used to, and a counter that was cleared while its agent ran on then showed as a burst, against rule 4. A real wrap in a surge gives the very same readings, so both now leave a gap. That has a price on 32-bit links with uptimes. The one in test/years.py loses the rate of 0.9% of its steps and about 2% of its bytes, and most of its sudden surges to nearly full speed. If some pollers' uptimes always restart with the counter, an option on the link could trust those. False peaks that are already stored stay as they are.
+- **Should an uptime that runs on vouch for a wrap?** It used to, and a counter that was cleared while its agent ran on then showed as a burst, against rule 4. A real wrap in a surge gives the very same readings, so both now leave a gap. That has a price on 32-bit links with uptimes. The one in test/years.py loses the rate of 1% of its steps and about 3% of its bytes, and most of its sudden surges to nearly full speed. If some pollers' uptimes always restart with the counter, an option on the link could trust those. False peaks that are already stored stay as they are.
 - **Should a first reading of 0 be trusted?** A link that begins at 0, or starts afresh at 0 after 10,000 silent steps, hasn't fallen, as the ticket says. But if that 0 was a poll with no answer, the counter's whole value is then measured as a burst, provided that the link could have carried it. That's the one exception to rule 7. Closing it would cost each link that really begins at 0 its first traffic.
-- **Can a device give a false count that isn't 0 as it restarts?** Rule 8 takes such counts to be true. If a counter read 30000000000, then 5, and then 30006000000 with a restarted uptime, the rise from 5 would count, as the ticket says.
+- **Can a device give a false count that isn't 0?** One alone is caught as a rebound. But on a 1G link that stands at 30000000000, each of the cases below adds about 30 GB that never passed. They're judged as the ticket says. The alternative is to treat every fall like one to 0, which would lose true traffic after real resets.
+  - It reads 5 twice, or 0 and then 5, and returns. The return is a burst.
+  - It reads 5 with a restarted uptime, and returns. That's a burst too, and if the uptime only restarts at the return, the bytes are unplaced. Rule 8 takes such counts to be true.
+  - It repeats an older count, as from a cache. That's taken for a reset, so the whole count is unplaced, even though a rebound follows.
+- **Should a few seconds' rate vouch for a wrap?** The margin of a quarter goes by the last two readings, however close together. If a repeated poll catches a two-second spike of 40 Mbit/s, a 32-bit counter's reset in the next five minutes can show as 34 Mbit/s, beside a step of 0.35. Ignoring short intervals would stop that, but a link that's polled twice in quick succession would then lose most of its wraps.
+- **Which day gets the bytes after a long outage?** They're shared by time, so a device that returns after three days, with an uptime of 200 s and a count of 3 GB, gives each day 1 GB. If rule 8 is meant of each day's total, they could all go in those 200 s. That would be wrong where only the agent restarted then.
+- **Does rule 6 have to hold on a failing disk too?** If the first copy of the catalog is damaged, the sync that mends it fails, and a power cut then garbles the second in the next run, the file can't be opened. A run can't tell which of two equal copies is really on the disk. Numbering the copies would tell it, but changes the file's format.
 - **What counts if a link is changed from 64 to 32 bits while it reads 0?** If its value before the fall doesn't fit in 32 bits, any new value is less, even if the counter only ran on. So it counts no bytes, as at any change of width, where the ticket's rule would count them all.
 
 ## Rules that must always hold
@@ -25,7 +31,7 @@
 - A file from the first version may have a link at 0, with no record of its fall. It's taken to have fallen if the file holds any of its bytes since it last started afresh. Leaving 0 is then a rebound, whatever the value.
 - Outside such a stretch, if the uptime shows a restart but the counter hasn't fallen, the interval is a gap and one reset. Only the rise counts, as unplaced, and nothing does if the link couldn't have carried it.
 - When no shaving could make room for a link's new blocks, `record` shaves nothing more and stops, until someone unpins or forgets a period. Some bits may be left even then, since links don't share pages, and a long run stores about half a page of exact blocks at once.
-- A chart's rates and a block's peak are those of the measured steps. A total also has the bytes that certainly passed during gaps, which `blocks` lists as unplaced. A gap that crosses blocks shares them by time.
+- A chart's rates and a block's peak are those of the measured steps. A total also has the bytes that were counted during gaps, which `blocks` lists as unplaced. Those include a late reading's wrap, if it's within the margin. A gap that crosses blocks shares them by time.
 - A link may seem a sixteenth and one second faster than its speed before a rise counts as impossible.
 - A counter that falls to more than 0, and then leaps back to its old value or above, is taken to have given one false reading, unless the uptime shows a restart since the reading before the fall. The leap is a gap, and its bytes aren't counted. But if the fall came straight after a gap or the first reading, and as a wrap would have a rate within a quarter of the leap's, the link is taken to be busy, and the leap is a rise. That doesn't apply to a fall to nearly 0, which is 1/256 of the wrap's bytes or less.
 - Unless the uptime shows it, a reset can't be seen if the counter has already passed its old value by the next reading.

@@ -48,10 +48,11 @@ The exit code is 1 if some lines were bad and the rest were recorded, 2 for a re
 ## Limits
 
 - A port that was reset to 0 and stays idle shows as not measured.
-- With no uptime, or one that runs on, a 32-bit counter's reset can pass for a wrap, at up to a quarter above the rate just before it.
+- With no uptime, or one that runs on, a 32-bit counter's reset can pass for a wrap, at up to a quarter above the rate just before it. That's the rate between the last two readings, however close together they were.
 - A wrap in a sharper surge than that can't be told from a reset, whatever the uptime. It leaves a gap, as do the wraps that follow until a rise has been measured, so a 32-bit counter can miss a day's real peak. Use a 64-bit counter where you can.
 - Where there are gaps, a total and a chart's `bytes_high` cover only the bytes that were counted, and the link may have carried more.
 - A link's first reading is trusted even if it's 0, and so is the first after 10,000 steps with none. If the device hadn't answered that poll, its next count can show as a burst.
+- A false count that isn't 0 can add its whole value to a total. The return from it can show as a burst if it came with a restarted uptime, or straight after another false count or a gap.
 
 ## How it works
 
@@ -94,13 +95,13 @@ Only tested: finding a period's blocks in order, cutting the period into rows, a
 - When recording does, it writes the new blocks, and all those that it read from before them, unchanged.
 - Only those three and `verify --drop-damaged` call the code that replaces pages, and only `unpin` removes a pin.
 
-Only tested: that compaction and `forget` reach every page that they should, which blocks fade first, and that shaving makes room.
+Only tested: that reading pages gives all of their blocks, that compaction and `forget` reach every page that they should, which blocks fade first, that shaving makes room, and that readings are only refused when it can't.
 
 **The file** (`Pages`, `FixedFile`)
 - A page is only written if it's on the free list. That starts with none of the catalog's pages, and only grows once a catalog has been saved.
 - Saving a catalog syncs the data first, and then each copy. No command writes a copy until it has synced everything else.
 - Once the file is made, every write goes through one function. That it doesn't pass the end of the file is checked there, on every call.
 
-Every page's checksum is checked when it's read. Only tested: that a page comes back from the disk as it was written, and surviving kills, power cuts and runs at the same time.
+Every page's checksum is checked when it's read. Only tested: that the pages that are freed are those no longer in use, that a page comes back from the disk as it was written, and surviving kills, power cuts and runs at the same time.
 
 test/years.py tries all the stages together. It compares five years of made-up traffic with what the built program reports.

@@ -16,7 +16,7 @@ pub data Reading { time: Time, count: u64, uptime: Size? = none }
 pub data Pace { bytes: u64 = 0, seconds: Time = 1 }
 
 // An interval's rate is only shown if it `is_measured`. In the others, the bytes that are counted
-// are just those that the link certainly carried.
+// are those that the link carried if the counts are true, or a wrap that's within the margin.
 pub table Event | is_measured: Bool {
   rise          | true
   wrap          | true
