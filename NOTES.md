@@ -1,16 +1,7 @@
 # Notes
 
 ## Open questions
-- **Should an uptime that runs on vouch for a wrap?** It used to, and a counter that was cleared while its agent ran on then showed as a burst, against rule 4. A real wrap in a surge gives the very same readings, so both now leave a gap. That has a price on 32-bit links with uptimes. The one in test/years.py loses the rate of 1% of its steps and about 3% of its bytes, and most of its sudden surges to nearly full speed. If some pollers' uptimes always restart with the counter, an option on the link could trust those. False peaks that are already stored stay as they are.
-- **Should a first reading of 0 be trusted?** A link that begins at 0, or starts afresh at 0 after 10,000 silent steps, hasn't fallen, as the ticket says. But if that 0 was a poll with no answer, the counter's whole value is then measured as a burst, provided that the link could have carried it. That's the one exception to rule 7. Closing it would cost each link that really begins at 0 its first traffic.
-- **Can a device give a false count that isn't 0?** One alone is caught as a rebound. But on a 1G link that stands at 30000000000, each of the cases below adds about 30 GB that never passed. They're judged as the ticket says. The alternative is to treat every fall like one to 0, which would lose true traffic after real resets.
-  - It reads 5 twice, or 0 and then 5, and returns. The return is a burst.
-  - It reads 5 with a restarted uptime, and returns. That's a burst too, and if the uptime only restarts at the return, the bytes are unplaced. Rule 8 takes such counts to be true.
-  - It repeats an older count, as from a cache. That's taken for a reset, so the whole count is unplaced, even though a rebound follows.
-- **Should a few seconds' rate vouch for a wrap?** The margin of a quarter goes by the last two readings, however close together. If a repeated poll catches a two-second spike of 40 Mbit/s, a 32-bit counter's reset in the next five minutes can show as 34 Mbit/s, beside a step of 0.35. Ignoring short intervals would stop that, but a link that's polled twice in quick succession would then lose most of its wraps.
-- **Which day gets the bytes after a long outage?** They're shared by time, so a device that returns after three days, with an uptime of 200 s and a count of 3 GB, gives each day 1 GB. If rule 8 is meant of each day's total, they could all go in those 200 s. That would be wrong where only the agent restarted then.
-- **Does rule 6 have to hold on a failing disk too?** If the first copy of the catalog is damaged, the sync that mends it fails, and a power cut then garbles the second in the next run, the file can't be opened. A run can't tell which of two equal copies is really on the disk. Numbering the copies would tell it, but changes the file's format.
-- **What counts if a link is changed from 64 to 32 bits while it reads 0?** If its value before the fall doesn't fit in 32 bits, any new value is less, even if the counter only ran on. So it counts no bytes, as at any change of width, where the ticket's rule would count them all.
+None.
 
 ## Rules that must always hold
 1. A block's total and its peak stay exact, however often it's shaved.
@@ -20,7 +11,12 @@
 5. The file never grows.
 6. A crash or a power cut, even during compaction, never costs me history that was already saved.
 7. A counter that falls to 0 and reads 0 for a while, however long, never gives me a burst or a false peak.
-8. A restarted uptime never adds bytes to a total that the link may not have carried.
+8. A restarted uptime never adds bytes to a total that the link may not have carried. That's about a whole gap, and not each day's share of it.
+9. A reset that the uptime shows never appears as a burst, on any link.
+10. If I trust a link's uptime, each wrap to more than 0 is measured exactly, given true, timely readings with uptimes and no time to wrap unseen.
+11. One unreadable sector costs me at most the page that it's in.
+
+README.md's limits give the exceptions that the owner has accepted.
 
 ## Other rules
 - A step is a gap, with no rate, if any part of it lies between two readings that are more than a step and a half apart, or that show a reset, an unclear fall or a rise faster than the link, or that left the counter time to wrap unseen.
