@@ -395,3 +395,10 @@ test "false zeros, an idle port and a restarted agent are told apart across runs
       """
   })
 }
+
+test "a byte-order mark doesn't cost the first reading" with scenarios {
+  with_history(() => {
+    expect output_of("record h", "\u{feff}{readings}") == "6 readings recorded, 1 wrap, 1 reset\n"
+    expect output_of("blocks h wan") == recorded_blocks
+  })
+}
