@@ -1,3 +1,7 @@
+import system { FakeDisk }
+
+with Fs, Disk, FileInfo, FileControl = FakeDisk.new()
+
 test "a line has three or four fields" {
   expect parse_line("60 a 18446744073709551615\n")?.reading
     == Reading { time: 60, count: u64.max_value() }
@@ -15,4 +19,20 @@ test "each number's range is checked" {
 
   expect parse_line("60 a 18446744073709551616\n") fails BadLine.bad_count
   expect parse_line("60 a 1 1.5\n") fails BadLine.bad_uptime
+}
+
+table Piece   | text: Str {
+  mark        | "\u{feff}"
+  nearly_mark | "\u{fefe}"
+  reading     | "60 a 5"
+  newline     | "\n"
+}
+
+test "the lines are all of the input, apart from one mark at its very start" (pieces: List<Piece>) {
+  text = pieces.map(piece => piece.text).join("")
+  io.save("readings", text)
+  var reader = io.reader("readings"), lines = List<Text>()
+  each_line(edit reader, line => lines.push(line.utf8_lossy()))
+  expect lines.join("") == if pieces.first() == :mark { text[3..] } else { text }
+  expect lines.all(line => not line.trim_suffix("\n").has('\n'))
 }
