@@ -33,7 +33,7 @@ README.md's limits give the exceptions that the owner has accepted.
 - Unless the uptime shows it, a reset can't be seen if the counter has already passed its old value by the next reading.
 - After 10,000 steps with no reading, a link starts afresh, and the bytes in between aren't counted. Those of the step that it left unfinished are unplaced. Changing a link's counter width counts as a reset.
 - A step only appears once a reading has reached its end.
-- A reading is refused if it's more than ten minutes in the future, or if its line has no newline.
+- A reading is refused if it's more than ten minutes in the future, or if its line has no newline. One UTF-8 byte-order mark at the very start of the input is skipped.
 - A pin protects every block that it touches, and may be in the future. It can't bring back bits that are already gone. `forget` spares pinned blocks, but `verify --drop-damaged` can't.
 - Each doubling of a block's age costs it one bit. Each halving of its peak below the link's speed costs half a bit, up to four. Age is counted from the file's newest reading, and a link's unfinished block is never shaved or forgotten.
 - A file takes at most one link for every two pages, and only the links and pins that its catalog has room for. Links can't be removed.

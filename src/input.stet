@@ -15,8 +15,13 @@ pub table BadLine | message: Str {
 
 pub data Line { link: [u8], reading: Reading }
 
+const byte_order_mark = "\u{feff}"
+
 // Passes on each line with its newline, which the reader's own `each_line` would hide.
 pub fn each_line<E>(edit reader: io.Reader, handle: fn([u8]) fails E) {
+  _ = reader.fill(byte_order_mark.size)
+  if reader.buffered().starts_with(byte_order_mark) { reader.skip(byte_order_mark.size) }
+
   var left = 0  // the bytes at the start of the buffer that are known to have no newline
   while reader.fill(left + 1) > left {
     while reader.buffered()[left..].find('\n') is some(end) {
