@@ -402,3 +402,10 @@ test "a byte-order mark doesn't cost the first reading" with scenarios {
     expect output_of("blocks h wan") == recorded_blocks
   })
 }
+
+test "a date with no dashes doesn't pin a second in 1970" with scenarios {
+  with_history(() => {
+    expect run_command("pin h case --from 20220104 --to 20220105").exit_code == 2
+    expect not output_of("status h").contains("case")
+  })
+}
