@@ -2,6 +2,7 @@
 import server/scenarios {
   CommandResult, check_all_or_nothing, check_concurrent, read_file_bytes, run_command, write_file,
 }
+import ./units
 
 // Runs a command that has to succeed, and returns what it printed.
 fn output_of(arguments: Str, input: Str = "") -> Text {
@@ -407,5 +408,32 @@ test "a date with no dashes doesn't pin a second in 1970" with scenarios {
   with_history(() => {
     expect run_command("pin h case --from 20220104 --to 20220105").exit_code == 2
     expect not output_of("status h").contains("case")
+  })
+}
+
+const time_help = "has to be like 2027-01-04 or 2027-01-04T08:00:00Z, or seconds since 1970 that"
+  + " aren't 8 or 12 digits long (see --help)"
+
+test "every time option takes seconds, unless they have a date's 8 or 12 digits" with scenarios {
+  (command, option) = each(
+    ("pin h case --to 9000-01-01", "--from"),
+    ("pin h case --from 0", "--to"),
+    ("chart h wan --to 9000-01-01", "--from"),
+    ("chart h wan --from 0", "--to"),
+    ("forget h", "--before"),
+  )
+
+  digits = each("202201040800", "000000100000")[..each(7..=12)]
+  with_history(() => {
+    if digits.size is 8 | 12 {
+      _ = output_of("record h", readings)
+      before = read_file_bytes("h")
+      expect run_command("{command} {option} {digits}") == failure(2, "{option} {time_help}")
+      expect read_file_bytes("h") == before
+    } else {
+      in_full = units.time_text(digits.to_int() else panic("they're digits"))
+      expect run_command("{command} {option} {digits}")
+        == run_command("{command} {option} {in_full}")
+    }
   })
 }
