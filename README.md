@@ -37,7 +37,7 @@ That counter wraps at 08:10, which is measured, and is reset at 08:15, which lea
 | `verify FILE [--drop-damaged]` | Finds damaged pages, or gives them up. |
 | `status FILE` | Shows the space in use, the links and the pins. |
 
-A time is seconds since 1970 or RFC 3339, and an option also takes a date. Days are in UTC, and `--to` isn't included. `UPTIME` is the seconds since the counter or the agent that reports it last restarted, whether the device did or not. Give it if you can: a restart that it shows is never taken for a wrap or a rise. One that runs on settles nothing, since a counter can be cleared while its agent keeps running.
+A time is seconds since 1970 or RFC 3339, and an option also takes a date such as 2027-01-04. An option refuses a number of 8 or 12 digits, which looks like a date with no dashes. Days are in UTC, and `--to` isn't included. `UPTIME` is the seconds since the counter or the agent that reports it last restarted, whether the device did or not. Give it if you can: a restart that it shows is never taken for a wrap or a rise. One that runs on settles nothing, since a counter can be cleared while its agent keeps running.
 
 A poller may write 0 when a device doesn't answer. A counter that falls to 0 leaves a gap until it has left 0 again. If the uptime restarts and the counter hasn't fallen, that's a gap too, in which only the counter's rise is counted.
 

@@ -36,3 +36,8 @@ test "the lines are all of the input, apart from one mark at its very start" (pi
   expect lines.join("") == if pieces.first() == :mark { text[3..] } else { text }
   expect lines.all(line => not line.trim_suffix("\n").has('\n'))
 }
+
+test "a reading's time may have as many digits as a date" {
+  expect parse_line("20220104 a 1\n")?.reading.time == 20_220_104
+  expect parse_line("202201040800 a 1\n")?.reading.time == 202_201_040_800
+}
