@@ -437,3 +437,13 @@ test "every time option takes seconds, unless they have a date's 8 or 12 digits"
     }
   })
 }
+
+test "a spike of two seconds doesn't make a reset a burst" with scenarios {
+  with_history(() => {
+    polls = "0 wan 3000000000\n298 wan 3003000000\n300 wan 3013000000\n600 wan 1000000\n"
+    tally = output_of("record h", polls)
+    expect output_of("blocks h wan").lines()[1]
+      == "1970-01-01T00:00:00Z,14000000,1000000,13000000,1970-01-01T00:00:00Z,1,exact"
+    expect tally == "4 readings recorded, 1 unclear fall\n"
+  })
+}
