@@ -98,6 +98,7 @@ pub fn Meter.advance(
   spec is_afresh = span > 10_000 * step
   spec fell = reading.count < before.last.count
   spec shows_restart = restarts(before.last, reading)
+  spec has_long_pace = 2 * before.pace.seconds >= span or 2 * before.pace.seconds >= step
 
   // The steps get just the bytes and the gaps that the result gives.
   claim if is_afresh {
@@ -118,9 +119,9 @@ pub fn Meter.advance(
   claim if shows_restart or 2 * span > 3 * step { not result.event.is_measured }
 
   // Whatever the uptime, a fall that's given a rate, or more bytes than the new count, is at most a
-  // quarter above the pace.
+  // quarter above the pace. That pace lasted at least half as long as the fall, or half a step.
   claim if fell and result.event.is_measured or result.bytes > reading.count {
-    4 * result.bytes * before.pace.seconds <= 5 * before.pace.bytes * span
+    4 * result.bytes * before.pace.seconds <= 5 * before.pace.bytes * span and has_long_pace
   }
 
   // The pace is the rate that was just measured, or 0 after a gap. But a fall never raises it.
@@ -236,6 +237,25 @@ pub fn reset_is_no_burst(
       or earlier.event.is_measured
         and 4 * reset.bytes * earlier_seconds <= 5 * earlier.bytes * (after.time - before.time)
   )
+}
+
+// A little traffic never passes for a lot, however the polls are spaced. If a reset that follows a
+// rise gets a rate, it has at most four times the bytes of that rise.
+pub fn reset_magnifies_no_spike(
+  start: Meter,
+  before: Reading,
+  after: Reading,
+  counter: Counter,
+  step: StepSeconds,
+) -> ProofOnly<Bool> {
+  require start.last.time < before.time < after.time
+  require start.last.count <= before.count, after.count < before.count
+  claim result
+
+  var meter = copy start, steps = List<Step>()
+  rise = meter.advance(before, counter, step, edit steps)
+  reset = meter.advance(after, counter, step, edit steps)
+  proof_only(not reset.event.is_measured or reset.bytes <= 4 * rise.bytes)
 }
 
 // Adds what two readings of one counter can't show.
