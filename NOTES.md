@@ -21,7 +21,7 @@ README.md's limits give the exceptions that the owner has accepted.
 ## Other rules
 - A step is a gap, with no rate, if any part of it lies between two readings that are more than a step and a half apart, or that show a reset, an unclear fall or a rise faster than the link, or that left the counter time to wrap unseen.
 - A true rate is the average over one step. The bytes between two readings are spread evenly over the time between them.
-- Even if the uptime runs on, a fall counts as a wrap only if that gives a rate at most a quarter above one that the link has just been seen to carry. Any other fall leaves a gap, in which the new count is unplaced if the link could have carried it.
+- Even if the uptime runs on, a fall counts as a wrap only if that gives a rate at most a quarter above one that the link has just been seen to carry, over at least half of the fall's interval or half a step. Any other fall leaves a gap, in which the new count is unplaced if the link could have carried it.
 - When a counter falls to exactly 0, whatever its width or the uptimes, every interval is a gap, up to and including the one in which it leaves 0, in this run of `record` or a later one. The fall counts no bytes, and is never a wrap. Leaving for the old value or more counts none either. Leaving for less counts the new value as unplaced, if the link could have carried it in that interval.
 - `record` reports such a fall as one reset, a return to the old value or more as one rebound, and nothing else for that stretch, not even a late reading or a change of width.
 - A file from the first version may have a link at 0, with no record of its fall. It's taken to have fallen if the file holds any of its bytes since it last started afresh. Leaving 0 is then a rebound, whatever the value.

@@ -48,8 +48,9 @@ The exit code is 1 if some lines were bad and the rest were recorded, 2 for a re
 ## Limits
 
 - A port that was reset to 0 and stays idle shows as not measured.
-- With no uptime, or one that runs on, a 32-bit counter's reset can pass for a wrap, at up to a quarter above the rate just before it. That's the rate between the last two readings, however close together they were.
-- A wrap in a sharper surge than that can't be told from a reset, whatever the uptime. It leaves a gap, as do the wraps that follow until a rise has been measured, so a 32-bit counter can miss a day's real peak. Use a 64-bit counter where you can.
+- With no uptime, or one that runs on, a 32-bit counter's reset can pass for a wrap, at up to a quarter above the rate just before it.
+- That rate only vouches for a wrap if it was measured over at least half of the fall's interval, or half a step. So a true wrap that follows two polls in quick succession leaves a gap, in which only the new count is counted. A link that's always polled that way can lose most of its wraps.
+- A wrap in a surge of more than that quarter can't be told from a reset, whatever the uptime. It leaves a gap, as do the wraps that follow until a rise has been measured, so a 32-bit counter can miss a day's real peak. Use a 64-bit counter where you can.
 - Where there are gaps, a total and a chart's `bytes_high` cover only the bytes that were counted, and the link may have carried more.
 - A link's first reading is trusted even if it's 0, and so is the first after 10,000 steps with none. If the device hadn't answered that poll, its next count can show as a burst.
 - A false count that isn't 0 can add its whole value to a total. The return from it can show as a burst if it came with a restarted uptime, or straight after another false count or a gap.
@@ -67,11 +68,12 @@ On a four-core machine, five years of 100 links (53 million readings, 1.6 GB of 
 
 Each claim is about one stage, and the calls of it that return. The longer arguments are in src/proofs/.
 
-**Readings** (`Meter.advance`, `reset_is_no_burst`)
+**Readings** (`Meter.advance`, `reset_is_no_burst`, `reset_magnifies_no_spike`)
 - Whatever the uptimes, a reset counts no more bytes than the link carried, or else at most a quarter above the rate that was measured in the interval before. A fall never raises the rate that the next one is compared with.
+- The rate that a fall goes by lasted at least half of its interval, or half a step. So if a reset that follows a rise gets a rate, it has at most four times that rise's bytes.
 - A restart that the uptime shows gets no rate, and nor do readings more than a step and a half apart.
 - If a counter wasn't reset and the link kept to its speed, any rate that's given between two readings comes from just the bytes that it carried, wraps included.
-- Such an interval does get a rate if it's a rise, or a wrap within that quarter to more than 0. That takes a poll on time, no restart or change of width, no time to wrap unseen, and no fall just before that left a gap.
+- Such an interval does get a rate if it's a rise, or a wrap to more than 0 that such a rate vouches for. That takes a poll on time, no restart or change of width, no time to wrap unseen, and no fall just before that left a gap.
 - If a gap is followed by a wrap and then a rise, the rise gets a rate however busy the link is. That takes the same good polls, a wrap to more than 1/256 of its bytes, and neither's rate more than a quarter above the other's.
 - When a counter falls to 0, no interval gets a rate from that fall up to the one in which it leaves 0, however long that takes, unless the link starts afresh first.
 - Whatever the uptimes, no more bytes are counted between two readings than the link carried, if the counter ran on, or was reset and the uptime shows it. On leaving 0, that's what it carried since the count before the fall.

@@ -62,7 +62,7 @@ pub fn Pace.is_burst(self, bytes: u64, seconds: Time) -> Bool {
   4 * i128(bytes) * @seconds > 5 * i128(@bytes) * seconds
 }
 
-// `pace` is the rate of the latest plain rise.
+// `pace` is the rate that may vouch for a wrap.
 pub fn Counter.judge(self, before: Reading, after: Reading, pace: Pace) -> Interval {
   require before.time < after.time, @can_show(before.count), @can_show(after.count)
 

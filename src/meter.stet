@@ -158,6 +158,7 @@ pub fn Meter.advance(
         and is_ordinary(before.last, carried, reading, counter, step)
         and (not fell
           or reading.count > 0
+            and has_long_pace
             and 4 * carried * before.pace.seconds <= 5 * before.pace.bytes * span) {
       result.event.is_measured
     }
@@ -191,7 +192,7 @@ pub fn Meter.advance(
     return Interval { event: :late, bytes: 0 }
   }
 
-  var interval = @judge(reading, counter)
+  var interval = @judge(reading, counter, step)
   if interval.event.is_measured and 2 * seconds > 3 * step { interval.event = :late }
   @spread(interval, seconds, step, edit finished)
   has_fallen = reading.count < @last.count and interval.event is :reset | :unclear_fall
@@ -259,7 +260,7 @@ pub fn reset_magnifies_no_spike(
 }
 
 // Adds what two readings of one counter can't show.
-fn Meter.judge(self, reading: Reading, counter: Counter) -> Interval {
+fn Meter.judge(self, reading: Reading, counter: Counter, step: StepSeconds) -> Interval {
   seconds = reading.time - @last.time
   if @is_down() and @before_fall is some(earlier) {
     return counter.judge_from_zero(earlier.reading.count, reading.count, seconds)
@@ -268,9 +269,12 @@ fn Meter.judge(self, reading: Reading, counter: Counter) -> Interval {
   falls_to_zero = @last.count > 0 and reading.count == 0
   if falls_to_zero or counter.width != @width { return Interval { event: :reset, bytes: 0 } }
 
+  // A rate that was only measured briefly may have been a spike, so it vouches for no wrap.
+  pace = if 2 * @pace.seconds >= min(seconds, step) { @pace } else { Pace {} }
+  interval = counter.judge(@last, reading, pace)
+
   // A device that's restarting may report a low count just once. Measured from there, the
   // counter's whole value would be a burst.
-  interval = counter.judge(@last, reading, @pace)
   earlier = @before_fall else return interval
   is_rebound = reading.count >= earlier.reading.count
     and earlier.pace.is_burst(interval.bytes, seconds)

@@ -203,3 +203,23 @@ test "with no pace, a leap is a rebound unless it's within a quarter of the wrap
 
   expect busy_events([2_000_000_000, 4_600_000_000, 4_600_000_000 + leap]) == [:unclear_fall, event]
 }
+
+// The event of a wrap after a rise, with steps of a minute. Both are at 1,000 bytes a second.
+fn wrap_after(rise_seconds: Size, wrap_seconds: Size) -> Event {
+  counter = Counter { speed: 1_000_000, width: 32 }
+  high = (1 << 32) - 1
+  var meter = Meter(Reading { time: 0, count: u64(high - 1000 * rise_seconds) }, 32, 60)
+  _ = meter.read(Reading { time: rise_seconds, count: u64(high) }, counter)
+  fall = Reading { time: rise_seconds + wrap_seconds, count: u64(1000 * wrap_seconds - 1) }
+  meter.read(fall, counter).0
+}
+
+test wrap_after {
+  2, 4    => :wrap
+  2, 5    => :unclear_fall
+  29, 58  => :wrap
+  29, 59  => :unclear_fall
+  30, 90  => :wrap
+  29, 600 => :unclear_fall
+  30, 600 => :late
+}
