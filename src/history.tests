@@ -1,6 +1,7 @@
 import io
 import random
 import system { FakeDisk }
+import ./bad_disk { BadSector }
 import ./block { Draft }
 import ./catalog { all_time }
 import ./samples { expect_block_truthful, expect_truthful, lines, record, saved_blocks, traffic }
@@ -246,4 +247,15 @@ test "any mix of recording, pinning and forgetting keeps just the right blocks" 
   }
 
   expect has_faded
+}
+
+test "a page that can't be read is found and dropped like a damaged one" {
+  samples.create(1)
+  record(lines(0, traffic(30)))
+  first_page = open("h", :read_only).catalog.links[0].leaves[0].page
+  with Disk, FileInfo = BadSector { number: 4 + first_page } {
+    expect open("h", :read_only).find_losses().map(loss => loss.leaf) == [0]
+    change((edit history) => { _ = history.drop_losses() })
+    expect open("h", :read_only).find_losses().is_empty()
+  }
 }

@@ -1,0 +1,34 @@
+// A disk with one sector that can't be read. It wraps a test's FakeDisk.
+import system { FsError, OpenFile }
+import unix { SystemError }
+
+// Linux's numbers for some of the errors that all reach a program as `:other`.
+pub const input_output_error = 5
+pub const out_of_memory = 12
+pub const timed_out = 110
+pub const stale_handle = 116
+
+pub data BadSector { number: Int, error: Int = input_output_error }
+
+fn BadSector.is_touched(self, at: Int, size: Int) -> Bool {
+  at < (@number + 1) * 4096 and @number * 4096 < at + size
+}
+
+pub BadSector is Disk {
+  fn read_at(self, f: OpenFile, at: Int, edit into: [u8]) -> Disk.read_at {
+    if @is_touched(at, into.size) { :failed(:other) } else { Disk.read_at(f, at, edit into) }
+  }
+
+  forward open, open_like, open_to_change, open_above, save_target, draft, draft_in_turn, draft_like
+  forward create_to_replace, publish, copy_range, read_at_yielding, write_at, sync, sync_yielding
+  forward resize, reserve, truncate_and_reopen, size, stat_file, lock, is_locked, sync_parent
+  forward unlink, keep_open, free_space, close, real_path
+}
+
+pub BadSector is FileInfo {
+  fn take_cause(self, _failure: FsError) -> SystemError? { SystemError { number: @error } }
+
+  forward stat, stat_of, id_of, open_parent, read_folder, read_names, read_link_in, disk_space
+  forward get_attribute, read_attributes, check_access, has_writer_in, real_path_of, forget_causes
+  forward are_new_files_private
+}
