@@ -249,13 +249,54 @@ test "any mix of recording, pinning and forgetting keeps just the right blocks" 
   expect has_faded
 }
 
+fn verify() -> List<Loss> { open("h", :read_only).find_losses() }
+
+fn drop_damaged() {
+  change((edit history) => { _ = history.drop_losses() })
+}
+
 test "a page that can't be read is found and dropped like a damaged one" {
   samples.create(1)
   record(lines(0, traffic(30)))
   first_page = open("h", :read_only).catalog.links[0].leaves[0].page
   with Disk, FileInfo = BadSector { number: 4 + first_page } {
-    expect open("h", :read_only).find_losses().map(loss => loss.leaf) == [0]
-    change((edit history) => { _ = history.drop_losses() })
-    expect open("h", :read_only).find_losses().is_empty()
+    expect verify().map(loss => loss.leaf) == [0]
+    drop_damaged()
+    expect verify().is_empty()
   }
+}
+
+// What `verify` finds, and the blocks that are left after `verify --drop-damaged`.
+fn salvage() -> (List<Loss>, List<Block>) {
+  losses = verify()
+  drop_damaged()
+  (losses, saved_blocks(0))
+}
+
+test "any sector that can't be read is like one that holds the wrong bytes" {
+  samples.create(1)
+  record(lines(0, traffic(30)))
+  sector = each(0..16)
+  whole = io.read("h")
+  var garbled = copy whole
+  garbled[sector * 4096] ^= 1
+  io.save("h", garbled)
+  expected = salvage()
+
+  io.save("h", whole)
+  with Disk, FileInfo = BadSector { number: sector } { expect salvage() == expected }
+}
+
+test "any other error in reading stops the command, and drops nothing" {
+  samples.create(1)
+  record(lines(0, traffic(30)))
+  whole = io.read("h")
+  page = open("h", :read_only).catalog.links[0].leaves[1].page
+  error = each(bad_disk.out_of_memory, bad_disk.timed_out, bad_disk.stale_handle)
+  with Disk, FileInfo = BadSector { number: each(0, 2, 4 + Int(page)), error } {
+    expect verify() fails io.Error { .. }
+    expect drop_damaged() fails io.Error { .. }
+  }
+
+  expect io.read("h") == whole
 }
