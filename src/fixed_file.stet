@@ -11,6 +11,7 @@
 //            the catalog
 import crc
 import io
+import unix
 
 const magic = "fade/v1\n"
 const header_size = 28
@@ -27,6 +28,7 @@ pub table Damage | message: Str {
   resized        | "it isn't the size that it was created with"
   bad_catalog    | "its catalog can't be read"
   bad_page       | "a page is damaged, and the verify command can say which"
+  bad_sector     | "a page is damaged, and the verify command can say which"
 }
 
 pub type Access = read_only | read_write
@@ -61,8 +63,8 @@ pub fn open(path: Path, access: Access) -> (FixedFile, List<u8>) {
   file.lock(shared: access is :read_only)
   size = FileSize.of(file.size()) else fail Damage.no_catalog
   opened = FixedFile { file, size }
-  first = opened.read_copy(0)
-  second = opened.read_copy(1)
+  first = opened.read_copy(0) catch Damage.bad_sector { none }
+  second = opened.read_copy(1) catch Damage.bad_sector { none }
   catalog = first else second else fail Damage.no_catalog
 
   // After a crash or a failed sync, the second copy on the disk may point to data that's about to
@@ -78,7 +80,7 @@ pub fn open(path: Path, access: Access) -> (FixedFile, List<u8>) {
 }
 
 pub fn FixedFile.read_data(self, offset: Size, size: Size) -> List<u8> {
-  @file.read_exact(2 * slot_size(@size) + offset, size) else fail Damage.resized
+  @read(2 * slot_size(@size) + offset, size) else fail Damage.resized
 }
 
 pub fn FixedFile.write_data(self, offset: Size, data: [u8]) {
@@ -99,11 +101,11 @@ pub fn FixedFile.save_catalog(self, catalog: [u8]) {
 
 fn FixedFile.read_copy(self, slot: u8) -> List<u8>? {
   offset = slot * slot_size(@size)
-  header = try @file.read_exact(offset, header_size)
+  header = try @read(offset, header_size)
   catalog_size = header.load_le64(20)
   if not header.starts_with(magic) or catalog_size > catalog_capacity(@size) { return none }
 
-  catalog = try @file.read_exact(offset + header_size, Int(catalog_size))
+  catalog = try @read(offset + header_size, Int(catalog_size))
   if header.load_le32(8) != crc.crc32c(crc.crc32c(0, header[12..]), catalog) { return none }
   if header.load_le64(12) != @size { fail Damage.resized }
   catalog
@@ -118,6 +120,17 @@ fn FixedFile.write_copy(self, slot: u8, catalog: [u8]) {
   checked = concat([u64(@size).le_bytes(), u64(catalog.size).le_bytes(), catalog])
   @write(slot * slot_size(@size), concat([magic, crc.crc32c(0, checked).le_bytes(), checked]))
   @file.sync()
+}
+
+// Returns none if the file ends first. An input/output error has the same reason as others that say
+// nothing about the data, such as a lack of memory, so only the system's own error tells them
+// apart.
+fn FixedFile.read(self, offset: Size, size: Size) -> List<u8>? {
+  FileInfo.forget_causes()
+  @file.read_exact(offset, size) catch error {
+    if FileInfo.take_cause(error.reason)?.name() == "EIO" { fail Damage.bad_sector }
+    fail error
+  }
 }
 
 fn FixedFile.write(self, offset: Size, data: [u8]) {

@@ -101,7 +101,7 @@ pub fn History.open_block(self, link: Size) -> Block? {
 pub fn History.has_bytes_since_start(self, link: Size) -> Bool {
   var next = @catalog.open_block(link) else return false
   for leaf in reverse @catalog.links[link].leaves {
-    blocks = @pages.read(leaf) catch Damage.bad_page { return false }
+    blocks = @pages.read(leaf) catch Damage.bad_page | Damage.bad_sector { return false }
     for block in reverse blocks {
       if block.summary.number < next - 1 { return false }
       if block.summary.total > 0 { return true }
@@ -253,7 +253,7 @@ pub fn History.find_losses(self) -> List<Loss> {
   var losses = List<Loss>()
   for link in 0..@catalog.links.size {
     for leaf in 0..@catalog.links[link].leaves.size {
-      _ = @read(link, leaf, leaf + 1) catch Damage.bad_page {
+      _ = @read(link, leaf, leaf + 1) catch Damage.bad_page | Damage.bad_sector {
         losses.push(Loss { link, leaf, period: @catalog.leaf_period(link, leaf) })
       }
     }
