@@ -1,4 +1,5 @@
-// A disk with one sector that can't be read. It wraps a test's FakeDisk.
+// A disk with one sector that can't be read, even once it's written again. It wraps a test's
+// FakeDisk.
 import system { FsError, OpenFile }
 import unix { SystemError }
 
@@ -19,8 +20,15 @@ pub BadSector is Disk {
     if @is_touched(at, into.size) { :failed(:other) } else { Disk.read_at(f, at, edit into) }
   }
 
+  // To write part of a sector, the system has to read the rest of it.
+  fn write_at(self, f: OpenFile, at: Int, data: [u8]) -> Disk.write_at {
+    is_whole = at <= @number * 4096 and (@number + 1) * 4096 <= at + data.size
+    if @is_touched(at, data.size) and not is_whole { return :failed(:other) }
+    Disk.write_at(f, at, data)
+  }
+
   forward open, open_like, open_to_change, open_above, save_target, draft, draft_in_turn, draft_like
-  forward create_to_replace, publish, copy_range, read_at_yielding, write_at, sync, sync_yielding
+  forward create_to_replace, publish, copy_range, read_at_yielding, sync, sync_yielding
   forward resize, reserve, truncate_and_reopen, size, stat_file, lock, is_locked, sync_parent
   forward unlink, keep_open, free_space, close, real_path
 }

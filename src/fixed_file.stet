@@ -84,7 +84,7 @@ pub fn FixedFile.read_data(self, offset: Size, size: Size) -> List<u8> {
 }
 
 pub fn FixedFile.write_data(self, offset: Size, data: [u8]) {
-  @write(2 * slot_size(@size) + offset, data)
+  @write(2 * slot_size(@size) + offset, whole_sectors(data))
 }
 
 pub fn FixedFile.save_catalog(self, catalog: [u8]) {
@@ -118,8 +118,16 @@ fn FixedFile.write_copy(self, slot: u8, catalog: [u8]) {
   }
 
   checked = concat([u64(@size).le_bytes(), u64(catalog.size).le_bytes(), catalog])
-  @write(slot * slot_size(@size), concat([magic, crc.crc32c(0, checked).le_bytes(), checked]))
+  contents = concat([magic, crc.crc32c(0, checked).le_bytes(), checked])
+  @write(slot * slot_size(@size), whole_sectors(contents))
   @file.sync()
+}
+
+// To write only part of a sector, the system would read it first, and fail if it's unreadable.
+fn whole_sectors(data: [u8]) -> List<u8> {
+  var padded = copy data
+  padded.grow_to(data.size.round_up(sector_size), 0)
+  padded
 }
 
 // Returns none if the file ends first. An input/output error has the same reason as others that say

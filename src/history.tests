@@ -300,3 +300,8 @@ test "any other error in reading stops the command, and drops nothing" {
 
   expect io.read("h") == whole
 }
+
+test "a poll can be saved over any sector that it needn't read" {
+  samples.create(1)
+  with Disk, FileInfo = BadSector { number: each(0..16) } { expect record(lines(0, [5])) succeeds }
+}
