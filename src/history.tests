@@ -305,3 +305,40 @@ test "a poll can be saved over any sector that it needn't read" {
   samples.create(1)
   with Disk, FileInfo = BadSector { number: each(0..16) } { expect record(lines(0, [5])) succeeds }
 }
+
+test "a sector that stays unreadable costs at most one page, however long recording goes on" {
+  set_time_limit(120s)
+  samples.create(1)
+  amounts = traffic(200)
+  readings = lines(0, amounts)
+  record(readings[..=60 * 64])
+  var losses = List<Loss>()
+  with Disk, FileInfo = BadSector { number: each(0..16) } {
+    for start in 60..200 by 20 {
+      losses += salvage().0
+      record(readings[start * 64..=(start + 20) * 64])
+    }
+
+    losses += salvage().0
+  }
+
+  expect losses.size <= 1
+  blocks = saved_blocks(0)
+  expect not blocks[0].is_exact()
+  for block in blocks { expect_block_truthful(block, amounts) }
+  for number in 0..200 {
+    is_lost = losses.any(loss => loss.period.overlaps(samples.grid.block_period(number)))
+    expect blocks.any(block => block.summary.number == number) != is_lost
+  }
+}
+
+test "a file that has lost a page to a bad sector is full one page sooner" {
+  samples.create(1)
+  add_pin(all_time, none)
+  readings = lines(0, traffic(140))
+  record(readings[..=30 * 64])
+  first_page = open("h", :read_only).catalog.links[0].leaves[0].page
+  with Disk, FileInfo = BadSector { number: 4 + first_page } { drop_damaged() }
+  expect record(readings) fails Full {}
+  expect open("h", :read_only).catalog.links[0].leaves.size == 9
+}
