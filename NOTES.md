@@ -37,5 +37,6 @@ README.md's limits give the exceptions that the owner has accepted.
 - A pin protects every block that it touches, and may be in the future. It can't bring back bits that are already gone. `forget` spares pinned blocks, but `verify --drop-damaged` can't.
 - Each doubling of a block's age costs it one bit. Each halving of its peak below the link's speed costs half a bit, up to four. Age is counted from the file's newest reading, and a link's unfinished block is never shaved or forgotten.
 - A page or a copy of the catalog that gives an input/output error when it's read is damaged, like one whose checksum is wrong. A command that needs such a page stops until `verify --drop-damaged` gives it up. Any other system error stops the command, and drops nothing.
+- An unreadable page that has been given up is never used again, so `status` shows one page fewer in all.
 - A file takes at most one link for every two pages, and only the links and pins that its catalog has room for. Links can't be removed.
 - A long `record` or `forget` saves as it goes, so a crash may leave it partly done. A `create` that's killed leaves a file that has to be deleted.

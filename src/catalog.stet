@@ -34,7 +34,12 @@ pub data Pin { name: Name, period: Period, link: Name? }
 
 pub fn Pin.covers_link(self, name: Str) -> Bool { @link is none or @link == name }
 
-pub data Catalog { grid: Grid, links: List<Link> = [], pins: List<Pin> = [] }
+pub data Catalog {
+  grid: Grid,
+  links: List<Link> = [],
+  pins: List<Pin> = [],
+  retired_pages: List<u32> = [],  // those that couldn't be read, and are never used again
+}
 
 pub Catalog is Bytes { is_saved = true }
 
@@ -79,7 +84,8 @@ pub fn Catalog.leaf_period(self, link: Size, leaf: Size) -> Period {
   }
 }
 
-// The most bytes that the catalog can come to take through recording alone.
+// The most bytes that the catalog can come to take through recording alone. A retired page takes
+// less than its leaf did. Existing files were filled by these numbers, so they can't be raised.
 pub fn Catalog.largest_size(self, layout: Layout) -> Int {
   64 + 260 * @links.size + 160 * @pins.size + 20 * layout.page_count
 }

@@ -28,8 +28,10 @@ test "no catalog is larger than largest_size says" {
     grid: Grid { step: 3600, block_steps: 1440 },
     links: List.filled(count, link),
     pins: List.filled(each(0, 1, 30), pin),
+    retired_pages: List.filled(each(0, 1, 300), u32.max_value()),
   }
 
-  layout = Layout { steps: 1440, page_size: 0xffff, page_count: count * link.leaves.size }
+  page_count = count * link.leaves.size + catalog.retired_pages.size
+  layout = Layout { steps: 1440, page_size: 0xffff, page_count }
   expect bytes.encode(catalog).size <= catalog.largest_size(layout)
 }

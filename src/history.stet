@@ -40,13 +40,16 @@ pub fn open(path: Path, access: Access) -> History {
   (file, saved) = fixed_file.open(path, access)
   catalog = bytes.try_decode<Catalog>(saved) else fail Damage.bad_catalog
   size = file.size
-  pages = Pages(file, catalog.grid.block_steps, catalog.links.flat_map(link => copy link.leaves))
+  in_use = catalog.links.flat_map(link => link.leaves.map(leaf => leaf.page))
+  pages = Pages(file, catalog.grid.block_steps, in_use + catalog.retired_pages)
   History { catalog, size, pages }
 }
 
 pub fn History.commit(edit self) { @pages.commit(bytes.encode(@catalog)) }
 
 pub fn History.layout(self) -> Layout { @pages.layout }
+
+pub fn History.usable_pages(self) -> Int { @layout().usable_pages() - @catalog.retired_pages.size }
 
 pub fn History.link_named(self, name: Str) -> Size {
   @catalog.find_link(name) else fail Refusal.unknown_link
@@ -194,7 +197,7 @@ fn History.make_room(edit self, owner: Size, added: [Block]) {
 
   policies = fading.policies(@catalog)
   survey = @survey(policies, owner, added)
-  usable = @layout().usable_pages()
+  usable = @usable_pages()
   surplus = usable - survey.fewest_pages
   if surplus < 0 {
     @commit()  // What did fit is kept.
@@ -247,14 +250,16 @@ pub fn History.forget(edit self, before: Int) -> Int {
 }
 
 // A damaged page.
-pub data Loss { link: Size, leaf: Size, period: Period }
+pub data Loss { link: Size, leaf: Size, period: Period, is_unreadable: Bool }
 
 pub fn History.find_losses(self) -> List<Loss> {
   var losses = List<Loss>()
   for link in 0..@catalog.links.size {
     for leaf in 0..@catalog.links[link].leaves.size {
-      _ = @read(link, leaf, leaf + 1) catch Damage.bad_page | Damage.bad_sector {
-        losses.push(Loss { link, leaf, period: @catalog.leaf_period(link, leaf) })
+      _ = @read(link, leaf, leaf + 1) catch Damage(damage) {
+        if damage is not :bad_page | :bad_sector { fail damage }
+        period = @catalog.leaf_period(link, leaf)
+        losses.push(Loss { link, leaf, period, is_unreadable: damage is :bad_sector })
       }
     }
   }
@@ -262,10 +267,19 @@ pub fn History.find_losses(self) -> List<Loss> {
   losses
 }
 
-// Gives up the damaged pages, which would otherwise stop every compaction.
+// Gives up the damaged pages, which would otherwise stop every compaction. A sector may stay
+// unreadable after it's written again, so its page is retired, or it could lose more blocks.
 pub fn History.drop_losses(edit self) -> List<Loss> {
   losses = @find_losses()
-  for loss in reverse losses { @replace(loss.link, loss.leaf, loss.leaf + 1, []) }
+  for loss in reverse losses {
+    page = @catalog.links[loss.link].leaves[loss.leaf].page
+    @replace(loss.link, loss.leaf, loss.leaf + 1, [])
+    if loss.is_unreadable {
+      @pages.retire(page)
+      @catalog.retired_pages.push(page)
+    }
+  }
+
   losses
 }
 

@@ -266,11 +266,12 @@ test "a page that can't be read is found and dropped like a damaged one" {
   }
 }
 
-// What `verify` finds, and the blocks that are left after `verify --drop-damaged`.
-fn salvage() -> (List<Loss>, List<Block>) {
+// The periods that `verify` finds damaged, and the blocks that are left after
+// `verify --drop-damaged`.
+fn salvage() -> (List<Period>, List<Block>) {
   losses = verify()
   drop_damaged()
-  (losses, saved_blocks(0))
+  (losses.map(loss => loss.period), saved_blocks(0))
 }
 
 test "any sector that can't be read is like one that holds the wrong bytes" {
@@ -312,7 +313,7 @@ test "a sector that stays unreadable costs at most one page, however long record
   amounts = traffic(200)
   readings = lines(0, amounts)
   record(readings[..=60 * 64])
-  var losses = List<Loss>()
+  var losses = List<Period>()
   with Disk, FileInfo = BadSector { number: each(0..16) } {
     for start in 60..200 by 20 {
       losses += salvage().0
@@ -327,7 +328,7 @@ test "a sector that stays unreadable costs at most one page, however long record
   expect not blocks[0].is_exact()
   for block in blocks { expect_block_truthful(block, amounts) }
   for number in 0..200 {
-    is_lost = losses.any(loss => loss.period.overlaps(samples.grid.block_period(number)))
+    is_lost = losses.any(loss => loss.overlaps(samples.grid.block_period(number)))
     expect blocks.any(block => block.summary.number == number) != is_lost
   }
 }

@@ -79,17 +79,17 @@ pub type Pages {
   // Only a commit makes a page free.
   claim every method except [commit] { @free.is_prefix_of(old @free) }
 
-// `leaves` are all those in the saved catalog.
-pub fn Pages.new(take file: FixedFile, steps: StepCount, leaves: [Leaf]) -> Pages {
+// `taken` has all the pages that the saved catalog lists, in a leaf or as retired.
+pub fn Pages.new(take file: FixedFile, steps: StepCount, taken: [u32]) -> Pages {
   claim if succeeds {
-    every leaf in leaves { not result.free.has(leaf.page) }
+    every page in taken { not result.free.has(page) }
   }
 
   layout = Layout(file.size, steps)
   var is_used = List.filled(layout.page_count, false)
-  for leaf in leaves {
-    if is_used.get(leaf.page) != false { fail Damage.bad_catalog }
-    is_used[leaf.page] = true
+  for page in taken {
+    if is_used.get(page) != false { fail Damage.bad_catalog }
+    is_used[page] = true
   }
 
   var free = List<u32>()
@@ -128,6 +128,9 @@ pub fn Pages.write(edit self, packed: Packed) -> Leaf {
 }
 
 pub fn Pages.release(edit self, leaf: Leaf) { @released.push(leaf.page) }
+
+// Keeps a page that has been released from becoming free.
+pub fn Pages.retire(edit self, page: u32) { @released.retain(other => other != page) }
 
 pub fn Pages.commit(edit self, catalog: [u8]) {
   claim @free == old @free or FixedFile.save_catalog returned _

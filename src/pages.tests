@@ -6,7 +6,7 @@ with Fs, Disk, FileInfo, FileControl = FakeDisk.new()
 fn small_file(leaves: [Leaf] = []) -> Pages {
   fixed_file.create("h", 1 << 16, [])
   (file, _) = fixed_file.open("h", :read_write)
-  Pages(file, 3, leaves)
+  Pages(file, 3, leaves.map(leaf => leaf.page))
 }
 
 fn some_blocks(count: Size) -> List<Block> {

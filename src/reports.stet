@@ -20,7 +20,7 @@ pub fn status(history: History) -> Text {
   used = catalog.links.sum(link => link.leaves.size)
   "{size_text(history.size)}, with steps of {duration_text(catalog.grid.step)}"
     + " in blocks of {duration_text(catalog.grid.block_seconds())}\n"
-    + "{used} of {history.layout().usable_pages()} pages in use\n"
+    + "{used} of {history.usable_pages()} pages in use\n"
     + titled_table(
       ["link", "bit/s", "counter", "stored", "last reading"],
       catalog.links.map(link_row),
