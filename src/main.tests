@@ -447,3 +447,21 @@ test "a spike of two seconds doesn't make a reset a burst" with scenarios {
     expect tally == "4 readings recorded, 1 unclear fall\n"
   })
 }
+
+// An earlier version wrote this, with the first layout in saved/. It has all the links and pins
+// that it can take, and wan last read 3003000000 at 300, after a rise of 3000000.
+const crowded_file: [u8] = embed "../test/crowded.fade"
+
+test "an older file with all the links and pins that it can take still records" with scenarios {
+  scenarios.run(main, autostart: false, () => {
+    write_file("h", crowded_file)
+    expect output_of("record h", "600 wan 1000000 9600\n") == "1 reading recorded, 1 unclear fall\n"
+    expect output_of("blocks h wan").lines()[1]
+      == "1970-01-01T00:00:00Z,4000000,1000000,3000000,1970-01-01T00:00:00Z,1,exact"
+
+    expect run_command("pin h case --from 0 --to 1")
+      == failure(2, "a file of this size has no room for another pin")
+    _ = output_of("unpin h {"0".repeat(64)}")
+    _ = output_of("pin h case --from 0 --to 1")
+  })
+}
