@@ -7,7 +7,7 @@ None.
 1. A block's total and its peak stay exact, however often it's shaved.
 2. Every true rate lies within the range that's reported for it.
 3. A period that I've pinned never loses bits.
-4. A counter reset never appears as a burst.
+4. A counter reset never appears as a burst. On a link whose uptime I trust, that rests on my promise.
 5. The file never grows.
 6. A crash or a power cut, even during compaction, never costs me history that was already saved.
 7. A counter that falls to 0 and reads 0 for a while, however long, never gives me a burst or a false peak.
@@ -21,7 +21,10 @@ README.md's limits give the exceptions that the owner has accepted.
 ## Other rules
 - A step is a gap, with no rate, if any part of it lies between two readings that are more than a step and a half apart, or that show a reset, an unclear fall or a rise faster than the link, or that left the counter time to wrap unseen.
 - A true rate is the average over one step. The bytes between two readings are spread evenly over the time between them.
-- Even if the uptime runs on, a fall counts as a wrap only if that gives a rate at most a quarter above one that the link has just been seen to carry, over at least half of the fall's interval or half a step. Any other fall leaves a gap, in which the new count is unplaced if the link could have carried it.
+- By default, even if the uptime runs on, a fall counts as a wrap only if that gives a rate at most a quarter above one that the link has just been seen to carry, over at least half of the fall's interval or half a step. Any other fall leaves a gap, in which the new count is unplaced if the link could have carried it.
+- On a link with `--trust-uptime`, a fall to more than 0 whose reading has an uptime that shows no restart is a wrap, at any rate that the link could have carried. The reading before needs no uptime, and the rise after is no rebound. If the reading is late, or there was time to wrap unseen, it's a gap with that wrap's bytes unplaced.
+- No wrap raises the rate that later falls are compared with.
+- An uptime shows a restart if it's less than the last reading's, or no more than the time since that reading.
 - When a counter falls to exactly 0, whatever its width or the uptimes, every interval is a gap, up to and including the one in which it leaves 0, in this run of `record` or a later one. The fall counts no bytes, and is never a wrap. Leaving for the old value or more counts none either. Leaving for less counts the new value as unplaced, if the link could have carried it in that interval.
 - `record` reports such a fall as one reset, a return to the old value or more as one rebound, and nothing else for that stretch, not even a late reading or a change of width.
 - A file from the first version may have a link at 0, with no record of its fall. It's taken to have fallen if the file holds any of its bytes since it last started afresh. Leaving 0 is then a rebound, whatever the value.
@@ -29,7 +32,7 @@ README.md's limits give the exceptions that the owner has accepted.
 - When no shaving could make room for a link's new blocks, `record` shaves nothing more and stops, until someone unpins or forgets a period. Some bits may be left even then, since links don't share pages, and a long run stores about half a page of exact blocks at once.
 - A chart's rates and a block's peak are those of the measured steps. A total also has the bytes that were counted during gaps, which `blocks` lists as unplaced. Those include a late reading's wrap, if it's within the margin. A gap that crosses blocks shares them by time.
 - A link may seem a sixteenth and one second faster than its speed before a rise counts as impossible.
-- A counter that falls to more than 0, and then leaps back to its old value or above, is taken to have given one false reading, unless the uptime shows a restart since the reading before the fall. The leap is a gap, and its bytes aren't counted. But if the fall came straight after a gap or the first reading, and as a wrap would have a rate within a quarter of the leap's, the link is taken to be busy, and the leap is a rise. That doesn't apply to a fall to nearly 0, which is 1/256 of the wrap's bytes or less.
+- A counter that falls to more than 0, and then leaps back to its old value or above, is taken to have given one false reading, unless the uptime shows a restart since the reading before the fall. The leap is a gap, and its bytes aren't counted. But if no rise was measured between the fall and the last gap or the first reading, and as a wrap would have a rate within a quarter of the leap's, the link is taken to be busy, and the leap is a rise. That doesn't apply to a fall to nearly 0, which is 1/256 of the wrap's bytes or less.
 - Unless the uptime shows it, a reset can't be seen if the counter has already passed its old value by the next reading.
 - After 10,000 steps with no reading, a link starts afresh, and the bytes in between aren't counted. Those of the step that it left unfinished are unplaced. Changing a link's counter width counts as a reset.
 - A step only appears once a reading has reached its end.

@@ -28,7 +28,7 @@ That counter wraps at 08:10, which is measured, and is reset at 08:15, which lea
 | Command | What it does |
 |-|-|
 | `create FILE --size 64M [--step 5m] [--block 24h]` | Makes the file. A *step* has one rate, and a *block* has an exact total and peak. |
-| `link FILE NAME --speed 1G --counter 64` | Adds or changes a link. Each direction is a link of its own. |
+| `link FILE NAME --speed 1G --counter 64 [--trust-uptime]` | Adds or changes a link. Each direction is a link of its own. |
 | `record FILE [READINGS]` | Adds lines of `TIME LINK COUNTER [UPTIME]`, by default from standard input. |
 | `chart FILE LINK [--from T] [--to T] [--every 1h] [--csv]` | Shows the ranges of the mean and peak rates in bits per second, and in CSV of the bytes too. |
 | `blocks FILE LINK` | Lists each block's total, its peak step and the bits it has left, as CSV. |
@@ -37,7 +37,9 @@ That counter wraps at 08:10, which is measured, and is reset at 08:15, which lea
 | `verify FILE [--drop-damaged]` | Finds damaged pages, or gives them up. |
 | `status FILE` | Shows the space in use, the links and the pins. |
 
-A time is seconds since 1970 or RFC 3339, and an option also takes a date such as 2027-01-04. An option refuses a number of 8 or 12 digits, which looks like a date with no dashes. Days are in UTC, and `--to` isn't included. `UPTIME` is the seconds since the counter or the agent that reports it last restarted, whether the device did or not. Give it if you can: a restart that it shows is never taken for a wrap or a rise. One that runs on settles nothing, since a counter can be cleared while its agent keeps running.
+A time is seconds since 1970 or RFC 3339, and an option also takes a date such as 2027-01-04. An option refuses a number of 8 or 12 digits, which looks like a date with no dashes. Days are in UTC, and `--to` isn't included. `UPTIME` is the seconds since the counter or the agent that reports it last restarted, whether the device did or not. Give it if you can: a restart that it shows is never taken for a wrap or a rise. By default, one that runs on settles nothing, since a counter can be cleared while its agent keeps running.
+
+With `link --trust-uptime`, you promise that the link's uptime always restarts with its counter. A fall to more than 0 with an uptime that runs on is then a wrap, at any rate that the link could have carried, so surges keep their bytes and peaks. Running `link` without the option turns it off. Changing it is no reset, and only affects later readings.
 
 A poller may write 0 when a device doesn't answer. A counter that falls to 0 leaves a gap until it has left 0 again. If the uptime restarts and the counter hasn't fallen, that's a gap too, in which only the counter's rise is counted.
 
@@ -48,9 +50,10 @@ The exit code is 1 if some lines were bad and the rest were recorded, 2 for a re
 ## Limits
 
 - A port that was reset to 0 and stays idle shows as not measured.
-- With no uptime, or one that runs on, a 32-bit counter's reset can pass for a wrap, at up to a quarter above the rate just before it.
+- With no uptime, or one that runs on and isn't trusted, a 32-bit counter's reset can pass for a wrap, at up to a quarter above the rate just before it.
 - That rate only vouches for a wrap if it was measured over at least half of the fall's interval, or half a step. So a true wrap that follows two polls in quick succession leaves a gap, in which only the new count is counted. A link that's always polled that way can lose most of its wraps.
-- A wrap in a surge of more than that quarter can't be told from a reset, whatever the uptime. It leaves a gap, as do the wraps that follow until a rise has been measured, so a 32-bit counter can miss a day's real peak. Use a 64-bit counter where you can.
+- A wrap in a surge of more than that quarter can't be told from a reset, unless the link trusts its uptime. It leaves a gap, as do the wraps that follow until a rise has been measured, so a 32-bit counter can miss a day's real peak. Use a 64-bit counter where you can.
+- On a link that trusts its uptime, a counter that's cleared while the uptime runs on can show as a burst, at up to the link's speed, and add up to 4.3 GB if it has 32 bits. So can a false low count that isn't 0, and the return from it. Such peaks and totals stay when the option is turned off.
 - Where there are gaps, a total and a chart's `bytes_high` cover only the bytes that were counted, and the link may have carried more.
 - A link's first reading is trusted even if it's 0, and so is the first after 10,000 steps with none. If the device hadn't answered that poll, its next count can show as a burst.
 - A false count that isn't 0 can add its whole value to a total. The return from it can show as a burst if it came with a restarted uptime, or straight after another false count or a gap.
@@ -69,8 +72,8 @@ On a four-core machine, five years of 100 links (53 million readings, 1.6 GB of 
 Each claim is about one stage, and the calls of it that return. The longer arguments are in src/proofs/.
 
 **Readings** (`Meter.advance`, `reset_is_no_burst`, `reset_magnifies_no_spike`)
-- Whatever the uptimes, a reset counts no more bytes than the link carried, or else at most a quarter above the rate that was measured in the interval before. A fall never raises the rate that the next one is compared with.
-- The rate that a fall goes by lasted at least half of its interval, or half a step. So if a reset that follows a rise gets a rate, it has at most four times that rise's bytes.
+- Unless a trusted uptime runs on through it, a reset counts no more bytes than the link carried, or else at most a quarter above the rate that was measured in the interval before. A fall never raises the rate that the next one is compared with.
+- A rate only vouches for a wrap if it lasted at least half of the fall's interval, or half a step. So if such a reset follows a rise and passes for a wrap, it has at most four times that rise's bytes.
 - A restart that the uptime shows gets no rate, and nor do readings more than a step and a half apart.
 - If a counter wasn't reset and the link kept to its speed, any rate that's given between two readings comes from just the bytes that it carried, wraps included.
 - Such an interval does get a rate if it's a rise, or a wrap to more than 0 that such a rate vouches for. That takes a poll on time, no restart or change of width, no time to wrap unseen, and no fall just before that left a gap.

@@ -10,7 +10,7 @@ test "no catalog is larger than largest_size says" {
   reading = Reading { time: latest, count: u64.max_value(), uptime: 1 << 56 }
   link = Link {
     name: longest_name,
-    counter: Counter { speed: 4_000_000_000_000, width: 64 },
+    counter: Counter { speed: 4_000_000_000_000, width: 64, trusts_uptime: true },
     meter: Meter {
       last: reading,
       width: 64,

@@ -7,7 +7,8 @@ pub type Time = Int where 0 <= it <= 253_402_300_799
 pub type Speed = Int where 1 <= it <= 4_000_000_000_000
 pub type Width = Int where it == 32 or it == 64, "has to be 32 or 64"
 
-pub data Counter { speed: Speed, width: Width }
+// `trusts_uptime` is the user's promise that the uptime always restarts with the counter.
+pub data Counter { speed: Speed, width: Width, trusts_uptime: Bool = false }
 
 // `uptime` is the seconds since the counter or its agent last started again, if the poller knows.
 pub data Reading { time: Time, count: u64, uptime: Size? = none }
@@ -81,9 +82,10 @@ pub fn Counter.judge(self, before: Reading, after: Reading, pace: Pace) -> Inter
       and result.bytes == if rise <= @capacity(after.time - before.time) { rise } else { 0 }
   }
 
-  // Whatever the uptime, a fall is never given a rate that's more than a quarter above the pace.
+  // Only a trusted uptime gives a fall a rate that's more than a quarter above the pace.
   claim if after.count < before.count and result.event.is_measured {
-    4 * result.bytes * pace.seconds <= 5 * pace.bytes * (after.time - before.time)
+    @trusts_uptime and after.uptime is not none
+      or 4 * result.bytes * pace.seconds <= 5 * pace.bytes * (after.time - before.time)
   }
 
   // A rise that the link could have carried is measured, unless it could hide a wrap.
@@ -110,8 +112,9 @@ pub fn Counter.judge(self, before: Reading, after: Reading, pace: Pace) -> Inter
     return Interval { event: :jump, bytes: 0 }
   }
 
-  // An uptime that runs on doesn't make it a wrap: a counter can be cleared while its agent runs.
-  if has_fallen and pace.is_burst(bytes, seconds) {
+  // A counter can be cleared while its agent runs, so only a trusted uptime rules out a reset.
+  may_be_reset = not @trusts_uptime or after.uptime is none
+  if has_fallen and may_be_reset and pace.is_burst(bytes, seconds) {
     return Interval { event: :unclear_fall, bytes: since_reset }
   }
 

@@ -6,7 +6,6 @@ import ./block { Block }
 import ./catalog { Grid, Period, Pin, all_time }
 import ./chart { BadRequest, Request }
 import ./chart_text
-import ./counter { Counter }
 import ./fixed_file { Damage, FixedFile }
 import ./history { Full, History, Refusal }
 import ./input { BadLine }
@@ -132,7 +131,7 @@ fn run(command: Command) -> u8 {
   match command {
     :create(file, options) => history.create(file.path(), options.size.bytes, options.grid())
     :link(file, name, options) => change(file.path(), (edit opened) => {
-      counter = Counter { speed: options.speed.bits_per_second, width: options.counter }
+      counter = options.to_counter()
       opened.set_link(name, counter)
       if reports.wrap_warning(counter, opened.catalog.grid.step) is some(warning) { warn(warning) }
     })

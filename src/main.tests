@@ -465,3 +465,80 @@ test "an older file with all the links and pins that it can take still records" 
     _ = output_of("pin h case --from 0 --to 1")
   })
 }
+
+test "a link that trusts its uptime keeps the wraps in a surge" with scenarios {
+  scenarios.run(main, autostart: false, () => {
+    _ = output_of("create h --size 1M --block 30m")
+    _ = output_of("link h depot --speed 100M --counter 32 --trust-uptime")
+    _ = output_of("link h annex --speed 100M --counter 32")
+    polls = """
+      2026-03-02T00:00:00Z depot 3000000000 9000
+      2026-03-02T00:05:00Z depot 3003000000 9300
+      2026-03-02T00:10:00Z depot 1708032704 9600
+      2026-03-02T00:15:00Z depot 3708032704 9900
+      2026-03-02T00:20:00Z depot 3711032704 10200
+      2026-03-02T00:25:00Z depot 2000000 100
+      2026-03-02T00:30:00Z depot 2502000000 400
+      2026-03-02T00:35:00Z depot 2505000000 700
+      2026-03-02T00:40:00Z depot 1000000
+      2026-03-02T00:45:00Z depot 4000000 1300
+      2026-03-02T00:50:00Z depot 0 1600
+      2026-03-02T00:55:00Z depot 10000000 1900
+      2026-03-02T01:00:00Z depot 13000000 2200
+      2026-03-02T00:00:00Z annex 3000000000 9000
+      2026-03-02T00:04:58Z annex 3003000000 9298
+      2026-03-02T00:05:00Z annex 3013000000 9300
+      2026-03-02T00:10:00Z annex 1000000 9600
+      2026-03-02T00:15:00Z annex 4000000 9900
+      2026-03-02T00:17:30Z annex 1804000000 10050
+      2026-03-02T00:20:00Z annex 3304000000 10200
+      2026-03-02T00:25:00Z annex 2009032704 10500
+      2026-03-02T00:27:31Z annex 3009032704 10651
+      2026-03-02T00:30:00Z annex 4009032704 10800
+      2026-03-02T00:35:00Z annex 714065408 11100
+      2026-03-02T00:40:00Z annex 717065408 11400
+
+      """
+    expect output_of("record h", "\u{feff}{polls}")
+      == "25 readings recorded, 2 wraps, 2 resets, 3 unclear falls, 1 rebound\n"
+
+    expect output_of("blocks h depot") == """
+      start,total_bytes,unplaced_bytes,peak_bytes,peak_at,measured_steps,bits
+      2026-03-02T00:00:00Z,7508000000,2000000,3000000000,2026-03-02T00:05:00Z,5,exact
+      2026-03-02T00:30:00Z,10000000,1000000,3000000,2026-03-02T00:30:00Z,3,exact
+
+      """
+    expect output_of("blocks h annex") == """
+      start,total_bytes,unplaced_bytes,peak_bytes,peak_at,measured_steps,bits
+      2026-03-02T00:00:00Z,8317000000,1000000,3300000000,2026-03-02T00:15:00Z,5,exact
+      2026-03-02T00:30:00Z,717065408,714065408,3000000,2026-03-02T00:35:00Z,1,exact
+
+      """
+
+    expect run_command("pin h case-17 --from 20260302 --to 2026-03-03")
+      == failure(2, "--from {time_help}")
+    expect output_of("status h") == """
+      1.0 MiB, with steps of 5m in blocks of 30m
+      2 of 243 pages in use
+
+      link   bit/s  counter                stored  last reading
+      depot  100M   32-bit, trusts uptime  78 B    2026-03-02T01:00:00Z
+      annex  100M   32-bit                 81 B    2026-03-02T00:40:00Z
+
+      """
+  })
+}
+
+test "changing the trust is no reset, and only affects later readings" with scenarios {
+  scenarios.run(main, autostart: false, () => {
+    write_file("h", crowded_file)
+    _ = output_of("link h wan --speed 100M --counter 32 --trust-uptime")
+    expect output_of("record h", "600 wan 1708032704 9600\n") == "1 reading recorded, 1 wrap\n"
+
+    _ = output_of("link h wan --speed 100M --counter 32")
+    expect not output_of("status h").contains("trusts")
+    expect output_of("record h", "900 wan 1000 9900\n") == "1 reading recorded, 1 unclear fall\n"
+    expect output_of("blocks h wan").lines()[1]
+      == "1970-01-01T00:00:00Z,3003001000,1000,3000000000,1970-01-01T00:05:00Z,2,exact"
+  })
+}

@@ -43,6 +43,11 @@ spec fn restarts(from: Reading, to: Reading) -> Bool {
     and (uptime <= to.time - from.time or from.uptime is some(earlier) and uptime < earlier)
 }
 
+// Whether the link trusts its uptime, and that says that the counter ran on to more than 0.
+spec fn is_promised(from: Reading, to: Reading, counter: Counter) -> Bool {
+  counter.trusts_uptime and to.uptime is not none and not restarts(from, to) and to.count > 0
+}
+
 // Whether a counter ran on as a link that kept to its speed `carried` so much, and was polled on
 // time, with no restart and no time to wrap unseen.
 spec fn is_ordinary(
@@ -118,10 +123,11 @@ pub fn Meter.advance(
   // A restart that the uptime shows is never given a rate, and nor is a missed poll.
   claim if shows_restart or 2 * span > 3 * step { not result.event.is_measured }
 
-  // Whatever the uptime, a fall that's given a rate, or more bytes than the new count, is at most a
-  // quarter above the pace. That pace lasted at least half as long as the fall, or half a step.
+  // Unless a trusted uptime ran on, a fall that's given a rate, or more bytes than the new count,
+  // is at most a quarter above the pace. That pace lasted half as long as the fall, or half a step.
   claim if fell and result.event.is_measured or result.bytes > reading.count {
-    4 * result.bytes * before.pace.seconds <= 5 * before.pace.bytes * span and has_long_pace
+    is_promised(before.last, reading, counter)
+      or 4 * result.bytes * before.pace.seconds <= 5 * before.pace.bytes * span and has_long_pace
   }
 
   // The pace is the rate that was just measured, or 0 after a gap. But a fall never raises it.
@@ -214,9 +220,9 @@ pub fn Meter.advance(
   interval
 }
 
-// A reset never appears as a burst, whatever the uptimes and whatever came before. It counts no
-// more than the link `carried`, or else at most a quarter above a rate that was measured just
-// before it.
+// A reset never appears as a burst, whatever came before, unless a trusted uptime hides it. It
+// counts no more than the link `carried`, or else at most a quarter above a rate that was measured
+// just before it.
 pub fn reset_is_no_burst(
   start: Meter,
   before: Reading,
@@ -227,6 +233,7 @@ pub fn reset_is_no_burst(
 ) -> ProofOnly<Bool> {
   require start.last.time < before.time < after.time, after.count <= carried
   require start.pace.seconds > 0  // `Meter.new` and `advance` claim to keep it so.
+  proved require not is_promised(before, after, counter)
   claim result
 
   earlier_seconds = before.time - start.last.time
@@ -251,6 +258,7 @@ pub fn reset_magnifies_no_spike(
 ) -> ProofOnly<Bool> {
   require start.last.time < before.time < after.time
   require start.last.count <= before.count, after.count < before.count
+  proved require not is_promised(before, after, counter)
   claim result
 
   var meter = copy start, steps = List<Step>()

@@ -223,3 +223,37 @@ test wrap_after {
   29, 600 => :unclear_fall
   30, 600 => :late
 }
+
+// Returns the event and the bytes of each interval, on a 32-bit link that trusts its uptime.
+fn trusting(megabits: Int, readings: [Reading]) -> List<(Event, Int)> {
+  counter = Counter { speed: megabits * 1_000_000, width: 32, trusts_uptime: true }
+  var meter = Meter(at(0, (1 << 32) - 1_000_000_000, 9000), 32, 60), all = List<(Event, Int)>()
+  for reading in readings {
+    (event, steps) = meter.read(reading, counter)
+    all.push((event, steps.sum(step => step.bytes)))
+  }
+
+  all
+}
+
+test trusting {
+  500, [at(1, 7, 9060)] => [(:wrap, 1_000_000_007)]
+  500, [at(1, 7, 60)]   => [(:reset, 7)]
+  500, [at(1, 7, 8999)] => [(:reset, 7)]
+  500, [at(1, 7)]       => [(:unclear_fall, 7)]
+  500, [at(1, 0, 9060)] => [(:reset, 0)]
+  100, [at(1, 7, 9060)] => [(:reset, 7)]
+  100, [at(2, 7, 9120)] => [(:late, 1_000_000_007)]
+  900, [at(1, 7, 9060)] => [(:hidden_wraps, 1_000_000_007)]
+}
+
+test "the rise after a trusted wrap is no rebound, even if that wrap left a gap" {
+  minute = each(1, 2)
+  readings = [at(minute, 7, 9200), at(minute + 1, 3_500_000_007, each(none, 9260))]
+  expect trusting(500, readings)[1] == (:rise, 3_500_000_000)
+}
+
+test "a trusted wrap doesn't vouch for a later fall" {
+  readings = [at(1, 3_294_968_296, 9060), at(2, 2_500_000_000, 9120), at(3, 5)]
+  expect trusting(500, readings) == [(:rise, 1000), (:wrap, 3_499_999_000), (:unclear_fall, 5)]
+}

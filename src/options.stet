@@ -3,7 +3,7 @@ import cli
 import ./block { StepCount }
 import ./catalog { Grid, Name }
 import ./chart { Request }
-import ./counter { Width }
+import ./counter { Counter, Width }
 import ./meter { StepSeconds }
 import ./units { TypedSize, TypedSpeed, TypedTime }
 
@@ -29,8 +29,9 @@ pub data CreateOptions {
     "--step has to be whole seconds up to 1h, and --block from 1 to 1440 whole steps"
 
 pub data LinkOptions {
-  speed: TypedSpeed,  // in bits per second, such as 10G
-  counter: Width,     // the counter's width in bits: 32 or 64
+  speed: TypedSpeed,   // in bits per second, such as 10G
+  counter: Width,      // the counter's width in bits: 32 or 64
+  trust_uptime: Bool,  // promise that the uptime always restarts with the counter
 }
 
 pub data ChartOptions {
@@ -73,6 +74,10 @@ pub fn Command.file(self) -> cli.File {
 }
 
 pub fn CreateOptions.grid(self) -> Grid { grid_of(@step, @block) else panic("checked when read") }
+
+pub fn LinkOptions.to_counter(self) -> Counter {
+  Counter { speed: @speed.bits_per_second, width: @counter, trusts_uptime: @trust_uptime }
+}
 
 pub fn ChartOptions.request(self) -> Request {
   Request { from: @from?.seconds, to: @to?.seconds, row_seconds: @row.map(row => row.seconds()) }

@@ -36,7 +36,7 @@ fn link_row(link: Link) -> List<Text> {
   [
     link.name,
     short_text(link.counter.speed, :down),
-    "{link.counter.width}-bit",
+    "{link.counter.width}-bit" + if link.counter.trusts_uptime { ", trusts uptime" } else { "" },
     size_text(link.leaves.sum(leaf => Int(leaf.size))),
     link.meter.map(meter => time_text(meter.last.time)) else "none",
   ]
