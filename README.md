@@ -77,6 +77,7 @@ Each claim is about one stage, and the calls of it that return. The longer argum
 - A restart that the uptime shows gets no rate, and nor do readings more than a step and a half apart.
 - If a counter wasn't reset and the link kept to its speed, any rate that's given between two readings comes from just the bytes that it carried, wraps included.
 - Such an interval does get a rate if it's a rise, or a wrap to more than 0 that such a rate vouches for. That takes a poll on time, no restart or change of width, no time to wrap unseen, and no fall just before that left a gap.
+- If a link trusts its uptime and keeps to its speed, a wrap to more than 0 with an uptime that ran on counts just its bytes, and leads to no rebound, unless the link changed its width or starts afresh. It gets a rate just when the poll is on time and there was no time to wrap unseen.
 - If a gap is followed by a wrap and then a rise, the rise gets a rate however busy the link is. That takes the same good polls, a wrap to more than 1/256 of its bytes, and neither's rate more than a quarter above the other's.
 - When a counter falls to 0, no interval gets a rate from that fall up to the one in which it leaves 0, however long that takes, unless the link starts afresh first.
 - Whatever the uptimes, no more bytes are counted between two readings than the link carried, if the counter ran on, or was reset and the uptime shows it. On leaving 0, that's what it carried since the count before the fall.

@@ -38,6 +38,12 @@ spec fn Meter.trusted_count(self) -> u64 {
   if @last.count == 0 and @before_fall is some(fall) { fall.reading.count } else { @last.count }
 }
 
+// This is true of every meter that `new` or `advance` gives.
+spec fn Meter.is_below_fall(self) -> Bool {
+  fall = @before_fall else return true
+  @last.count == 0 or @last.count < fall.reading.count
+}
+
 spec fn restarts(from: Reading, to: Reading) -> Bool {
   to.uptime is some(uptime)
     and (uptime <= to.time - from.time or from.uptime is some(earlier) and uptime < earlier)
@@ -175,6 +181,26 @@ pub fn Meter.advance(
   claim if @before_fall is some(fall) and not before.is_down() {
     fall.reading == before.last and fall.pace == before.pace
   }
+
+  // On a link that trusts its uptime, a wrap counts just its bytes, whatever came before, and leads
+  // to no rebound. It gets a rate unless the poll was late, or there was time for one more wrap.
+  claim every carried: u64 {
+    if fell
+        and not is_afresh
+        and is_promised(before.last, reading, counter)
+        and before.is_below_fall()
+        and before.width == counter.width
+        and before.last.count + carried == reading.count + (1 << counter.width)
+        and 8 * carried <= counter.speed * span {
+      result.bytes == carried
+        and @before_fall is none
+        and result.event.is_measured
+          == (2 * span <= 3 * step
+            and counter.speed * (span + 1 + span / 16) < 8 * (carried + (1 << counter.width)))
+    }
+  }
+
+  claim @is_below_fall()
 
   // Steady traffic ends a run of gaps, however busy the link is.
   claim if before.is_steady_after_gap(reading, counter, step) { result.event.is_measured }

@@ -257,3 +257,25 @@ test "a trusted wrap doesn't vouch for a later fall" {
   readings = [at(1, 3_294_968_296, 9060), at(2, 2_500_000_000, 9120), at(3, 5)]
   expect trusting(500, readings) == [(:rise, 1000), (:wrap, 3_499_999_000), (:unclear_fall, 5)]
 }
+
+type Load = Int where 0 <= it <= 100
+data BusyMinute { percent: Load, restarts: Bool }
+
+test "a trusted uptime leaves gaps only at restarts, whatever the load" (polls: List<BusyMinute>) {
+  var count = (1 << 32) - 1_000_000_000, uptime = 9000, readings = List<Reading>()
+  for minute, poll in polls {
+    bytes = 1 + poll.percent * 37_000_000
+    count = if poll.restarts { 1 + bytes / 2 } else { (count + bytes) % (1 << 32) }
+    uptime = if poll.restarts { 30 } else { uptime + 60 }
+    readings.push(at(minute + 1, u64(count), uptime))
+  }
+
+  for minute, (event, bytes) in trusting(500, readings) {
+    carried = 1 + polls[minute].percent * 37_000_000
+    if polls[minute].restarts {
+      expect event is :reset and bytes <= carried
+    } else {
+      expect event.is_measured and bytes == carried
+    }
+  }
+}

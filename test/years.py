@@ -1,5 +1,5 @@
 #!/usr/bin/env python3
-"""Records five years of four links in a small file with the built program, $PROGRAM, and compares
+"""Records five years of five links in a small file with the built program, $PROGRAM, and compares
 what it reports with the traffic that was made up. The counters wrap and are reset, and the first
 runs are killed partway."""
 import csv
@@ -12,7 +12,7 @@ START = 1609459200  # 2021-01-01
 STEP = 300
 DAY = 288
 DAYS = 1826
-SIZE = 2 << 20
+SIZE = 5 << 19
 PINNED_DAYS = range(59, 66)  # the first week of March 2021
 
 # Each link's speed, its counter's width, and whether its poller gives the uptime.
@@ -21,7 +21,9 @@ LINKS = {
     "high": (10**9, 64, True),
     "middle": (10**8, 32, True),
     "depot": (10**8, 32, False),
+    "annex": (10**8, 32, True),
 }
+TRUSTED = "annex"  # Its uptime always restarts with its counter, so only resets leave gaps.
 
 
 def fade(*arguments):
@@ -58,7 +60,8 @@ class GapRule:
 
 def poll(name, truth, gaps):
     """Yields a link's readings, and adds each step's bytes to `truth`, or None for a reset.
-    The steps that have to be gaps go in `gaps`. Every other reset leaves the uptime running."""
+    The steps that have to be gaps go in `gaps`. Every other reset leaves the uptime running,
+    unless that's trusted."""
     speed, width, gives_uptime = LINKS[name]
     rng, rule = random.Random(name), GapRule(width)
     count, uptime = 2**width - 10**9, 10**6
@@ -69,11 +72,11 @@ def poll(name, truth, gaps):
         load = (0.75 if is_backup_time else 0.3 if is_school_time else 0.01) * rng.uniform(0.8, 1.2)
         amount = int((0.95 if rng.random() < 0.001 else load) * speed * STEP / 8)
         before, is_reset = count, step % 5003 == 5002
-        restarts = is_reset and step % 2 == 0
+        restarts = is_reset and (step % 2 == 0 or name == TRUSTED)
         count = amount // 10 if is_reset else (count + amount) % 2**width
         uptime = STEP // 10 if restarts else uptime + STEP
         truth.append(None if is_reset else amount)
-        if rule.is_gap(before, count, restarts and gives_uptime):
+        if is_reset if name == TRUSTED else rule.is_gap(before, count, restarts and gives_uptime):
             gaps.add(step)
 
 
@@ -114,7 +117,8 @@ with open("readings", "w") as readings:
 
 fade("create", "h", "--size", SIZE)
 for name, (speed, width, _) in LINKS.items():
-    fade("link", "h", name, "--speed", speed, "--counter", width)
+    trust = ["--trust-uptime"] if name == TRUSTED else []
+    fade("link", "h", name, "--speed", speed, "--counter", width, *trust)
 fade("pin", "h", "case", "--from", "2021-03-01", "--to", "2021-03-08")
 inode = os.stat("h").st_ino
 
