@@ -34,7 +34,7 @@ That counter wraps at 08:10, which is measured, and is reset at 08:15, which lea
 | `blocks FILE LINK` | Lists each block's total, its peak step and the bits it has left, as CSV. |
 | `pin FILE NAME --from T --to T [--link LINK]`, `unpin FILE NAME` | Stops a period from fading, or lets it fade again. |
 | `forget FILE --before T` | Deletes old blocks that aren't pinned. |
-| `verify FILE [--drop-damaged]` | Finds damaged pages, or gives them up. |
+| `verify FILE [--drop-damaged]` | Finds damaged or unreadable pages, or gives them up. |
 | `status FILE` | Shows the space in use, the links and the pins. |
 
 A time is seconds since 1970 or RFC 3339, and an option also takes a date such as 2027-01-04. An option refuses a number of 8 or 12 digits, which looks like a date with no dashes. Days are in UTC, and `--to` isn't included. `UPTIME` is the seconds since the counter or the agent that reports it last restarted, whether the device did or not. Give it if you can: a restart that it shows is never taken for a wrap or a rise. By default, one that runs on settles nothing, since a counter can be cleared while its agent keeps running.
@@ -60,6 +60,9 @@ The exit code is 1 if some lines were bad and the rest were recorded, 2 for a re
 - A gap's bytes are shared among its days by time, even days when the device was off. A restarted uptime adds no bytes to the gap as a whole, but one day's share may be more than that day carried.
 - If a link is changed from 64 to 32 bits while it reads 0, and its count before the fall doesn't fit in 32, leaving 0 counts nothing.
 - A crash or a power cut loses nothing that was saved. But a damaged copy of the catalog, then a failed sync and then a power cut can lose the whole file, so keep a backup.
+- An unreadable sector costs the page that it's in. Commands that need the page stop until `verify --drop-damaged` gives it up, and the file never uses it again. So if a whole disk has gone away for a while, wait for it before you drop anything.
+- An unreadable copy of the catalog is written again. If it stays unreadable, the file goes on with one copy, which a power cut during a save could tear.
+- Files from earlier versions open as they are. Once this version has written to one, those versions can't read it.
 
 ## How it works
 
@@ -107,10 +110,10 @@ Only tested: finding a period's blocks in order, cutting the period into rows, a
 Only tested: that reading pages gives all of their blocks, that compaction and `forget` reach every page that they should, which blocks fade first, that shaving makes room, and that readings are only refused when it can't.
 
 **The file** (`Pages`, `FixedFile`)
-- A page is only written if it's on the free list. That starts with none of the catalog's pages, and only grows once a catalog has been saved.
+- A page is only written if it's on the free list. That starts with none of the catalog's pages, in use or retired, and only grows once a catalog has been saved.
 - Saving a catalog syncs the data first, and then each copy. No command writes a copy until it has synced everything else.
 - Once the file is made, every write goes through one function. That it doesn't pass the end of the file is checked there, on every call.
 
-Every page's checksum is checked when it's read. Only tested: that the pages that are freed are those no longer in use, that a page comes back from the disk as it was written, and surviving kills, power cuts and runs at the same time.
+Every page's checksum is checked when it's read. Only tested: that the pages that are freed are those no longer in use, that a page comes back from the disk as it was written, that filling its last sector stays inside it, telling an unreadable sector from other errors, that one costs at most a page, and surviving kills, power cuts and runs at the same time.
 
 test/years.py tries all the stages together. It compares five years of made-up traffic with what the built program reports.
