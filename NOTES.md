@@ -15,6 +15,8 @@ None.
 9. A reset that the uptime shows never appears as a burst, on any link.
 10. If I trust a link's uptime, each wrap to more than 0 is measured exactly, given true, timely readings with uptimes and no time to wrap unseen.
 11. One unreadable sector costs me at most the page that it's in.
+12. However much has been shaved, the true mean, 95th percentile, peak and count above each lie within the range that `usage` reports.
+13. `usage` never changes the file.
 
 README.md's limits give the exceptions that the owner has accepted.
 
@@ -43,3 +45,7 @@ README.md's limits give the exceptions that the owner has accepted.
 - An unreadable page that has been given up is never used again, so `status` shows one page fewer in all.
 - A file takes at most one link for every two pages, and only the links and pins that its catalog has room for. Links can't be removed.
 - A long `record` or `forget` saves as it goes, so a crash may leave it partly done. A `create` that's killed leaves a file that has to be deleted.
+- `usage` takes days as three small letters, and a day may be listed twice. `mon-mon` is just Monday. Hours may end at `24:00` or `00:00`, but can't start at `24:00`. A zone's name is case-sensitive.
+- A month gets its `usage` rows even if the days and hours choose none of its steps. If the clocks go back into the month before, each step goes by the month that they show. With `--monthly`, a period in which no step starts has no rows.
+- `usage` takes the date 1970-01-01 in any zone, and counts that day's steps from before 1970 in UTC as not recorded.
+- `usage` needs a page if a chosen step lies within the period that `verify` would give for it.
