@@ -12,7 +12,7 @@ pub data Range { low: i128 = 0, high: i128 = 0 }
 
 fn Range.exactly(bytes: Int) -> Range { Range { low: bytes, high: bytes } }
 
-fn Range.plus(self, other: Range) -> Range {
+pub fn Range.plus(self, other: Range) -> Range {
   Range { low: @low + other.low, high: @high + other.high }
 }
 
@@ -21,12 +21,12 @@ fn Range.larger(self, other: Range) -> Range {
 }
 
 // Narrows the range of one part of an exact total, by the range of the rest.
-fn Range.narrowed(self, rest: Range, total: Int) -> Range {
+pub fn Range.narrowed(self, rest: Range, total: Int) -> Range {
   Range { low: max(@low, total - rest.high), high: min(@high, total - rest.low) }
 }
 
 // Converts bytes to bits per second, rounding outward.
-fn Range.rate(self, seconds: Int) -> Range {
+pub fn Range.rate(self, seconds: Int) -> Range {
   require seconds > 0, @low >= 0
 
   Range { low: @low * 8 / seconds, high: (@high * 8 + seconds - 1) / seconds }
@@ -185,6 +185,16 @@ fn Decoded.part(self, start: Size, end: Size) -> Traffic {
   if gaps > 0 { part.unplaced.high = @whole.unplaced.high }
   if gaps == @ranges.size - @whole.measured_steps { part.unplaced.low = @whole.unplaced.low }
   part
+}
+
+// Returns the bytes that a chart with one step to a row gives each step, or none for a gap.
+pub fn step_ranges(block: Block) -> List<Bounds?> {
+  decoded = Decoded(block)
+  List.filled_by(block.steps, step => {
+    row = decoded.part(step, step + 1)
+    if row.measured_steps == 0 { return none }
+    Bounds { low: Int(row.measured.low), high: Int(row.measured.high) }
+  })
 }
 
 // A period, cut into rows of so many seconds. The last may be shorter. All are whole steps.
