@@ -117,11 +117,25 @@ pub fn History.has_bytes_since_start(self, link: Size) -> Bool {
 
 // Returns the link's blocks that overlap the period, in order.
 pub fn History.blocks(self, link: Size, period: Period) -> List<Block> {
+  @blocks_where(link, period, _ => true)
+}
+
+// The same, but it only reads a page if `is_needed` says so of the page's own period.
+pub fn History.blocks_where(
+  self,
+  link: Size,
+  period: Period,
+  is_needed: fn(Period) -> Bool,
+) -> List<Block> {
   grid = @catalog.grid
   leaves = @catalog.links[link].leaves
   start = leaves.partition_point(leaf => grid.block_period(leaf.first_block).from <= period.from)
   end = leaves.partition_point(leaf => grid.block_period(leaf.first_block).from < period.to)
-  var blocks = @read(link, max(start - 1, 0), end)
+  var blocks = List<Block>()
+  for leaf in max(start - 1, 0)..end {
+    if is_needed(@catalog.leaf_period(link, leaf)) { blocks.append(@pages.read(leaves[leaf])) }
+  }
+
   blocks.retain(block => grid.block_period(block.summary.number).overlaps(period))
   blocks
 }
