@@ -3,6 +3,7 @@ import ./block { Block }
 import ./catalog { Grid, Period }
 import ./chart { Range, Rows, Traffic }
 import ./meter { StepSeconds }
+import ./scale { Bits }
 import ./units { short_text, time_text }
 
 const bar_width = 30
@@ -16,12 +17,12 @@ fn csv_line(row: Period, traffic: Traffic, step: StepSeconds) -> Text {
   start = "{time_text(row.from)},{csv_range(traffic.total())}"
   if traffic.measured_steps == 0 { return "{start},,,,,0,\n" }
   rates = "{csv_range(traffic.mean_rate(step))},{csv_range(traffic.peak_rate(step))}"
-  "{start},{rates},{traffic.measured_steps},{bits_text(traffic)}\n"
+  "{start},{rates},{traffic.measured_steps},{bits_text(traffic.bits)}\n"
 }
 
-fn csv_range(range: Range) -> Text { "{range.low},{range.high}" }
+pub fn csv_range(range: Range) -> Text { "{range.low},{range.high}" }
 
-fn bits_text(traffic: Traffic) -> Text { traffic.bits.map(bits => "{bits}") else "exact" }
+pub fn bits_text(fewest: Bits?) -> Text { fewest.map(bits => "{bits}") else "exact" }
 
 pub fn write_bars<E>(blocks: [Block], grid: Grid, rows: Rows, add: fn([u8]) fails E) {
   var top = i128(0)
@@ -41,7 +42,7 @@ fn bar_line(row: Period, traffic: Traffic, step: StepSeconds, top: i128) -> Text
   var picture = bar(mean, peak, top)
   percent = 100 * traffic.measured_steps * step / (row.to - row.from)
   if percent < 100 { picture += " ({percent}% measured)" }
-  columns(time_text(row.from), range_text(mean), range_text(peak), bits_text(traffic), picture)
+  columns(time_text(row.from), range_text(mean), range_text(peak), bits_text(traffic.bits), picture)
 }
 
 fn columns(start: Str, mean: Str, peak: Str, bits: Str, picture: Str) -> Text {

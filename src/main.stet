@@ -11,8 +11,10 @@ import ./history { Full, History, Refusal }
 import ./input { BadLine }
 import ./options { Command }
 import ./pages { Pages }
+import ./ranking { Query, Ranking, UnknownLink }
 import ./recorder { Recorder }
 import ./reports
+import ./usage_text
 
 const exit_bad_lines = u8(1)
 const exit_refused = u8(2)
@@ -100,6 +102,16 @@ fn print_chart(path: Path, link: Str, request: Request, as_csv: Bool) {
   })
 }
 
+// As for a chart, the file is closed before anything is printed.
+fn load_ranking(path: Path, query: Query) -> Ranking {
+  Ranking(history.open(path, :read_only), query)
+}
+
+fn print_usage(path: Path, query: Query) {
+  ranked = load_ranking(path, query)
+  io.with_stdout(add => usage_text.write_csv(ranked, add))
+}
+
 fn forget(path: Path, before: Int) {
   var forgotten = 0
   change(path, (edit opened) => { forgotten = opened.forget(before) })
@@ -137,6 +149,7 @@ fn run(command: Command) -> u8 {
     })
     :record(file, readings) => return record(file.path(), readings?.path())
     :chart(file, link, options) => print_chart(file.path(), link, options.request(), options.csv)
+    :usage(file, options) => print_usage(file.path(), options.query())
     :blocks(file, link) => print_blocks(file.path(), link)
     :pin(file, name, options) => change(file.path(), (edit opened) => {
       period = Period { from: options.from.seconds, to: options.to.seconds }
@@ -166,6 +179,7 @@ fn main() -> u8 {
     match failure {
       Refusal(refusal) => report_error(exit_refused, refusal.message)
       BadRequest(problem) => report_error(exit_refused, problem.message)
+      UnknownLink(link) => report_error(exit_refused, "--link {link.name}: there's no such link")
       Full(_) => report_error(exit_full, "{file.text()}: {full_message}")
       Damage(damage) => report_error(exit_file_trouble, "{file.text()}: {damage.message}")
       io.Error(error) => report_error(exit_file_trouble, error.unquoted())

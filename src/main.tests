@@ -145,7 +145,7 @@ test "two pollers, or a poller and a reader, act as if they took turns" with sce
   with_history(() => {
     _ = output_of("link h gym --speed 1G --counter 64")
     check_concurrent(
-      each("record h", "blocks h gym"),
+      each("record h", "blocks h gym", "usage h --from 0 --to 4200 --csv"),
       "record h",
       reads: ["blocks h wan", "blocks h gym"],
       first_input: readings,
@@ -540,5 +540,144 @@ test "changing the trust is no reset, and only affects later readings" with scen
     expect output_of("record h", "900 wan 1000 9900\n") == "1 reading recorded, 1 unclear fall\n"
     expect output_of("blocks h wan").lines()[1]
       == "1970-01-01T00:00:00Z,3003001000,1000,3000000000,1970-01-01T00:05:00Z,2,exact"
+  })
+}
+
+// The readings of a link that carried so many Mbit/s in each hour.
+fn hourly_polls(link: Str, start: Int, first_count: Int, rates: [Int]) -> Text {
+  var polls = "{start} {link} {first_count}\n", count = first_count
+  for hour, rate in rates {
+    count += rate * 450_000_000
+    polls += "{start + 3600 * (hour + 1)} {link} {count}\n"
+  }
+
+  polls
+}
+
+// Starts with a history, h, of two links around the weekend when Chicago's clocks went back.
+fn with_autumn_history(scene: fn()) {
+  scenarios.run(main, autostart: false, () => {
+    _ = output_of("create h --size 1M --step 1h")
+    _ = output_of("link h north --speed 100M --counter 64")
+    _ = output_of("link h depot --speed 1G --counter 64")
+
+    // Between its three parts, north has an hour of 90M and 100 bytes, and then a reset.
+    morning = List.filled(7, 2) + [30, 60, 80, 85]
+    weekend = [70, 82, 75, 40, 20] + List.filled(63, 2) + [35, 65, 88, 95]
+    monday = [72, 81, 78, 45, 25] + List.filled(7, 2)
+    depot = [500, 960, 900, 940]
+      + List.filled(21, 10)
+      + [500, 960, 940]
+      + List.filled(5, 10)
+      + List.filled(8, 200)
+      + List.filled(8, 10)
+    polls = hourly_polls("north", 1_793_336_400, 5000, morning)
+      + hourly_polls("north", 1_793_379_600, 161_550_005_100, weekend)
+      + hourly_polls("north", 1_793_642_400, 4_050_000_000, monday)
+      + hourly_polls("depot", 1_793_509_200, 7000, depot)
+    expect output_of("record h", polls) == "148 readings recorded, 1 reset\n"
+    scene()
+  })
+}
+
+const usage_header = "period,link,speed,steps,measured_steps,mean_low,mean_high,p95_low,p95_high,"
+  + "peak_low,peak_high,above_low,above_high,bits"
+
+test "usage ranks the links, and leaves the file as it was" with scenarios {
+  with_autumn_history(() => {
+    before = read_file_bytes("h")
+    expect output_of("usage h --from 2026-10-30 --to 2026-11-04 --csv") == """
+      {usage_header}
+      all,depot,1000000000,120,49,155918367,155918368,940000000,940000000,960000000,960000000,5,5,exact
+      all,north,100000000,120,96,14270833,14270834,82000000,82000000,95000000,95000000,6,6,exact
+
+      """
+    expect read_file_bytes("h") == before
+  })
+}
+
+test "usage ranks each month's school hours" with scenarios {
+  with_autumn_history(() => {
+    school = "--zone America/Chicago --days mon-fri --hours 08:00-15:30"
+    expect output_of("usage h --from 2026-10-30 --to 2026-11-03 {school} --monthly --csv") == """
+      {usage_header}
+      2026-10,north,100000000,8,8,72750000,72750001,90000000,90000001,90000000,90000001,3,3,exact
+      2026-10,depot,1000000000,8,0,,,,,,,,,
+      2026-11,north,100000000,8,7,74857142,74857143,95000000,95000000,95000000,95000000,3,3,exact
+      2026-11,depot,1000000000,8,8,200000000,200000000,200000000,200000000,200000000,200000000,0,0,exact
+
+      """
+  })
+}
+
+test "usage takes one link, and a night with a repeated hour" with scenarios {
+  with_autumn_history(() => {
+    nights = "--zone America/Chicago --days wed,sat-mon --hours 22:00-02:00 --above 50"
+    expect output_of("usage h --from 2026-11-01 --to 2026-11-02 {nights} --link depot --csv") == """
+      {usage_header}
+      all,depot,1000000000,5,5,476000000,476000000,960000000,960000000,960000000,960000000,2,2,exact
+
+      """
+  })
+}
+
+test "usage goes by a link's present speed" with scenarios {
+  with_autumn_history(() => {
+    _ = output_of("link h depot --speed 10G --counter 64")
+    last = output_of("usage h --from 2026-10-30 --to 2026-11-04 --csv").lines()[2]
+    expect last.starts_with("all,depot,10000000000,") and last.ends_with(",0,0,exact")
+  })
+}
+
+test "a period with no history, or no steps, is no failure" with scenarios {
+  with_history(() => {
+    for (options, rows) in [
+      ("--from 1970-01-01 --to 1970-01-02 --zone Asia/Tokyo", "all,wan,100000000,288,0,,,,,,,,,\n"),
+      (
+        "--from 2026-11-02 --to 2026-11-01T16:00:00Z --zone Asia/Tokyo",
+        "all,wan,100000000,12,0,,,,,,,,,\n",
+      ),
+      ("--from 1 --to 300", "all,wan,100000000,0,0,,,,,,,,,\n"),
+      ("--from 1 --to 300 --monthly", ""),
+    ] {
+      expect output_of("usage h {options} --csv") == "{usage_header}\n{rows}"
+    }
+  })
+}
+
+test "usage names the option or the link that it refuses" with scenarios {
+  with_history(() => {
+    for (options, name) in [
+      ("--zone America/Springfield", "--zone"),
+      ("--zone ../../etc/localtime", "--zone"),
+      ("--days weekdays", "--days"),
+      ("--hours 08:00-08:00", "--hours"),
+      ("--above 0", "--above"),
+      ("--above 101", "--above"),
+      ("--above 79.5", "--above"),
+      ("--from 20261030", "--from"),
+      ("--to 202611030800", "--to"),
+      ("--to 2026-10-30", "--to"),
+      ("--to 2026-10-30T05:00:00Z --zone America/Chicago", "--to"),
+      ("--link wna", "--link wna"),
+    ] {
+      outcome = run_command("usage h --from 2026-10-30 --to 2026-11-03 {options} --csv")
+      expect outcome == CommandResult { exit_code: 2, stderr: outcome.stderr }
+      expect outcome.stderr.starts_with("fade: {name}")
+    }
+  })
+}
+
+test "usage prints no rows if it needs a damaged page" with scenarios {
+  with_autumn_history(() => {
+    command = "usage h --from 2026-10-30 --to 2026-11-04 --monthly --csv"
+    north = output_of("{command} --link north")
+    var bytes = read_file_bytes("h") else panic("no file")
+    bytes[7 * 4096 + 2] ^= 1  // in depot's page
+    write_file("h", bytes)
+
+    expect run_command(command)
+      == failure(3, "h: a page is damaged, and the verify command can say which")
+    expect output_of("{command} --link north") == north
   })
 }

@@ -1,11 +1,16 @@
 // The command line.
 import cli
+import tzdata
+import zone { Zone }
 import ./block { StepCount }
-import ./catalog { Grid, Name }
+import ./catalog { Grid, Name, Period }
 import ./chart { Request }
 import ./counter { Counter, Width }
 import ./meter { StepSeconds }
+import ./ranking { Query }
+import ./schedule { Days, Hours, Schedule }
 import ./units { TypedSize, TypedSpeed, TypedTime }
+import ./usage { Percent }
 
 // Keeps years of network traffic in a file that never grows.
 pub type Command =
@@ -13,6 +18,7 @@ pub type Command =
   | link(file: cli.File, name: Name, LinkOptions)  // add a link, or change its speed or counter
   | record(file: cli.File, readings: cli.FileOrDash?)  // add lines of TIME LINK COUNTER [UPTIME]
   | chart(file: cli.File, link: Name, ChartOptions)  // show rates, and how precise they still are
+  | usage(file: cli.File, UsageOptions)  // rank the links by how full they are in chosen hours
   | blocks(file: cli.File, link: Name)  // list each block's total and peak, as CSV
   | pin(file: cli.File, name: Name, PinOptions)  // keep a period from being shaved
   | unpin(file: cli.File, name: Name)  // let a pinned period fade again
@@ -43,6 +49,23 @@ pub data ChartOptions {
 
 type RowLength = Duration where it > 0s and whole_seconds(it) is not none, "has to be whole seconds"
 
+pub data UsageOptions {
+  from: TypedTime,         // the start of the period
+  to: TypedTime,           // its end, which isn't included
+  zone: ZoneName = "UTC",  // the time zone of dates, days, hours and months
+  days: Days?,             // only these days, such as mon-fri or wed,sat-mon
+  hours: Hours?,           // only these hours, whose end isn't included
+  above: Percent = 80,     // count the steps above this share of the link's speed
+  monthly: Bool,           // rank each month by itself
+  link: Name?,             // show only this link
+  csv: Bool,               // print whole numbers, as CSV
+}
+  where from.seconds_in(zone_named(zone)) < to.seconds_in(zone_named(zone)),
+    "--to has to be after --from"
+
+type ZoneName = Text
+  where tzdata.load(it) is not none, "has to be an IANA name, like America/Chicago"
+
 pub data PinOptions {
   from: TypedTime,  // the start of the period
   to: TypedTime,    // its end, which isn't included
@@ -61,6 +84,14 @@ pub Command is cli.Cli
 pub CreateOptions is cli.Cli
 pub LinkOptions is cli.Cli
 pub ChartOptions is cli.Cli { row as "--every" }
+
+pub UsageOptions is cli.Cli {
+  zone as "--zone NAME",
+  days as "--days LIST",
+  hours as "--hours HH:MM-HH:MM",
+  above as "--above PERCENT"
+}
+
 pub PinOptions is cli.Cli
 pub ForgetOptions is cli.Cli
 pub VerifyOptions is cli.Cli
@@ -69,7 +100,7 @@ pub fn Command.file(self) -> cli.File {
   match self {
     :create(file, _) | :link(file, _, _) | :chart(file, _, _) | :status(file) => file
     :record(file, _) | :blocks(file, _) | :pin(file, _, _) | :unpin(file, _) => file
-    :forget(file, _) | :verify(file, _) => file
+    :usage(file, _) | :forget(file, _) | :verify(file, _) => file
   }
 }
 
@@ -82,6 +113,20 @@ pub fn LinkOptions.to_counter(self) -> Counter {
 pub fn ChartOptions.request(self) -> Request {
   Request { from: @from?.seconds, to: @to?.seconds, row_seconds: @row.map(row => row.seconds()) }
 }
+
+pub fn UsageOptions.query(self) -> Query {
+  local = zone_named(@zone)
+  schedule = Schedule {
+    period: Period { from: @from.seconds_in(local), to: @to.seconds_in(local) },
+    zone: local,
+    days: @days else Days {},
+    hours: @hours else Hours {},
+  }
+
+  Query { schedule, percent: @above, is_monthly: @monthly, link: @link }
+}
+
+fn zone_named(name: ZoneName) -> Zone { tzdata.load(name) else panic("checked when read") }
 
 fn grid_of(step: Duration, block: Duration) -> Grid? {
   seconds = try StepSeconds.of(try whole_seconds(step))

@@ -1,6 +1,7 @@
 // Sizes, rates and times, as people type and read them.
 import settings { SizeBase }
 import time
+import zone { Zone }
 import ./counter { Speed, Time }
 import ./fixed_file { FileSize }
 import ./input
@@ -34,7 +35,12 @@ pub TypedSpeed is FromText {
   }
 }
 
-pub data TypedTime { seconds: Time }
+// If just a date was typed, `seconds` is its start in UTC.
+pub data TypedTime { seconds: Time, date: time.Date? = none }
+
+pub fn TypedTime.seconds_in(self, local: Zone) -> Int {
+  @date.map(date => local.start_of_day(date).seconds()) else @seconds
+}
 
 pub TypedTime is Shown {
   fn text(self) -> Text { time_text(@seconds) }
@@ -49,7 +55,7 @@ pub TypedTime is FromText {
     if text.size is 8 | 12 and text.bytes.all(c => c.is_digit()) { return none }
 
     date = time.Date.parse(text) else return TypedTime { seconds: try input.parse_time(text) }
-    TypedTime { seconds: try Time.of(date.start_of_day().seconds()) }
+    TypedTime { seconds: try Time.of(date.start_of_day().seconds()), date }
   }
 }
 
