@@ -50,7 +50,7 @@ fn columns(start: Str, mean: Str, peak: Str, bits: Str, picture: Str) -> Text {
   "{line.trim_end()}\n"
 }
 
-fn range_text(range: Range) -> Text {
+pub fn range_text(range: Range) -> Text {
   "{short_text(range.low, :down)}..{short_text(range.high, :up)}"
 }
 

@@ -107,9 +107,11 @@ fn load_ranking(path: Path, query: Query) -> Ranking {
   Ranking(history.open(path, :read_only), query)
 }
 
-fn print_usage(path: Path, query: Query) {
+fn print_usage(path: Path, query: Query, as_csv: Bool) {
   ranked = load_ranking(path, query)
-  io.with_stdout(add => usage_text.write_csv(ranked, add))
+  io.with_stdout(add => {
+    if as_csv { usage_text.write_csv(ranked, add) } else { usage_text.write_table(ranked, add) }
+  })
 }
 
 fn forget(path: Path, before: Int) {
@@ -149,7 +151,7 @@ fn run(command: Command) -> u8 {
     })
     :record(file, readings) => return record(file.path(), readings?.path())
     :chart(file, link, options) => print_chart(file.path(), link, options.request(), options.csv)
-    :usage(file, options) => print_usage(file.path(), options.query())
+    :usage(file, options) => print_usage(file.path(), options.query(), options.csv)
     :blocks(file, link) => print_blocks(file.path(), link)
     :pin(file, name, options) => change(file.path(), (edit opened) => {
       period = Period { from: options.from.seconds, to: options.to.seconds }

@@ -621,6 +621,20 @@ test "usage takes one link, and a night with a repeated hour" with scenarios {
   })
 }
 
+test "usage shows the same rows in a table" with scenarios {
+  with_autumn_history(() => {
+    school = "--zone America/Chicago --days mon-fri --hours 08:00-15:30"
+    expect output_of("usage h --from 2026-10-30 --to 2026-11-03 {school} --monthly") == """
+      period   link   speed  mean bit/s    p95 bit/s     p95/speed  peak bit/s    time above  measured  bits
+      2026-10  north  100M   72.7M..72.8M  90.0M..90.1M  90%..91%   90.0M..90.1M  3.0h..3.0h  100%      exact
+      2026-10  depot  1.00G  not measured
+      2026-11  north  100M   74.8M..74.9M  95.0M..95.0M  95%..95%   95.0M..95.0M  3.0h..3.0h  87%       exact
+      2026-11  depot  1.00G  200M..200M    200M..200M    20%..20%   200M..200M    0h..0h      100%      exact
+
+      """
+  })
+}
+
 test "usage goes by a link's present speed" with scenarios {
   with_autumn_history(() => {
     _ = output_of("link h depot --speed 10G --counter 64")

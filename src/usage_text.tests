@@ -25,3 +25,10 @@ test "a name with a comma or a quote stays one field" {
   expect csv_line(Row { ..shaved, link: "a,b" }).starts_with(`2026-11,"a,b",100000,`)
   expect csv_line(Row { ..shaved, link: `"a` }).starts_with(`2026-11,"""a",100000,`)
 }
+
+test "a table's ranges are rounded outward, and the share measured is rounded down" {
+  expect cells(shaved, 300).join(" ")
+    == "2026-11 wan 100k 10.0k..20.1k 70.9k..80.1k 70%..81% 90.0k..95.1k 10m..1.2h 99% 3"
+  expect time_above_text(Range { low: 14, high: 14 }, 300) == "1.1h..1.2h"
+  expect measured_text(1, 101) == "<1%"
+}
