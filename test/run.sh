@@ -11,6 +11,15 @@ for hour in range(8 * 1440 + 1): print(3600 * hour, "core", hour * 18 * 10**14 %
 total=20736000000000000000
 rate=4000000000000
 "$PROGRAM" chart fast core --every 11520h --csv | grep -q ",$total,$total,$rate,$rate,$rate,$rate,"
+"$PROGRAM" usage fast --from 0 --to 9999-12-31 --above 100 --csv \
+  | grep -qx "all,core,$rate,70389504,11520,$rate,$rate,$rate,$rate,$rate,$rate,0,0,exact"
+
+# Once a usage has begun to print more than a pipe holds, a poll doesn't have to wait for it.
+"$PROGRAM" usage fast --from 0 --to 3000-01-01 --monthly | {
+  read -r header
+  echo "$((3600 * 11521)) core 1" | timeout 20 "$PROGRAM" record fast
+  test "$(wc -l)" -eq 12360
+}
 
 # The smallest file fills up if everything is pinned, and goes on once it's unpinned.
 "$PROGRAM" create small --size 64K

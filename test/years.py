@@ -7,6 +7,8 @@ import os
 import random
 import subprocess
 import time
+from fractions import Fraction
+from math import ceil, floor
 
 START = 1609459200  # 2021-01-01
 STEP = 300
@@ -14,6 +16,7 @@ DAY = 288
 DAYS = 1826
 SIZE = 5 << 19
 PINNED_DAYS = range(59, 66)  # the first week of March 2021
+BUSY_PERCENT = 30  # the middle of a school day's load
 
 # Each link's speed, its counter's width, and whether its poller gives the uptime.
 LINKS = {
@@ -24,6 +27,10 @@ LINKS = {
     "annex": (10**8, 32, True),
 }
 TRUSTED = "annex"  # Its uptime always restarts with its counter, so only resets leave gaps.
+
+# Chicago's clocks, for `time.localtime`. The program inherits this, and has to ignore it.
+os.environ["TZ"] = "CST6CDT,M3.2.0,M11.1.0"
+time.tzset()
 
 
 def fade(*arguments):
@@ -80,6 +87,54 @@ def poll(name, truth, gaps):
             gaps.add(step)
 
 
+def school_steps():
+    """Returns each local month's steps in school hours."""
+    months = {}
+    for step in range(DAYS * DAY):
+        clock = time.localtime(START + step * STEP)
+        chosen = months.setdefault(time.strftime("%Y-%m", clock), [])
+        if clock.tm_wday < 5 and (8, 0) <= (clock.tm_hour, clock.tm_min) < (15, 30):
+            chosen.append(step)
+    return months
+
+
+def figures(amounts, speed):
+    rising = sorted(amounts)
+    return {
+        "mean": Fraction(8 * sum(rising), len(rising) * STEP),
+        "p95": Fraction(8 * rising[ceil(Fraction(95 * len(rising), 100)) - 1], STEP),
+        "peak": Fraction(8 * rising[-1], STEP),
+        "above": sum(800 * amount > BUSY_PERCENT * speed * STEP for amount in rising),
+    }
+
+
+def check_usage(name, truth, gaps, steps):
+    """Each range holds the truth, and lies within what the chart's `steps` give."""
+    command = ["usage", "h", "--from", START, "--to", START + DAYS * DAY * STEP, "--csv"]
+    command += ["--link", name, "--above", BUSY_PERCENT]
+    school = "--zone America/Chicago --days mon-fri --hours 08:00-15:30 --monthly".split()
+    found = rows(*command) + rows(*command, *school)
+    periods = {"all": range(DAYS * DAY), **school_steps()}
+    assert [row["period"] for row in found] == list(periods)
+
+    speed = LINKS[name][0]
+    for row, chosen in zip(found, periods.values()):
+        measured = [step for step in chosen if step not in gaps]
+        assert (int(row["steps"]), int(row["measured_steps"])) == (len(chosen), len(measured)), row
+        if not measured:
+            continue
+        lows = figures([int(steps[step]["bytes_low"]) for step in measured], speed)
+        highs = figures([int(steps[step]["bytes_high"]) for step in measured], speed)
+        amounts = [truth[step] for step in measured]
+        exact = None if None in amounts else figures(amounts, speed)  # if no reset passed for a wrap
+        for figure in lows:
+            low, high = int(row[f"{figure}_low"]), int(row[f"{figure}_high"])
+            assert floor(lows[figure]) <= low <= high <= ceil(highs[figure]), (figure, row)
+            assert exact is None or low <= exact[figure] <= high, (figure, row)
+            if row["period"] == "all" and figure in ("mean", "peak"):
+                assert high - low <= 1, (figure, row)
+
+
 def check(name, truth, gaps):
     steps = rows("chart", "h", name, "--every", "5m", "--csv")
     assert len(steps) == DAYS * DAY
@@ -96,6 +151,8 @@ def check(name, truth, gaps):
             assert int(row["peak_low"]) * STEP <= 8 * amount <= int(row["peak_high"]) * STEP
             if step // DAY in PINNED_DAYS:
                 assert row["bytes_low"] == row["bytes_high"], (name, row)
+
+    check_usage(name, truth, gaps, steps)
 
     blocks = rows("blocks", "h", name)
     assert len(blocks) == DAYS and 0 < int(blocks[3]["bits"]) < int(blocks[3 + 7 * 255]["bits"])
