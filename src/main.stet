@@ -142,6 +142,13 @@ fn drop_damaged(path: Path) {
 }
 
 fn run(command: Command) -> u8 {
+  // `usage` never changes the file.
+  claim if command is :usage(_, _) {
+    FixedFile.write never called
+      and fixed_file.create never called
+      and io.open_to_write never called
+  }
+
   match command {
     :create(file, options) => history.create(file.path(), options.size.bytes, options.grid())
     :link(file, name, options) => change(file.path(), (edit opened) => {
