@@ -189,6 +189,10 @@ fn Decoded.part(self, start: Size, end: Size) -> Traffic {
 
 // Returns the bytes that a chart with one step to a row gives each step, or none for a gap.
 pub fn step_ranges(block: Block) -> List<Bounds?> {
+  claim every draft: Draft {
+    if block.holds(draft) { ranges_hold(result, draft.amounts) }
+  }
+
   decoded = Decoded(block)
   List.filled_by(block.steps, step => {
     row = decoded.part(step, step + 1)

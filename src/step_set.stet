@@ -4,12 +4,22 @@
 pub data Run { from: Int, to: Int }
 
 pub type StepSet { runs: List<Run> }
+  claim every i, run in @runs {
+    run.from < run.to and every earlier in 0..i { @runs[earlier].to < run.from }
+  }
+
+pub spec fn StepSet.has(self, step: Int) -> Bool {
+  any run in @runs { run.from <= step < run.to }
+}
 
 pub fn StepSet.new() -> StepSet { StepSet { runs: [] } }
 
 // Adds steps that come after all the others.
 pub fn StepSet.add(edit self, run: Run) {
   require run.from < run.to, @is_empty() or @span().to <= run.from
+  claim every step: Int {
+    @has(step) == ((old self).has(step) or run.from <= step < run.to)
+  }
 
   if @runs.last()?.to == run.from { @runs[@runs.size - 1].to = run.to } else { @runs.push(run) }
 }
@@ -33,6 +43,8 @@ pub fn StepSet.has_any(self, steps: Run) -> Bool {
 
 // Says of each of `count` steps, from `first` on, whether it's in the set.
 pub fn StepSet.flags(self, first: Int, count: Size) -> List<Bool> {
+  claim result.size == count and every i, flag in result { flag == @has(first + i) }
+
   var flags = List.filled(count, false)
   for run in @runs[@seek(first)..] {
     if run.from >= first + count { break }
