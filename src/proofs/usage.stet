@@ -11,7 +11,7 @@ proof fn counts_rise(lows: [Int], highs: [Int], limit: Int) {
   }
 }
 
-// The amount at a rank is above a limit just when all those from that rank on can be.
+// The amount at a rank is above a limit just when enough are to fill the ranks from it on.
 proof fn rank_by_count(rising: [Int], rank: Int, limit: Int) {
   require rising.is_sorted(), 0 <= rank < rising.size
 
@@ -35,9 +35,8 @@ proof fn tops_rise(lows: [Int], highs: [Int], limit: Int) {
   claim lows.is_empty() or p95_of(lows) <= p95_of(highs) and peak_of(lows) <= peak_of(highs)
   claim lows.count(amount => amount > limit) <= highs.count(amount => amount > limit)
 
-  counts_rise(lows, highs, limit)
   if lows.size > 0 {
     ranks_rise(lows, highs, (95 * lows.size + 99) / 100 - 1)
-    ranks_rise(lows, highs, lows.size - 1)
+    ranks_rise(lows, highs, lows.size - 1)  // The peak is just the last rank.
   }
 }
