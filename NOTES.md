@@ -48,4 +48,5 @@ README.md's limits give the exceptions that the owner has accepted.
 - `usage` takes days as three small letters, and a day may be listed twice. `mon-mon` is just Monday. Hours may end at `24:00` or `00:00`, but can't start at `24:00`. A zone's name is case-sensitive.
 - A month gets its `usage` rows even if the days and hours choose none of its steps. If the clocks go back into the month before, each step goes by the month that they show. With `--monthly`, a period in which no step starts has no rows.
 - `usage` takes the date 1970-01-01 in any zone, and counts that day's steps from before 1970 in UTC as not recorded.
+- A fraction of a second in a time option is dropped.
 - `usage` needs a page if a chosen step lies within the period that `verify` would give for it.

@@ -31,13 +31,14 @@ That counter wraps at 08:10, which is measured, and is reset at 08:15, which lea
 | `link FILE NAME --speed 1G --counter 64 [--trust-uptime]` | Adds or changes a link. Each direction is a link of its own. |
 | `record FILE [READINGS]` | Adds lines of `TIME LINK COUNTER [UPTIME]`, by default from standard input. |
 | `chart FILE LINK [--from T] [--to T] [--every 1h] [--csv]` | Shows the ranges of the mean and peak rates in bits per second, and in CSV of the bytes too. |
+| `usage FILE --from T --to T [--zone NAME] [--days LIST] [--hours HH:MM-HH:MM] [--above PERCENT] [--monthly] [--link LINK] [--csv]` | Ranks the links by how full they are in the chosen hours, as described below. |
 | `blocks FILE LINK` | Lists each block's total, its peak step and the bits it has left, as CSV. |
 | `pin FILE NAME --from T --to T [--link LINK]`, `unpin FILE NAME` | Stops a period from fading, or lets it fade again. |
 | `forget FILE --before T` | Deletes old blocks that aren't pinned. |
 | `verify FILE [--drop-damaged]` | Finds damaged or unreadable pages, or gives them up. |
 | `status FILE` | Shows the space in use, the links and the pins. |
 
-A time is seconds since 1970 or RFC 3339, and an option also takes a date such as 2027-01-04. An option refuses a number of 8 or 12 digits, which looks like a date with no dashes. Days are in UTC, and `--to` isn't included. `UPTIME` is the seconds since the counter or the agent that reports it last restarted, whether the device did or not. Give it if you can: a restart that it shows is never taken for a wrap or a rise. By default, one that runs on settles nothing, since a counter can be cleared while its agent keeps running.
+A time is seconds since 1970 or RFC 3339, and an option also takes a date such as 2027-01-04. An option refuses a number of 8 or 12 digits, which looks like a date with no dashes. Days are in UTC, unless you give `usage` a zone, and `--to` isn't included. `UPTIME` is the seconds since the counter or the agent that reports it last restarted, whether the device did or not. Give it if you can: a restart that it shows is never taken for a wrap or a rise. By default, one that runs on settles nothing, since a counter can be cleared while its agent keeps running.
 
 With `link --trust-uptime`, you promise that the link's uptime always restarts with its counter. A fall to more than 0 with an uptime that runs on is then a wrap, at any rate that the link could have carried, so surges keep their bytes and peaks. Running `link` without the option turns it off. Changing it is no reset, and only affects later readings.
 
@@ -47,8 +48,28 @@ Poll at least once a step, and run `record` once for each poll, since it holds t
 
 The exit code is 1 if some lines were bad and the rest were recorded, 2 for a refused command, 3 for a file that's unreadable or damaged, and 4 if the file is so full of pins and totals that shaving can't make room.
 
+### Which links need upgrading
+
+    fade usage traffic.fade --from 2026-10-30 --to 2026-11-03 --monthly \
+      --zone America/Chicago --days mon-fri --hours 08:00-15:30
+
+    period   link   speed  mean bit/s    p95 bit/s     p95/speed  peak bit/s    time above  measured  bits
+    2026-10  north  100M   72.7M..72.8M  90.0M..90.1M  90%..91%   90.0M..90.1M  3.0h..3.0h  100%      exact
+    2026-10  depot  1.00G  not measured
+    2026-11  north  100M   74.8M..74.9M  95.0M..95.0M  95%..95%   95.0M..95.0M  3.0h..3.0h  87%       exact
+    2026-11  depot  1.00G  200M..200M    200M..200M    20%..20%   200M..200M    0h..0h      100%      exact
+
+A step is chosen if it starts in the period and, on the zone's clock, in the days and hours. By default that's every hour of every day, in UTC. A bare date is the start of that local day. An hour that the clocks repeat counts twice, and one that they skip doesn't count. Days may be like `wed,sat-mon`. Hours leave out their end, and may pass midnight, as in `22:00-02:00`, where each step still goes by its own day.
+
+Each link has a row for the whole period, or with `--monthly` for each local month. Links go by the high end of their 95th percentile as a share of their speed, and then by name, with the unmeasured ones last.
+
+The figures are of the chosen steps that have a rate, so a gap is never a zero, and unplaced bytes count nowhere. The 95th percentile of n rates is the kth smallest, where k is 0.95 × n rounded up. A step is *above* if its rate is more than `--above` percent of the speed, by default 80. `bits` is the fewest left in any of those steps' blocks. `--csv` gives whole numbers, with rates in bits per second and `above` in steps, and quotes a name that has a comma or a quote in it.
+
 ## Limits
 
+- `usage` goes by each link's present speed, even for old months. After an upgrade, the months before it look emptier than they were, in their share, their rank and their time above.
+- The zones' rules are built into the program. If a zone changes its rules, build it again with a newer Stet.
+- A poll waits while `usage` works out its figures, but not while it prints them.
 - A port that was reset to 0 and stays idle shows as not measured.
 - With no uptime, or one that runs on and isn't trusted, a 32-bit counter's reset can pass for a wrap, at up to a quarter above the rate just before it.
 - That rate only vouches for a wrap if it was measured over at least half of the fall's interval, or half a step. So a true wrap that follows two polls in quick succession leaves a gap, in which only the new count is counted. A link that's always polled that way can lose most of its wraps.
@@ -66,9 +87,9 @@ The exit code is 1 if some lines were bad and the rest were recorded, 2 for a re
 
 ## How it works
 
-`counter` and `meter` turn readings into steps. `scale` codes them, `planes` lays the codes out so that shaving is truncation, and `block` adds the exact summary. `fading` chooses the bits to shave, and `history` compacts them through the copy-on-write `pages` of a `fixed_file`. Each of those files in src/ begins with its design.
+`counter` and `meter` turn readings into steps. `scale` codes them, `planes` lays the codes out so that shaving is truncation, and `block` adds the exact summary. `fading` chooses the bits to shave, and `history` compacts them through the copy-on-write `pages` of a `fixed_file`. `schedule` chooses steps by the clock, `usage` works out their figures, and `ranking` orders the links. Each of those files in src/ begins with its design.
 
-On a four-core machine, five years of 100 links (53 million readings, 1.6 GB of text) went into a 64 MiB file in about 20 s, with 14 MB of memory. The busiest link's oldest school days kept 9 bits. One more poll of all the links took under 10 ms, and so did a five-year chart.
+On a four-core machine, five years of 100 links (53 million readings, 1.6 GB of text) went into a 64 MiB file in about 20 s, with 14 MB of memory. The busiest link's oldest school days kept 9 bits. One more poll of all the links took under 10 ms, and so did a five-year chart. `usage` ranked all the links over the five years in 2 s, with 22 MB.
 
 ## What's proved
 
@@ -100,6 +121,12 @@ Only tested: that proviso, and that `record` passes each of its blocks on to be 
 - Given a link's blocks in order, each row has the right number of measured steps, and its ranges hold their true sum and peak. So do the mean and peak rates that are worked out from it.
 
 Only tested: finding a period's blocks in order, cutting the period into rows, a row's unplaced bytes, that a row of whole blocks is exact, how narrow the other ranges are, and printing them.
+
+**Usage** (`usage.measure`, `run`)
+- Given a link's blocks and a set of steps, the number of those that were measured is right. Their true mean, 95th percentile, peak and count above each lie in their range, however much was shaved. There are no figures just when none was measured.
+- `usage` never writes to the file, or opens it for writing.
+
+Only tested: choosing and counting the steps, finding their blocks, that no range is wider than a chart's steps give, that unshaved figures and whole blocks' mean and peak are exact, `bits`, the order of the rows, printing them, and that the file is closed first.
 
 **Pins, compaction and `forget`** (`History`)
 - When compaction rewrites pages, it writes every block that it has just read from them, with the same total and peak, and ranges that are still true. A block with a pinned second in it, or an unfinished one, is unchanged.
