@@ -17,6 +17,8 @@ None.
 11. One unreadable sector costs me at most the page that it's in.
 12. However much has been shaved, the true mean, 95th percentile, peak and count above each lie within the range that `usage` reports.
 13. `usage` never changes the file.
+14. Straight after a rename, `blocks` and `chart` give for the new name exactly what they gave for the old.
+15. A refused rename changes nothing, and after a crash the link has either its old name or its new one.
 
 README.md's limits give the exceptions that the owner has accepted.
 
@@ -50,3 +52,6 @@ README.md's limits give the exceptions that the owner has accepted.
 - `usage` takes the date 1970-01-01 in any zone, and counts that day's steps from before 1970 in UTC as not recorded.
 - A fraction of a second in a time option is dropped.
 - `usage` needs a page if a chosen step lies within the period that `verify` would give for it.
+- A pin on one link follows that link through a rename, and `status` shows it with the new name. It doesn't cover a link that later takes the old name.
+- A rename that's refused, or is to the link's own name, saves nothing, so an older file keeps its format. Like any command that may write, it still needs a writable file, and first mends a damaged or outdated copy of the catalog.
+- If OLD is unknown and NEW is taken too, `rename` names OLD. An OLD that isn't a valid name is just an unknown link.
