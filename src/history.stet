@@ -20,16 +20,19 @@ pub table Refusal  | message: Str {
   too_small        | "that size is too small for blocks of so many steps"
   no_room_for_link | "a file of this size has no room for another link"
   unknown_link     | "there's no such link"
+  link_name_taken  | "another link already has that name"
   no_room_for_pin  | "a file of this size has no room for another pin"
   unknown_pin      | "there's no such pin"
   pin_name_taken   | "a different pin already has that name"
 }
 
+pub data BadRename { name: Text, refusal: Refusal }
+
 pub data Full {}
 
 pub type History { pub readonly catalog: Catalog, pub readonly size: FileSize, pages: Pages }
-  // Only `unpin` ever removes a pin.
-  claim every method except [unpin] { (old @catalog).pins.is_prefix_of(@catalog.pins) }
+  // Only `unpin` ever removes a pin. `rename_link` has its own claim that it keeps them all.
+  claim every method except [unpin, rename_link] { (old @catalog).pins.is_prefix_of(@catalog.pins) }
 
 pub fn create(path: Path, size: FileSize, grid: Grid) {
   if Layout(size, grid.block_steps).usable_pages() < pages_per_link { fail Refusal.too_small }
@@ -71,6 +74,32 @@ pub fn History.set_link(edit self, name: Name, counter: Counter) {
   larger.links.push(Link { name, counter })
   if not @can_hold(larger) { fail Refusal.no_room_for_link }
   @catalog = larger
+}
+
+// The link's pins follow it. There's always room, since `largest_size` allows for the longest
+// names.
+pub fn History.rename_link(edit self, old_name: Str, new_name: Name) {
+  spec was = old @catalog
+  claim @catalog.pins.size == was.pins.size and every i, pin in was.pins {
+    @catalog.pins[i]
+      == if succeeds and pin.link == old_name { Pin { ..pin, link: new_name } } else { pin }
+  }
+
+  if @catalog.find_link(old_name) is none {
+    fail BadRename { name: old_name, refusal: :unknown_link }
+  }
+
+  if new_name != old_name and @catalog.find_link(new_name) is not none {
+    fail BadRename { name: new_name, refusal: :link_name_taken }
+  }
+
+  for edit link in @catalog.links {
+    if link.name == old_name { link.name = new_name }
+  }
+
+  for edit pin in @catalog.pins {
+    if pin.link == old_name { pin.link = new_name }
+  }
 }
 
 // A pin is never replaced, since that would quietly expose its period.

@@ -179,6 +179,38 @@ test "forgetting frees pages, and spares pinned and open blocks" {
   expect history.pages.room() == 9
 }
 
+test "after two links swap names, a pin keeps its own link from shaving and forgetting" {
+  samples.create(2)
+  add_pin(samples.grid.block_period(2), "0")
+  change((edit history) => {
+    history.rename_link("0", "spare")
+    history.rename_link("1", "0")
+    history.rename_link("spare", "1")
+  })
+
+  first = traffic(150)
+  second = traffic(150, seed: 2)
+  record(lines(1, first) + lines(0, second))
+  expect_truthful(saved_blocks(0), first)
+  expect_truthful(saved_blocks(1), second)
+  expect saved_blocks(0)[..4].map(block => block.is_exact()) == [false, false, true, false]
+  expect not saved_blocks(1)[2].is_exact()
+
+  pinned = saved_blocks(0)[2]
+  change((edit history) => { _ = history.forget(1 << 30) })
+  expect saved_blocks(0) == [pinned] and saved_blocks(1).is_empty()
+}
+
+test "a link in a full file can take the longest name" {
+  samples.create(1)
+  add_pin(all_time, "0")
+  expect record(lines(0, traffic(120))) fails Full {}
+  before = saved_blocks(0)
+  change((edit history) => history.rename_link("0", "n".repeat(64)))
+  expect open("h", :read_only).link_named("n".repeat(64)) == 0
+  expect saved_blocks(0) == before
+}
+
 // What a link was given, and the blocks that the file had of it after the last command.
 data Model { amounts: List<Int>, readings: List<Text>, steps: Size = 0, blocks: List<Block> = [] }
 
