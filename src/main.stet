@@ -3,11 +3,11 @@ import cli
 import io
 import system
 import ./block { Block }
-import ./catalog { Grid, Period, Pin, all_time }
+import ./catalog { Grid, Name, Period, Pin, all_time }
 import ./chart { BadRequest, Request }
 import ./chart_text
 import ./fixed_file { Damage, FixedFile }
-import ./history { Full, History, Refusal }
+import ./history { BadRename, Full, History, Refusal }
 import ./input { BadLine }
 import ./options { Command }
 import ./pages { Pages }
@@ -58,6 +58,13 @@ fn change<E>(path: Path, apply: fn(edit History) fails E) {
 }
 
 fn warn(message: Str) { io.print_error("fade: {message}") }
+
+// If the name stays the same, nothing is saved, since that would change an older file's format.
+fn rename(path: Path, old_name: Str, new_name: Name) {
+  var opened = history.open(path, :read_write)
+  opened.rename_link(old_name, new_name)
+  if new_name != old_name { opened.commit() }
+}
 
 // A bad line is reported and passed over, so that one broken device doesn't stop the others.
 fn record(path: Path, readings: Path?) -> u8 {
@@ -156,6 +163,7 @@ fn run(command: Command) -> u8 {
       opened.set_link(name, counter)
       if reports.wrap_warning(counter, opened.catalog.grid.step) is some(warning) { warn(warning) }
     })
+    :rename(file, old_name, new_name) => rename(file.path(), old_name, new_name)
     :record(file, readings) => return record(file.path(), readings?.path())
     :chart(file, link, options) => print_chart(file.path(), link, options.request(), options.csv)
     :usage(file, options) => print_usage(file.path(), options.query(), options.csv)
@@ -187,6 +195,7 @@ fn main() -> u8 {
   run(command) catch failure {
     match failure {
       Refusal(refusal) => report_error(exit_refused, refusal.message)
+      BadRename(bad) => report_error(exit_refused, "{bad.name}: {bad.refusal.message}")
       BadRequest(problem) => report_error(exit_refused, problem.message)
       UnknownLink(link) => report_error(exit_refused, "--link {link.name}: there's no such link")
       Full(_) => report_error(exit_full, "{file.text()}: {full_message}")

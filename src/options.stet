@@ -16,6 +16,7 @@ import ./usage { Percent }
 pub type Command =
   | create(file: cli.File, CreateOptions)  // make an empty history
   | link(file: cli.File, name: Name, LinkOptions)  // add a link, or change its speed or counter
+  | rename(file: cli.File, old: Text, new: Name)  // give a link another name
   | record(file: cli.File, readings: cli.FileOrDash?)  // add lines of TIME LINK COUNTER [UPTIME]
   | chart(file: cli.File, link: Name, ChartOptions)  // show rates, and how precise they still are
   | usage(file: cli.File, UsageOptions)  // rank the links by how full they are in chosen hours
@@ -100,7 +101,7 @@ pub fn Command.file(self) -> cli.File {
   match self {
     :create(file, _) | :link(file, _, _) | :chart(file, _, _) | :status(file) => file
     :record(file, _) | :blocks(file, _) | :pin(file, _, _) | :unpin(file, _) => file
-    :usage(file, _) | :forget(file, _) | :verify(file, _) => file
+    :usage(file, _) | :forget(file, _) | :verify(file, _) | :rename(file, _, _) => file
   }
 }
 
