@@ -80,10 +80,32 @@ pub fn History.set_link(edit self, name: Name, counter: Counter) {
 // names.
 pub fn History.rename_link(edit self, old_name: Str, new_name: Name) {
   spec was = old @catalog
+  spec is_known = any link in was.links { link.name == old_name }
+  spec is_free = every link in was.links { link.name != new_name }
+  claim succeeds == (is_known and (is_free or new_name == old_name))
+  claim if fails or new_name == old_name { @catalog == was }
+
+  // Only the name changes, in the link and in its pins.
+  claim @catalog == Catalog { ..was, links: @catalog.links, pins: @catalog.pins }
+  claim @catalog.links.size == was.links.size and every i, link in was.links {
+    @catalog.links[i]
+      == if succeeds and link.name == old_name { Link { ..link, name: new_name } } else { link }
+  }
+
   claim @catalog.pins.size == was.pins.size and every i, pin in was.pins {
     @catalog.pins[i]
       == if succeeds and pin.link == old_name { Pin { ..pin, link: new_name } } else { pin }
   }
+
+  // The new name finds the link that the old one did, and no block loses its protection.
+  claim if succeeds { @catalog.find_link(new_name) == was.find_link(old_name) }
+  claim every link in 0..was.links.size {
+    every number: Int {
+      if was.must_keep(link, number) { @catalog.must_keep(link, number) }
+    }
+  }
+
+  claim never uses files
 
   if @catalog.find_link(old_name) is none {
     fail BadRename { name: old_name, refusal: :unknown_link }

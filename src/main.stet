@@ -61,6 +61,8 @@ fn warn(message: Str) { io.print_error("fade: {message}") }
 
 // If the name stays the same, nothing is saved, since that would change an older file's format.
 fn rename(path: Path, old_name: Str, new_name: Name) {
+  claim before History.commit(_) { History.rename_link returned _ and new_name != old_name }
+
   var opened = history.open(path, :read_write)
   opened.rename_link(old_name, new_name)
   if new_name != old_name { opened.commit() }
