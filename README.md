@@ -29,6 +29,7 @@ That counter wraps at 08:10, which is measured, and is reset at 08:15, which lea
 |-|-|
 | `create FILE --size 64M [--step 5m] [--block 24h]` | Makes the file. A *step* has one rate, and a *block* has an exact total and peak. |
 | `link FILE NAME --speed 1G --counter 64 [--trust-uptime]` | Adds or changes a link. Each direction is a link of its own. |
+| `rename FILE OLD NEW` | Gives a link another name, as described below. |
 | `record FILE [READINGS]` | Adds lines of `TIME LINK COUNTER [UPTIME]`, by default from standard input. |
 | `chart FILE LINK [--from T] [--to T] [--every 1h] [--csv]` | Shows the ranges of the mean and peak rates in bits per second, and in CSV of the bytes too. |
 | `usage FILE --from T --to T [--zone NAME] [--days LIST] [--hours HH:MM-HH:MM] [--above PERCENT] [--monthly] [--link LINK] [--csv]` | Ranks the links by how full they are in the chosen hours, as described below. |
@@ -47,6 +48,14 @@ A poller may write 0 when a device doesn't answer. A counter that falls to 0 lea
 Poll at least once a step, and run `record` once for each poll, since it holds the file until its input ends. It skips readings that it already has, so after a crash just run it again.
 
 The exit code is 1 if some lines were bad and the rest were recorded, 2 for a refused command, 3 for a file that's unreadable or damaged, and 4 if the file is so full of pins and totals that shaving can't make room.
+
+### Renaming a link
+
+    fade rename traffic.fade north.in adams.in
+
+It's still the same link, with its history, speed, counter width, trust in its uptime, pins and place in `status`. The next reading under the new name carries on from the last one, with no reset or gap, and `usage` shows the new name even for old months. It works in a full file, and with a damaged page.
+
+The old name is unknown from then on, so change it in the poller too. It's also free for another link, so two links can swap names through a third. A name is 1 to 64 ASCII letters, digits or signs, and case matters. Links are never merged, so a name that another link has is refused. Renaming a link to its own name changes nothing.
 
 ### Which links need upgrading
 
@@ -135,6 +144,13 @@ Only tested: choosing and counting the steps, finding their blocks, that no rang
 - Only those three and `verify --drop-damaged` call the code that replaces pages, and only `unpin` removes a pin.
 
 Only tested: that reading pages gives all of their blocks, that compaction and `forget` reach every page that they should, which blocks fade first, that shaving makes room, and that readings are only refused when it can't.
+
+**Renaming** (`History.rename_link`, `rename`)
+- A rename to a valid name is refused just when no link has the old name, or another has the new one.
+- It changes nothing in the catalog but that name, in the link and in its pins, and reads no page. The new name finds the link that the old one did, and every block that was pinned still is.
+- One that's refused, or is to the same name, leaves the catalog as it was and saves no new one.
+
+Only tested: that a rename is saved, that `blocks` and `chart` then print the same, that readings carry on, and that a crash leaves the old name or the new.
 
 **The file** (`Pages`, `FixedFile`)
 - A page is only written if it's on the free list. That starts with none of the catalog's pages, in use or retired, and only grows once a catalog has been saved.
