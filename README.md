@@ -102,29 +102,34 @@ On a four-core machine, five years of 100 links (53 million readings, 1.6 GB of 
 
 ## What's proved
 
-Each claim is about one stage, and the calls of it that return. The longer arguments are in src/proofs/.
+Each rule is proved of one stage of the program, whenever that stage finishes. That a command hands each stage what you typed, and saves or prints its answer, is only tested. The longer arguments are in src/proofs/.
+
+The file keeps blocks in *pages*, and its *catalog* lists the links, the pins and those pages.
 
 **Readings** (`Meter.advance`, `reset_is_no_burst`, `reset_magnifies_no_spike`)
-- Unless a trusted uptime runs on through it, a reset counts no more bytes than the link carried, or else at most a quarter above the rate that was measured in the interval before. A fall never raises the rate that the next one is compared with.
-- A rate only vouches for a wrap if it lasted at least half of the fall's interval, or half a step. So if such a reset follows a rise and passes for a wrap, it has at most four times that rise's bytes.
-- A restart that the uptime shows gets no rate, and nor do readings more than a step and a half apart.
+
+A poll is *on time* if it's within a step and a half of the last. A *good* poll is on time, on a link that kept to its speed, with no reset, restart or change of width, and no time to wrap unseen. A link *starts afresh* after 10,000 steps with no reading.
+
+- A reset counts no more bytes than the link carried, or else a rate at most a quarter above the one measured just before it. The exception is a reset that a trusted uptime doesn't show.
+- Unless a trusted uptime runs on, a fall only gets a rate if an earlier rate *vouches* for it: the fall, as a wrap, is at most a quarter faster, and the earlier rate lasted at least half as long, or half a step. Straight after a rise, such a fall has at most four times that rise's bytes. No fall raises the rate that vouches for the next.
+- A restart that the uptime shows gets no rate, and nor does a poll that isn't on time.
 - If a counter wasn't reset and the link kept to its speed, any rate that's given between two readings comes from just the bytes that it carried, wraps included.
-- Such an interval does get a rate if it's a rise, or a wrap to more than 0 that such a rate vouches for. That takes a poll on time, no restart or change of width, no time to wrap unseen, and no fall just before that left a gap.
-- If a link trusts its uptime and keeps to its speed, a wrap to more than 0 with an uptime that ran on counts just its bytes, and leads to no rebound, unless the link changed its width or starts afresh. It gets a rate just when the poll is on time and there was no time to wrap unseen.
-- If a gap is followed by a wrap and then a rise, the rise gets a rate however busy the link is. That takes the same good polls, a wrap to more than 1/256 of its bytes, and neither's rate more than a quarter above the other's.
+- A good poll does get a rate if it's a rise, or a wrap to more than 0 that's vouched for, unless it follows a fall that left a gap.
+- If a link trusts its uptime and keeps to its speed, a wrap to more than 0 with an uptime that ran on counts just its bytes, and isn't taken for a false count, unless the link changed its width or starts afresh. It gets a rate just when the poll is on time and there was no time to wrap unseen.
+- Steady traffic ends a gap, however busy the link is: if the next two polls are good, and are a wrap and then a rise, the rise gets a rate. Neither's rate may be more than a quarter above the other's, and the wrap has to end at a count above 1/256 of its bytes.
 - When a counter falls to 0, no interval gets a rate from that fall up to the one in which it leaves 0, however long that takes, unless the link starts afresh first.
 - Whatever the uptimes, no more bytes are counted between two readings than the link carried, if the counter ran on, or was reset and the uptime shows it. On leaving 0, that's what it carried since the count before the fall.
 
-Only tested: reading lines, the rebound from a false count that isn't 0, carrying a link's state from one run to the next, and finding a fall in an older file.
+Only tested: reading lines, telling the return from a false count that isn't 0 from real traffic, carrying a link's state from one run to the next, and finding a fall to 0 in an older file.
 
 **Steps and blocks** (`Meter.advance`, `Track.advance`, `Block`, `Layout.pack`)
 - An interval's bytes are shared among its steps by time, with none lost or added, and a gap makes a gap of every step that it touches.
-- Each step goes in its own place in its own block. Every counted byte is in one block's total or in the unfinished step, provided that the block that a run began with had no steps from after the link's last reading.
+- Each step goes in its own place in its own block. Every counted byte is in one block's total or in the unfinished step.
 - A block's total is the sum of its steps and its unplaced bytes, and its peak is its largest step. Each measured step lies in its range, and just the gaps have none. No shaving changes any of that.
 - Until a block is shaved, each range is a single amount, and reopening the block gives back just what it was made from.
 - Packing blocks into pages keeps them all, in order, and a page's bytes decode to the same blocks.
 
-Only tested: that proviso, and that `record` passes each of its blocks on to be stored.
+Only tested: that no byte is lost or counted twice where one run of `record` takes over from the last, and that `record` passes each of its blocks on to be stored.
 
 **Charts** (`chart.each_row`, `Traffic`)
 - Given a link's blocks in order, each row has the right number of measured steps, and its ranges hold their true sum and peak. So do the mean and peak rates that are worked out from it.
@@ -139,24 +144,24 @@ Only tested: choosing and counting the steps, finding their blocks, that no rang
 
 **Pins, compaction and `forget`** (`History`)
 - When compaction rewrites pages, it writes every block that it has just read from them, with the same total and peak, and ranges that are still true. A block with a pinned second in it, or an unfinished one, is unchanged.
-- When `forget` does, it writes just the blocks that are pinned, unfinished or too new, unchanged.
-- When recording does, it writes the new blocks, and all those that it read from before them, unchanged.
+- When `forget` rewrites pages, it keeps just the blocks that are pinned, unfinished or too new, unchanged.
+- When `record` rewrites a link's last page, it writes the new blocks, and all the earlier ones that it read from that page, unchanged.
 - Only those three and `verify --drop-damaged` call the code that replaces pages, and only `unpin` removes a pin.
 
-Only tested: that reading pages gives all of their blocks, that compaction and `forget` reach every page that they should, which blocks fade first, that shaving makes room, and that readings are only refused when it can't.
+Only tested: that `verify --drop-damaged` drops just the damaged pages, that changing a link with `link` keeps its history, that reading pages gives all of their blocks, that compaction and `forget` reach every page that they should, which blocks fade first, that shaving makes room, and that readings are only refused when it can't.
 
 **Renaming** (`History.rename_link`, `rename`)
 - A rename to a valid name is refused just when no link has the old name, or another has the new one.
-- It changes nothing in the catalog but that name, in the link and in its pins, and reads no page. The new name finds the link that the old one did, and every block that was pinned still is.
+- It changes nothing in the catalog but that name, in the link and in its pins. The new name finds the link that the old one did, and every block that was pinned still is.
 - One that's refused, or is to the same name, leaves the catalog as it was and saves no new one.
 
-Only tested: that a rename is saved, that `blocks` and `chart` then print the same, that readings carry on, and that a crash leaves the old name or the new.
+Only tested: that a rename is saved, that `blocks` and `chart` then print the same, that readings carry on, that it works in a full file or with a damaged page, and that a crash leaves the old name or the new.
 
 **The file** (`Pages`, `FixedFile`)
-- A page is only written if it's on the free list. That starts with none of the catalog's pages, in use or retired, and only grows once a catalog has been saved.
-- Saving a catalog syncs the data first, and then each copy. No command writes a copy until it has synced everything else.
+- A page that's in use is never written over. What's proved is that only pages on the free list are written, and that the list only grows once a catalog has been saved.
+- A save syncs the pages to the disk first, and then each of the catalog's two copies. No command writes a copy until it has synced everything else.
 - Once the file is made, every write goes through one function. That it doesn't pass the end of the file is checked there, on every call.
 
-Every page's checksum is checked when it's read. Only tested: that the pages that are freed are those no longer in use, that a page comes back from the disk as it was written, that filling its last sector stays inside it, telling an unreadable sector from other errors, that one costs at most a page, and surviving kills, power cuts and runs at the same time.
+Every page's checksum is checked when it's read. Only tested: that the free list has no page that's in use or was given up as unreadable, when the file is opened or later, that a page comes back from the disk as it was written, that filling its last sector stays inside it, telling an unreadable sector from other errors, that one costs at most a page, and surviving kills, power cuts and runs at the same time.
 
 test/years.py tries all the stages together. It compares five years of made-up traffic with what the built program reports.
