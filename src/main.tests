@@ -833,3 +833,14 @@ test "a rename takes turns with a poller, a pin and others that want the name" w
 test "the help lists rename" with scenarios {
   with_history(() => { expect output_of("--help").contains("rename FILE OLD NEW") })
 }
+
+test "a date and an hour with no dashes don't forget everything" with scenarios {
+  with_history(() => {
+    _ = output_of("record h", readings)
+    expect run_command("forget h --before 2026100208") == failure(
+      2,
+      "--before is 2034-03-16T05:36:48Z, which is more than ten minutes in the future",
+    )
+    expect output_of("blocks h wan") == recorded_blocks
+  })
+}
