@@ -51,6 +51,9 @@ claim never uses History.replace except [
   History.drop_losses,
 ]
 
+// Nothing is forgotten by a time that's more than ten minutes in the future.
+claim before History.forget(_, time) { last Clock.now returned now and time <= now.seconds() + 600 }
+
 fn change<E>(path: Path, apply: fn(edit History) fails E) {
   var opened = history.open(path, :read_write)
   apply(edit opened)
