@@ -35,7 +35,7 @@ That counter wraps at 08:10, which is measured, and is reset at 08:15, which lea
 | `usage FILE --from T --to T [--zone NAME] [--days LIST] [--hours HH:MM-HH:MM] [--above PERCENT] [--monthly] [--link LINK] [--csv]` | Ranks the links by how full they are in the chosen hours, as described below. |
 | `blocks FILE LINK` | Lists each block's total, its peak step and the bits it has left, as CSV. |
 | `pin FILE NAME --from T --to T [--link LINK]`, `unpin FILE NAME` | Stops a period from fading, or lets it fade again. |
-| `forget FILE --before T` | Deletes old blocks that aren't pinned. |
+| `forget FILE --before T` | Deletes old blocks that aren't pinned. It refuses a time that's more than ten minutes in the future. |
 | `verify FILE [--drop-damaged]` | Finds damaged or unreadable pages, or gives them up. |
 | `status FILE` | Shows the space in use, the links and the pins. |
 

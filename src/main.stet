@@ -12,8 +12,9 @@ import ./input { BadLine }
 import ./options { Command }
 import ./pages { Pages }
 import ./ranking { Query, Ranking, UnknownLink }
-import ./recorder { Recorder }
+import ./recorder { Recorder, max_clock_lead }
 import ./reports
+import ./units { time_text }
 import ./usage_text
 
 const exit_bad_lines = u8(1)
@@ -126,7 +127,12 @@ fn print_usage(path: Path, query: Query, as_csv: Bool) {
   })
 }
 
+data FutureCutoff { seconds: Int }
+
+// A time in the future is a slip, which would delete every finished block.
 fn forget(path: Path, before: Int) {
+  if before > Clock.now().seconds() + max_clock_lead { fail FutureCutoff { seconds: before } }
+
   var forgotten = 0
   change(path, (edit opened) => { forgotten = opened.forget(before) })
   Console.print("{forgotten.with_noun("block")} forgotten")
@@ -203,6 +209,10 @@ fn main() -> u8 {
       BadRename(bad) => report_error(exit_refused, "{bad.name}: {bad.refusal.message}")
       BadRequest(problem) => report_error(exit_refused, problem.message)
       UnknownLink(link) => report_error(exit_refused, "--link {link.name}: there's no such link")
+      FutureCutoff(cutoff) => report_error(
+        exit_refused,
+        "--before is {time_text(cutoff.seconds)}, which is more than ten minutes in the future",
+      )
       Full(_) => report_error(exit_full, "{file.text()}: {full_message}")
       Damage(damage) => report_error(exit_file_trouble, "{file.text()}: {damage.message}")
       io.Error(error) => report_error(exit_file_trouble, error.unquoted())

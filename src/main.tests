@@ -844,3 +844,13 @@ test "a date and an hour with no dashes don't forget everything" with scenarios 
     expect output_of("blocks h wan") == recorded_blocks
   })
 }
+
+test "forget takes a time up to ten minutes ahead, and a later one changes nothing" with scenarios {
+  (lead, exit_code) = each((600, 0), (601, 2))
+  scenarios.run(main, autostart: false, () => {
+    write_file("h", crowded_file)
+    time = scenarios.checkpoint().at / 1000 + lead
+    expect run_command("forget h --before {time}").exit_code == exit_code
+    if exit_code == 2 { expect read_file_bytes("h") == crowded_file }
+  })
+}

@@ -8,7 +8,7 @@ import ./meter { Baseline, Meter, Step }
 
 // How far a poller's clock may be ahead, in seconds. A link skips readings that are older than its
 // last, so one from next year would silence it until then.
-const max_clock_lead = 600
+pub const max_clock_lead = 600
 
 // The steps that the history doesn't have yet.
 type Backlog { finished: List<Block> = [], finished_size: Int = 0, draft: Draft? = none }
