@@ -854,3 +854,11 @@ test "forget takes a time up to ten minutes ahead, and a later one changes nothi
     if exit_code == 2 { expect read_file_bytes("h") == crowded_file }
   })
 }
+
+test "a year doesn't pin a second in 1970" with scenarios {
+  with_history(() => {
+    expect run_command("pin h case --from 2026 --to {each("2027", "2027-01-01")}")
+      == failure(2, "--from {time_help}")
+    expect not output_of("status h").contains("case")
+  })
+}
