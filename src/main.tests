@@ -414,18 +414,20 @@ test "a date with no dashes doesn't pin a second in 1970" with scenarios {
 const time_help = "has to be like 2027-01-04 or 2027-01-04T08:00:00Z, or seconds since 1970 that"
   + " aren't 8 or 12 digits long (see --help)"
 
-test "every time option takes seconds, unless they have a date's 8 or 12 digits" with scenarios {
+test "every time option takes seconds, unless they have as many digits as a date" with scenarios {
   (command, option) = each(
     ("pin h case --to 9000-01-01", "--from"),
     ("pin h case --from 0", "--to"),
     ("chart h wan --to 9000-01-01", "--from"),
     ("chart h wan --from 0", "--to"),
+    ("usage h --to 9000-01-01", "--from"),
+    ("usage h --from 0", "--to"),
     ("forget h", "--before"),
   )
 
-  digits = each("202201040800", "000000100000")[..each(7..=12)]
+  digits = each("202201040800", "000000100000")[..each(1..=12)]
   with_history(() => {
-    if digits.size is 8 | 12 {
+    if digits.size is 4 | 6 | 8 | 12 {
       _ = output_of("record h", readings)
       before = read_file_bytes("h")
       expect run_command("{command} {option} {digits}") == failure(2, "{option} {time_help}")
