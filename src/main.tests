@@ -145,7 +145,7 @@ test "two pollers, or a poller and a reader, act as if they took turns" with sce
   with_history(() => {
     _ = output_of("link h gym --speed 1G --counter 64")
     check_concurrent(
-      each("record h", "blocks h gym", "usage h --from 0 --to 4200 --csv"),
+      each("record h", "blocks h gym", "usage h --from 0 --to 1970-01-01T01:10:00Z --csv"),
       "record h",
       reads: ["blocks h wan", "blocks h gym"],
       first_input: readings,
@@ -177,14 +177,14 @@ test "a pin that was accepted survives whatever fails" with scenarios {
 test "a chart has bars or CSV, and gives no rate for a reset" with scenarios {
   with_history(() => {
     _ = output_of("record h", readings)
-    expect output_of("chart h wan --from 3301 --to 4199 --csv") == """
+    expect output_of("chart h wan --from 03301 --to 04199 --csv") == """
       start,bytes_low,bytes_high,mean_low,mean_high,peak_low,peak_high,measured_steps,bits
       1970-01-01T00:55:00Z,9000,9000,240,240,240,240,1,exact
       1970-01-01T01:00:00Z,0,25,,,,,0,
       1970-01-01T01:05:00Z,3000,3000,80,80,80,80,1,exact
 
       """
-    expect output_of("chart h wan --from 2700 --to 5400 --every 15m") == """
+    expect output_of("chart h wan --from 02700 --to 05400 --every 15m") == """
       start                 mean bit/s    peak bit/s    bits   █ mean ▒ maybe ─ peak · maybe
       1970-01-01T00:45:00Z  180..181      240..240      exact  ███████████████████████───────
       1970-01-01T01:00:00Z  80..80        80..80        exact  ██████████ (33% measured)
@@ -209,8 +209,8 @@ test "a chart that can't be drawn is refused" with scenarios {
 test "forget deletes whole blocks" with scenarios {
   with_history(() => {
     _ = output_of("record h", readings)
-    expect output_of("forget h --before 3599") == "0 blocks forgotten\n"
-    expect output_of("forget h --before 3600") == "1 block forgotten\n"
+    expect output_of("forget h --before 1970-01-01T00:59:59Z") == "0 blocks forgotten\n"
+    expect output_of("forget h --before 1970-01-01T01:00:00Z") == "1 block forgotten\n"
     expect output_of("blocks h wan").lines()[1..] == recorded_blocks.lines()[2..]
   })
 }
@@ -412,7 +412,7 @@ test "a date with no dashes doesn't pin a second in 1970" with scenarios {
 }
 
 const time_help = "has to be like 2027-01-04 or 2027-01-04T08:00:00Z, or seconds since 1970 that"
-  + " aren't 8 or 12 digits long (see --help)"
+  + " aren't 4, 6, 8 or 12 digits long (see --help)"
 
 test "every time option takes seconds, unless they have as many digits as a date" with scenarios {
   (command, option) = each(

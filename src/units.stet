@@ -48,11 +48,11 @@ pub TypedTime is Shown {
 
 pub TypedTime is FromText {
   misfit = "has to be like 2027-01-04 or 2027-01-04T08:00:00Z, or seconds since 1970 that"
-    + " aren't 8 or 12 digits long"
+    + " aren't 4, 6, 8 or 12 digits long"
 
   fn read(text: Str) -> TypedTime? {
-    // Such a number is meant as a date, like 20270104 or 202701040800.
-    if text.size is 8 | 12 and text.bytes.all(c => c.is_digit()) { return none }
+    // Such a number is meant as a date, like 2027, 202701, 20270104 or 202701040800.
+    if text.size is 4 | 6 | 8 | 12 and text.bytes.all(c => c.is_digit()) { return none }
 
     date = time.Date.parse(text) else return TypedTime { seconds: try input.parse_time(text) }
     TypedTime { seconds: try Time.of(date.start_of_day().seconds()), date }
