@@ -864,3 +864,38 @@ test "a year doesn't pin a second in 1970" with scenarios {
     expect not output_of("status h").contains("case")
   })
 }
+
+test "a pin with two links doesn't quietly leave one out" with scenarios {
+  with_history(() => {
+    _ = output_of("link h gym --speed 1G --counter 64")
+    expect run_command("pin h case --from 2026-10-01 --to 2026-10-02 --link wan --link gym")
+      == failure(2, "--link was given twice (see --help)")
+    expect not output_of("status h").contains("case")
+  })
+}
+
+test "every option is refused if it's given twice, even with the same value" with scenarios {
+  with_history(() => {
+    _ = output_of("record h", readings)
+    before = read_file_bytes("h")
+    for command in [
+      "create n --size=1M --step=1m --block=1h",
+      "link h gym --speed=1G --counter=64 --trust-uptime",
+      "chart h wan --from=0 --to=90000 --every=1h --csv",
+      "usage h --from=0 --to=90000 --zone=UTC --days=mon --hours=08:00-09:00",
+      "usage h --from=0 --to=90000 --above=50 --monthly --link=wan --csv",
+      "pin h case --from=0 --to=90000 --link=wan",
+      "forget h --before=90000",
+      "verify h --drop-damaged",
+    ] {
+      for option in command.words().filter(word => word.starts_with("--")) {
+        for again in [option, option.replace("=", " ")[..]] {
+          expect run_command("{command} {again}")
+            == failure(2, "{option.cut('=').0} was given twice (see --help)")
+        }
+      }
+    }
+
+    expect read_file_bytes("h") == before and read_file_bytes("n") is none
+  })
+}
