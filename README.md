@@ -39,6 +39,8 @@ That counter wraps at 08:10, which is measured, and is reset at 08:15, which lea
 | `verify FILE [--drop-damaged]` | Finds damaged or unreadable pages, or gives them up. |
 | `status FILE` | Shows the space in use, the links and the pins. |
 
+Every command refuses an option that's given twice. So to pin two links, or two periods, make two pins.
+
 A time is seconds since 1970 or RFC 3339, and an option also takes a date such as 2027-01-04. An option refuses a number of 4, 6, 8 or 12 digits, which looks like a year or a date with no dashes. Days are in UTC, unless you give `usage` a zone, and `--to` isn't included. `UPTIME` is the seconds since the counter or the agent that reports it last restarted, whether the device did or not. Give it if you can: a restart that it shows is never taken for a wrap or a rise. By default, one that runs on settles nothing, since a counter can be cleared while its agent keeps running.
 
 With `link --trust-uptime`, you promise that the link's uptime always restarts with its counter. A fall to more than 0 with an uptime that runs on is then a wrap, at any rate that the link could have carried, so surges keep their bytes and peaks. Running `link` without the option turns it off. Changing it is no reset, and only affects later readings.

@@ -9,7 +9,7 @@ import ./chart_text
 import ./fixed_file { Damage, FixedFile }
 import ./history { BadRename, Full, History, Refusal }
 import ./input { BadLine }
-import ./options { Command }
+import ./options { Command, read_command }
 import ./pages { Pages }
 import ./ranking { Query, Ranking, UnknownLink }
 import ./recorder { Recorder, max_clock_lead }
@@ -201,7 +201,7 @@ fn report_error(exit_code: u8, message: Str) -> u8 {
 }
 
 fn main() -> u8 {
-  command = cli.read<Command>("fade") catch e { return cli.report(e) }
+  command = read_command() catch e { return cli.report(e) }
   file = command.file()
   run(command) catch failure {
     match failure {

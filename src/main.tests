@@ -677,7 +677,9 @@ test "usage names the option or the link that it refuses" with scenarios {
       ("--to 2026-10-30T05:00:00Z --zone America/Chicago", "--to"),
       ("--link wna", "--link wna"),
     ] {
-      outcome = run_command("usage h --from 2026-10-30 --to 2026-11-03 {options} --csv")
+      from = if options.contains("--from") { "" } else { "--from 2026-10-30" }
+      to = if options.contains("--to") { "" } else { "--to 2026-11-03" }
+      outcome = run_command("usage h {from} {to} {options} --csv")
       expect outcome == CommandResult { exit_code: 2, stderr: outcome.stderr }
       expect outcome.stderr.starts_with("fade: {name}")
     }
@@ -897,5 +899,13 @@ test "every option is refused if it's given twice, even with the same value" wit
     }
 
     expect read_file_bytes("h") == before and read_file_bytes("n") is none
+  })
+}
+
+test "a name that looks like an option isn't a repeat" with scenarios {
+  with_history(() => {
+    _ = output_of("rename h -- wan --csv")
+    _ = output_of("rename h -- --csv --csv")
+    expect output_of("usage h --from 0 --to 300 --link=--csv --csv").contains("all,--csv,")
   })
 }

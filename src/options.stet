@@ -1,5 +1,6 @@
 // The command line.
 import cli
+import system
 import tzdata
 import zone { Zone }
 import ./block { StepCount }
@@ -96,6 +97,21 @@ pub UsageOptions is cli.Cli {
 pub PinOptions is cli.Cli
 pub ForgetOptions is cli.Cli
 pub VerifyOptions is cli.Cli
+
+pub fn read_command() -> Command {
+  command = cli.read<Command>("fade", reject_repeats: true)
+
+  // That still lets a flag be repeated. Before `--`, only an option can start with two dashes.
+  var given = Set<Text>()
+  for argument in Env.args() {
+    if argument == "--" { break }
+    if argument.starts_with("--") and not given.add("{argument}") {
+      fail cli.invalid("fade", "{system.unquoted_line(argument)} was given twice")
+    }
+  }
+
+  command
+}
 
 pub fn Command.file(self) -> cli.File {
   match self {
