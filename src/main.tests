@@ -909,3 +909,33 @@ test "a name that looks like an option isn't a repeat" with scenarios {
     expect output_of("usage h --from 0 --to 300 --link=--csv --csv").contains("all,--csv,")
   })
 }
+
+test "a restart that the uptime showed counts when the next reading has no uptime" with scenarios {
+  polls = """
+    2026-10-01T23:45:00Z north.in 100000000 1000
+    2026-10-01T23:45:00Z north.out 100000000 1000
+    2026-10-01T23:50:00Z north.in 200000000 1300
+    2026-10-01T23:50:00Z north.out 200000000 1300
+    2026-10-01T23:55:00Z north.in 50000000 60
+    2026-10-01T23:55:00Z north.out 50000000 60
+    2026-10-02T00:00:00Z north.in 950000000
+    2026-10-02T00:00:00Z north.out 950000000 1900
+
+    """
+  is_one_run = each(true, false)
+  scenarios.run(main, autostart: false, () => {
+    _ = output_of("create h --size 1M")
+    _ = output_of("link h north.in --speed 1G --counter 64")
+    _ = output_of("link h north.out --speed 1G --counter 64")
+    if is_one_run {
+      expect output_of("record h", polls) == "8 readings recorded, 2 resets, 1 rebound\n"
+    } else {
+      for line in polls.lines() { _ = output_of("record h", "{line}\n") }
+    }
+
+    expect output_of("blocks h north.in").lines()[1..]
+      == ["2026-10-01T00:00:00Z,1050000000,50000000,900000000,2026-10-01T23:55:00Z,2,exact"]
+    expect output_of("blocks h north.out").lines()[1..]
+      == ["2026-10-01T00:00:00Z,150000000,50000000,100000000,2026-10-01T23:45:00Z,1,exact"]
+  })
+}
