@@ -293,6 +293,28 @@ pub fn reset_magnifies_no_spike(
   proof_only(not reset.event.is_measured or reset.bytes <= 4 * rise.bytes)
 }
 
+// The traffic after a restart isn't lost. If the uptime showed a restart to more than 0, an
+// ordinary rise from there gets its rate, unless its own uptime says that there was no restart.
+pub fn rise_after_restart_is_measured(
+  start: Meter,
+  restart: Reading,
+  after: Reading,
+  counter: Counter,
+  step: StepSeconds,
+  carried: u64,
+) -> ProofOnly<Bool> {
+  require start.last.time < restart.time < after.time, 0 < restart.count <= after.count
+  proved require restarts(start.last, restart)
+  proved require after.uptime is none or restarts(start.last, after)
+  proved require is_ordinary(restart, carried, after, counter, step)
+  claim result
+
+  var meter = copy start, steps = List<Step>()
+  _ = meter.advance(restart, counter, step, edit steps)
+  rise = meter.advance(after, counter, step, edit steps)
+  proof_only(rise.event.is_measured and rise.bytes == carried)
+}
+
 // Adds what two readings of one counter can't show.
 fn Meter.judge(self, reading: Reading, counter: Counter, step: StepSeconds) -> Interval {
   seconds = reading.time - @last.time
