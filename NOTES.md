@@ -36,7 +36,7 @@ README.md's limits give the exceptions that the owner has accepted.
 - When no shaving could make room for a link's new blocks, `record` shaves nothing more and stops, until someone unpins or forgets a period. Some bits may be left even then, since links don't share pages, and a long run stores about half a page of exact blocks at once.
 - A chart's rates and a block's peak are those of the measured steps. A total also has the bytes that were counted during gaps, which `blocks` lists as unplaced. Those include a late reading's wrap, if it's within the margin. A gap that crosses blocks shares them by time.
 - A link may seem a sixteenth and one second faster than its speed before a rise counts as impossible.
-- A counter that falls to more than 0, and then leaps back to its old value or above, is taken to have given one false reading, unless the uptime shows a restart since the reading before the fall. The leap is a gap, and its bytes aren't counted. But if no rise was measured between the fall and the last gap or the first reading, and as a wrap would have a rate within a quarter of the leap's, the link is taken to be busy, and the leap is a rise. That doesn't apply to a fall to nearly 0, which is 1/256 of the wrap's bytes or less.
+- A counter that falls to more than 0, and then leaps back to its old value or above, is taken to have given one false reading, unless the uptime shows a restart since the reading before the fall. That's the leap's own uptime, or the fall's if the leap has none. The leap is a gap, and its bytes aren't counted. But if no rise was measured between the fall and the last gap or the first reading, and as a wrap would have a rate within a quarter of the leap's, the link is taken to be busy, and the leap is a rise. That doesn't apply to a fall to nearly 0, which is 1/256 of the wrap's bytes or less.
 - Unless the uptime shows it, a reset can't be seen if the counter has already passed its old value by the next reading.
 - After 10,000 steps with no reading, a link starts afresh, and the bytes in between aren't counted. Those of the step that it left unfinished are unplaced. Changing a link's counter width counts as a reset.
 - A step only appears once a reading has reached its end.

@@ -330,11 +330,12 @@ fn Meter.judge(self, reading: Reading, counter: Counter, step: StepSeconds) -> I
   interval = counter.judge(@last, reading, pace)
 
   // A device that's restarting may report a low count just once. Measured from there, the
-  // counter's whole value would be a burst.
+  // counter's whole value would be a burst. The latest uptime says whether it really restarted.
   earlier = @before_fall else return interval
+  witness = if reading.uptime is none { @last } else { reading }
   is_rebound = reading.count >= earlier.reading.count
     and earlier.pace.is_burst(interval.bytes, seconds)
-    and not reading.has_restarted_since(earlier.reading)
+    and not witness.has_restarted_since(earlier.reading)
   if not is_rebound { return interval }
 
   // But a counter that goes over halfway round between polls passes its old value after every wrap.
