@@ -1,7 +1,10 @@
 // These tests run the real main on a simulated machine.
+import bytes as encoding
 import server/scenarios {
   CommandResult, check_all_or_nothing, check_concurrent, read_file_bytes, run_command, write_file,
 }
+import ./catalog { Catalog }
+import ./samples
 import ./units
 
 // Runs a command that has to succeed, and returns what it printed.
@@ -937,5 +940,66 @@ test "a restart that the uptime showed counts when the next reading has no uptim
       == ["2026-10-01T00:00:00Z,1050000000,50000000,900000000,2026-10-01T23:55:00Z,2,exact"]
     expect output_of("blocks h north.out").lines()[1..]
       == ["2026-10-01T00:00:00Z,150000000,50000000,100000000,2026-10-01T23:45:00Z,1,exact"]
+  })
+}
+
+// The readings of the links 0, 1 and 2, in turn, for those minutes.
+fn sample_polls(from: Size, to: Size) -> Text {
+  links = List.filled_by(3, link => samples.lines(link, samples.traffic(to / 64 + 1, seed: link)))
+  List.filled_by(to - from, minute => links.map(lines => lines[from + minute]).join("")).join("")
+}
+
+// Starts with the smallest history, h, of those three links, up to that minute.
+fn with_three_links(minutes: Size, scene: fn()) {
+  scenarios.run(main, autostart: false, () => {
+    _ = output_of("create h --size 64K --step 1m --block 64m")
+    for link in 0..3 { _ = output_of("link h {link} --speed 100G --counter 64") }
+    _ = output_of("record h", sample_polls(0, minutes))
+    scene()
+  })
+}
+
+// The pages that each link has in h.
+fn pages_of_links() -> List<List<u32>> {
+  file = read_file_bytes("h") else panic("no file")
+  saved = file[28..].first_items(Int(file.load_le64(20)))
+  catalog = encoding.try_decode<Catalog>(saved) else panic("no catalog")
+  catalog.links.map(link => link.leaves.map(leaf => leaf.page))
+}
+
+// Damages a page of the smallest history, or mends it again.
+fn flip_bit(page: u32) {
+  var file = read_file_bytes("h") else panic("no file")
+  file[(4 + Int(page)) * 4096 + 2] ^= 1
+  write_file("h", file)
+}
+
+const damage_warning = "fade: h: a page is damaged, and the verify command can say which\n"
+
+fn left_out_warning(link: Str) -> Text {
+  "fade: {link}: its last page is damaged, so its readings weren't saved."
+    + " Record them again after verify --drop-damaged\n"
+}
+
+test "a damaged last page only leaves out its own link" with scenarios {
+  with_three_links(3, () => {
+    flip_bit(pages_of_links()[1][0])
+    expect run_command("record h", input: sample_polls(2, 5) + "300 gym 5\n") == CommandResult {
+      exit_code: 3,
+      stdout: "4 readings recorded, 2 old readings skipped\n",
+      stderr: "fade: line 10: there's no such link\n" + damage_warning + left_out_warning("1"),
+    }
+
+    _ = output_of("verify h --drop-damaged")
+    expect output_of("record h", sample_polls(3, 5))
+      == "2 readings recorded, 4 old readings skipped\n"
+  })
+}
+
+test "an old damaged page doesn't stop recording when the file fills" with scenarios {
+  with_three_links(1200, () => {
+    flip_bit(pages_of_links()[1][0])
+    expect run_command("record h", input: sample_polls(1200, 3200))
+      == CommandResult { exit_code: 3, stdout: "6000 readings recorded\n", stderr: damage_warning }
   })
 }
