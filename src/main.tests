@@ -1,5 +1,6 @@
 // These tests run the real main on a simulated machine.
 import bytes as encoding
+import random
 import server/scenarios {
   CommandResult, check_all_or_nothing, check_concurrent, read_file_bytes, run_command, write_file,
 }
@@ -1001,5 +1002,56 @@ test "an old damaged page doesn't stop recording when the file fills" with scena
     flip_bit(pages_of_links()[1][0])
     expect run_command("record h", input: sample_polls(1200, 3200))
       == CommandResult { exit_code: 3, stdout: "6000 readings recorded\n", stderr: damage_warning }
+  })
+}
+
+// What `blocks` gives for a link, apart from the bits that are left.
+fn summaries(link: Size) -> List<Text> {
+  output_of("blocks h {link}").lines().map(line => "{line.cut_last(',').0}")
+}
+
+test "whichever pages are damaged, each link with a sound last page is recorded, and none is dropped"
+    with scenarios {
+  set_time_limit(120s)
+  seed = each(0..16)
+  with_three_links(1600, () => {
+    whole = read_file_bytes("h") else panic("no file")
+    polls = sample_polls(1600, 3200)
+    _ = output_of("record h", polls)
+    expected = List.filled_by(3, summaries)
+    write_file("h", whole)
+
+    // Each of the nine pages is tried alone, and then some are tried with others.
+    var rng = random.new(seed)
+    pages = pages_of_links().flat_map(own => own)
+    damaged = pages.filter(page => page == pages[seed % 9] or seed >= 9 and rng.below(3) == 0)
+    is_left_out = pages_of_links().map(own => damaged.has(own[2]))
+    for page in damaged { flip_bit(page) }
+
+    var warnings = copy damage_warning, left_out = 0
+    for link in 0..3 {
+      if not is_left_out[link] { continue }
+      warnings += left_out_warning("{link}")
+      left_out += 1600
+    }
+
+    tally = "{4800 - left_out} readings recorded\n"
+    expect run_command("record h", input: polls)
+      == CommandResult { exit_code: 3, stdout: tally, stderr: warnings }
+
+    for page in damaged { flip_bit(page) }
+    expect output_of("record h", polls).starts_with("{left_out} readings recorded")
+    expect List.filled_by(3, summaries) == expected
+  })
+}
+
+test "a run that meets a damaged page in a full file says both, and exits with 4" with scenarios {
+  leaf = each(0, 1)
+  with_three_links(1200, () => {
+    _ = output_of("pin h all --from 0 --to 1971-01-01")
+    flip_bit(pages_of_links()[1][leaf])
+    named = if leaf == 1 { left_out_warning("1") } else { "" }
+    expect run_command("record h", input: sample_polls(1200, 4000))
+      == CommandResult { exit_code: 4, stderr: "{damage_warning}{named}fade: h: {full_message}\n" }
   })
 }
