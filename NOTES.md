@@ -19,6 +19,8 @@ None.
 13. `usage` never changes the file.
 14. Straight after a rename, `blocks` and `chart` give for the new name exactly what they gave for the old.
 15. A refused rename changes nothing, and after a crash the link has either its old name or its new one.
+16. No command acts on just one of two values that I gave for an option.
+17. A damaged page never stops another link's readings from being saved.
 
 README.md's limits give the exceptions that the owner has accepted.
 
@@ -43,7 +45,8 @@ README.md's limits give the exceptions that the owner has accepted.
 - A reading is refused if it's more than ten minutes in the future, or if its line has no newline. One UTF-8 byte-order mark at the very start of the input is skipped.
 - A pin protects every block that it touches, and may be in the future. It can't bring back bits that are already gone. `forget` spares pinned blocks, but `verify --drop-damaged` can't.
 - Each doubling of a block's age costs it one bit. Each halving of its peak below the link's speed costs half a bit, up to four. Age is counted from the file's newest reading, and a link's unfinished block is never shaved or forgotten.
-- A page or a copy of the catalog that gives an input/output error when it's read is damaged, like one whose checksum is wrong. A command that needs such a page stops until `verify --drop-damaged` gives it up. Any other system error stops the command, and drops nothing.
+- A page or a copy of the catalog that gives an input/output error when it's read is damaged, like one whose checksum is wrong. Apart from `record`, a command that needs such a page stops until `verify --drop-damaged` gives it up. Any other system error stops the command, and drops nothing.
+- `record` only meets a damaged page if it reads it. It reads the last page of each link that it's given, every page when it has to shave, and maybe earlier ones of a link that reads 0. A bad line is reported even if its link is left out.
 - An unreadable page that has been given up is never used again, so `status` shows one page fewer in all.
 - A file takes at most one link for every two pages, and only the links and pins that its catalog has room for. Links can't be removed.
 - A long `record` or `forget` saves as it goes, so a crash may leave it partly done. A `create` that's killed leaves a file that has to be deleted.

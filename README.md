@@ -51,6 +51,8 @@ Poll at least once a step, and run `record` once for each poll, since it holds t
 
 The exit code is 1 if some lines were bad and the rest were recorded, 2 for a refused command, 3 for a file that's unreadable or damaged, and 4 if the file is so full of pins and totals that shaving can't make room.
 
+If a link's last page is damaged, `record` names that link once on standard error, leaves its readings out of the tally, and saves all the others. Give them again after `verify --drop-damaged`, before any newer ones. Shaving passes over a damaged page, and doesn't drop it. A run that meets one says so, and exits with 3 even if lines were bad too, or with 4 if the file is full.
+
 ### Renaming a link
 
     fade rename traffic.fade north.in adams.in
@@ -92,7 +94,8 @@ The figures are of the chosen steps that have a rate, so a gap is never a zero, 
 - A gap's bytes are shared among its days by time, even days when the device was off. A restarted uptime adds no bytes to the gap as a whole, but one day's share may be more than that day carried.
 - If a link is changed from 64 to 32 bits while it reads 0, and its count before the fall doesn't fit in 32, leaving 0 counts nothing.
 - A crash or a power cut loses nothing that was saved. But a damaged copy of the catalog, then a failed sync and then a power cut can lose the whole file, so keep a backup.
-- An unreadable sector costs the page that it's in. Commands that need the page stop until `verify --drop-damaged` gives it up, and the file never uses it again. So if a whole disk has gone away for a while, wait for it before you drop anything.
+- An unreadable sector costs the page that it's in. Apart from `record`, commands that need the page stop until `verify --drop-damaged` gives it up, and the file never uses it again. So if a whole disk has gone away for a while, wait for it before you drop anything.
+- A damaged page can't be shaved, so the file is full a little sooner until it's dropped.
 - An unreadable copy of the catalog is written again. If it stays unreadable, the file goes on with one copy, which a power cut during a save could tear.
 - Files from earlier versions open as they are. Once this version has written to one, those versions can't read it.
 
@@ -150,7 +153,7 @@ Only tested: choosing and counting the steps, finding their blocks, that no rang
 - When `record` rewrites a link's last page, it writes the new blocks, and all the earlier ones that it read from that page, unchanged.
 - Only those three and `verify --drop-damaged` call the code that replaces pages, and only `unpin` removes a pin.
 
-Only tested: that `verify --drop-damaged` drops just the damaged pages, that changing a link with `link` keeps its history, that reading pages gives all of their blocks, that compaction and `forget` reach every page that they should, which blocks fade first, that shaving makes room, and that readings are only refused when it can't.
+Only tested: that `verify --drop-damaged` drops just the damaged pages, that changing a link with `link` keeps its history, that reading pages gives all of their blocks, that compaction and `forget` reach every page that they should, which blocks fade first, that shaving makes room, that readings are only refused when it can't, and that a damaged page stops no other link's readings, and stays where it is.
 
 **Renaming** (`History.rename_link`, `rename`)
 - A rename to a valid name is refused just when no link has the old name, or another has the new one.

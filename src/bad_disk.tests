@@ -1,4 +1,4 @@
-// A disk with one sector that can never be read. What's written to it reads back from the system's
+// A disk with one sector that can't be read. What's written to it reads back from the system's
 // cache, which lasts here until the file is next opened. It wraps a test's FakeDisk.
 import system { At, FileAccess, FsError, OpenFile, OpenMode }
 import unix { SystemError }
@@ -9,7 +9,12 @@ pub const out_of_memory = 12
 pub const timed_out = 110
 pub const stale_handle = 116
 
-pub data BadSector { number: Int, error: Int = input_output_error, is_cached: Bool = false }
+pub data BadSector {
+  number: Int,
+  error: Int = input_output_error,
+  good_reads: Size = 0,  // that are left before it goes bad
+  is_cached: Bool = false,
+}
 
 fn BadSector.is_touched(self, at: Int, size: Int) -> Bool {
   not @is_cached and at < (@number + 1) * 4096 and @number * 4096 < at + size
@@ -21,8 +26,13 @@ pub BadSector is Disk {
     Disk.open(at, mode, access)
   }
 
-  fn read_at(self, f: OpenFile, at: Int, edit into: [u8]) -> Disk.read_at {
-    if @is_touched(at, into.size) { :failed(:other) } else { Disk.read_at(f, at, edit into) }
+  fn read_at(edit self, f: OpenFile, at: Int, edit into: [u8]) -> Disk.read_at {
+    if @is_touched(at, into.size) {
+      if @good_reads == 0 { return :failed(:other) }
+      @good_reads -= 1
+    }
+
+    Disk.read_at(f, at, edit into)
   }
 
   // To write part of a sector, the system has to read the rest of it.

@@ -132,6 +132,12 @@ pub fn Survey.add(edit self, block: Block, policy: Policy) {
   @place(Placed { number: block.summary.number, size })
 }
 
+// Such a page stays as it is, and no other block can join it.
+pub fn Survey.add_damaged_page(edit self) {
+  @fewest_pages += 1
+  @start_link()
+}
+
 // Ends the link with new blocks, which are stored whole. The first may replace its last block.
 pub fn Survey.append(edit self, blocks: [Block]) {
   if @last is some(last) and last.number == blocks[0].summary.number { @left_in_page += last.size }

@@ -27,8 +27,7 @@ pub table Damage | message: Str {
   no_catalog     | "it isn't a traffic history, or both copies of its catalog are damaged"
   resized        | "it isn't the size that it was created with"
   bad_catalog    | "its catalog can't be read"
-  bad_page       | "a page is damaged, and the verify command can say which"
-  bad_sector     | "a page is damaged, and the verify command can say which"
+  bad_sector     | "a sector can't be read"
 }
 
 pub type Access = read_only | read_write

@@ -8,7 +8,7 @@ import ./counter { Counter }
 import ./fading { Policy, Survey }
 import ./fixed_file { Access, Damage, FileSize }
 import ./meter { Meter }
-import ./pages { Layout, Packed, Pages, blocks_in }
+import ./pages { BadPage, Layout, Leaf, Packed, Pages, blocks_in }
 
 // Links don't share pages, so with fewer than this each, shaving couldn't free any.
 const pages_per_link = 2
@@ -30,7 +30,12 @@ pub data BadRename { name: Text, refusal: Refusal }
 
 pub data Full {}
 
-pub type History { pub readonly catalog: Catalog, pub readonly size: FileSize, pages: Pages }
+pub type History {
+  pub readonly catalog: Catalog,
+  pub readonly size: FileSize,
+  pub readonly passed_over: Set<Leaf> = Set(),  // the damaged pages that recording has done without
+  pages: Pages,
+}
   // Only `unpin` ever removes a pin. `rename_link` has its own claim that it keeps them all.
   claim every method except [unpin, rename_link] { (old @catalog).pins.is_prefix_of(@catalog.pins) }
 
@@ -152,10 +157,10 @@ pub fn History.open_block(self, link: Size) -> Block? {
 
 // Whether a block has any of the link's bytes since it last started afresh. That takes a silence of
 // several blocks, so it's where their numbers skip. A damaged page ends the search too.
-pub fn History.has_bytes_since_start(self, link: Size) -> Bool {
+pub fn History.has_bytes_since_start(edit self, link: Size) -> Bool {
   var next = @catalog.open_block(link) else return false
-  for leaf in reverse @catalog.links[link].leaves {
-    blocks = @pages.read(leaf) catch Damage.bad_page | Damage.bad_sector { return false }
+  for leaf in reverse 0..@catalog.links[link].leaves.size {
+    blocks = @read_or_pass_over(link, leaf) else return false
     for block in reverse blocks {
       if block.summary.number < next - 1 { return false }
       if block.summary.total > 0 { return true }
@@ -193,6 +198,7 @@ pub fn History.blocks_where(
 
 // Adds blocks to the end of a link, where the first may replace the open one. `meter` is the state
 // after them. The two change together, so that no reading is lost or counted twice after a crash.
+// The only damaged page that it fails for is the link's own last.
 pub fn History.append(edit self, link: Size, blocks: [Block], meter: Meter) {
   claim if succeeds {
     @catalog.links[link].meter == meter and (blocks.is_empty() or History.try_append returned true)
@@ -200,9 +206,11 @@ pub fn History.append(edit self, link: Size, blocks: [Block], meter: Meter) {
     @catalog.has_settings_of(old @catalog)
   }
 
-  if not blocks.is_empty() and not @try_append(link, blocks) {
-    @make_room(link, blocks)
-    if not @try_append(link, blocks) { panic("room has just been made") }
+  while not blocks.is_empty() and not @try_append(link, blocks) {
+    // If a page goes bad during the shaving, that starts again without it.
+    @make_room(link, blocks) catch BadPage(bad) {
+      if not @passed_over.add(bad.leaf) { fail bad }
+    }
   }
 
   @catalog.links[link].meter = meter
@@ -262,6 +270,7 @@ fn History.make_room(edit self, owner: Size, added: [Block]) {
 
   policies = fading.policies(@catalog)
   survey = @survey(policies, owner, added)
+  missing_pages = @tail_with(owner, added).missing_pages
   usable = @usable_pages()
   surplus = usable - survey.fewest_pages
   if surplus < 0 {
@@ -271,7 +280,7 @@ fn History.make_room(edit self, owner: Size, added: [Block]) {
 
   // A pass reads the whole file, so it frees a good many pages. But it leaves most of the bits for
   // later passes, however few there are.
-  var to_free = @tail_with(owner, added).missing_pages + min(usable / 16, surplus / 4)
+  var to_free = missing_pages + min(usable / 16, surplus / 4)
   loop {
     level = survey.level_freeing(to_free * @layout().page_size)
     for link, policy in policies {
@@ -321,10 +330,9 @@ pub fn History.find_losses(self) -> List<Loss> {
   var losses = List<Loss>()
   for link in 0..@catalog.links.size {
     for leaf in 0..@catalog.links[link].leaves.size {
-      _ = @read(link, leaf, leaf + 1) catch Damage(damage) {
-        if damage is not :bad_page | :bad_sector { fail damage }
+      _ = @read(link, leaf, leaf + 1) catch BadPage(bad) {
         period = @catalog.leaf_period(link, leaf)
-        losses.push(Loss { link, leaf, period, is_unreadable: damage is :bad_sector })
+        losses.push(Loss { link, leaf, period, is_unreadable: bad.is_unreadable })
       }
     }
   }
@@ -332,8 +340,8 @@ pub fn History.find_losses(self) -> List<Loss> {
   losses
 }
 
-// Gives up the damaged pages, which would otherwise stop every compaction. A sector may stay
-// unreadable after it's written again, so its page is retired, or it could lose more blocks.
+// Gives up the damaged pages. A sector may stay unreadable after it's written again, so its page is
+// retired, or it could lose more blocks.
 pub fn History.drop_losses(edit self) -> List<Loss> {
   losses = @find_losses()
   for loss in reverse losses {
@@ -348,12 +356,16 @@ pub fn History.drop_losses(edit self) -> List<Loss> {
   losses
 }
 
-fn History.survey(self, policies: [Policy], owner: Size, added: [Block]) -> Survey {
+fn History.survey(edit self, policies: [Policy], owner: Size, added: [Block]) -> Survey {
   var survey = Survey(@layout().page_size)
   for link, policy in policies {
     survey.start_link()
-    for leaf in @catalog.links[link].leaves {
-      for block in @pages.read(leaf) { survey.add(block, policy) }
+    for leaf in 0..@catalog.links[link].leaves.size {
+      if @read_or_pass_over(link, leaf) is some(blocks) {
+        for block in blocks { survey.add(block, policy) }
+      } else {
+        survey.add_damaged_page()
+      }
     }
 
     if link == owner { survey.append(added) }
@@ -364,12 +376,15 @@ fn History.survey(self, policies: [Policy], owner: Size, added: [Block]) -> Surv
 
 // Passes a link's blocks to `shrink`, a few pages at a time, and packs what's left. Each batch
 // begins with the last page of the one before, to fill it up, so `shrink` sees some blocks twice.
+// A batch stops short of a page that has been passed over, and the next begins after that page.
 fn History.compact(edit self, link: Size, shrink: fn(edit List<Block>)) {
   batch = min(@layout().spare_pages(), max_batch_pages)
   var start = 0
   loop {
     count = @catalog.links[link].leaves.size
-    end = min(start + batch, count)
+    limit = min(start + batch, count)
+    damaged = @catalog.links[link].leaves[start..limit].find_where(leaf => @passed_over.has(leaf))
+    end = damaged.map(offset => start + offset) else limit
     var blocks = @read(link, start, end)
     shrink(edit blocks)
     packed = @layout().pack(blocks)
@@ -379,12 +394,22 @@ fn History.compact(edit self, link: Size, shrink: fn(edit List<Block>)) {
     }
 
     if end == count { return }
-    start += max(packed.size - 1, 0)
+    start += if damaged is none { max(packed.size - 1, 0) } else { packed.size + 1 }
   }
 }
 
 fn History.read(self, link: Size, start: Size, end: Size) -> List<Block> {
   @catalog.links[link].leaves[start..end].flat_map(leaf => @pages.read(leaf))
+}
+
+// Returns none for a damaged page, which isn't tried again.
+fn History.read_or_pass_over(edit self, link: Size, position: Size) -> List<Block>? {
+  leaf = @catalog.links[link].leaves[position]
+  if @passed_over.has(leaf) { return none }
+  @pages.read(leaf) catch BadPage(_) {
+    @passed_over.add(leaf)
+    return none
+  }
 }
 
 // Replaces some of a link's leaves. If the free pages have run out, it first commits the earlier

@@ -18,7 +18,7 @@ pub data Line { link: [u8], reading: Reading }
 const byte_order_mark = "\u{feff}"
 
 // Passes on each line with its newline, which the reader's own `each_line` would hide.
-pub fn each_line<E>(edit reader: io.Reader, handle: fn([u8]) fails E) {
+pub fn each_line<E>(edit reader: io.Reader, handle: fn([u8]) fails E | io.Error) {
   _ = reader.fill(byte_order_mark.size)
   if reader.buffered().starts_with(byte_order_mark) { reader.skip(byte_order_mark.size) }
 

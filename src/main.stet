@@ -10,7 +10,7 @@ import ./fixed_file { Damage, FixedFile }
 import ./history { BadRename, Full, History, Refusal }
 import ./input { BadLine }
 import ./options { Command, read_command }
-import ./pages { Pages }
+import ./pages { BadPage, Pages }
 import ./ranking { Query, Ranking, UnknownLink }
 import ./recorder { Recorder, max_clock_lead }
 import ./reports
@@ -24,6 +24,11 @@ const exit_full = u8(4)
 
 const full_message = "it's full, and shaving can't free enough, so some readings weren't saved."
   + " Unpin or forget a period, and record them again"
+
+const damage_message = "a page is damaged, and the verify command can say which"
+
+const left_out_message = "its last page is damaged, so its readings weren't saved."
+  + " Record them again after verify --drop-damaged"
 
 // Once a file is created, every write to it goes through the check that it doesn't grow.
 claim never uses files except [
@@ -73,20 +78,32 @@ fn rename(path: Path, old_name: Str, new_name: Name) {
 }
 
 // A bad line is reported and passed over, so that one broken device doesn't stop the others.
-fn record(path: Path, readings: Path?) -> u8 {
+fn record(file: cli.File, readings: Path?) -> u8 {
   var reader = io.reader_or_stdin(readings)
-  var recorder = Recorder(history.open(path, :read_write))
+  var recorder = Recorder(history.open(file.path(), :read_write))
   var line_number = 0, exit_code = u8(0)
-  input.each_line(edit reader, text => {
-    line_number += 1
-    recorder.add_line(text) catch BadLine(problem) {
-      exit_code = report_error(exit_bad_lines, "line {line_number}: {problem.message}")
-    }
-  })
+  {
+    input.each_line(edit reader, text => {
+      line_number += 1
+      recorder.add_line(text) catch BadLine(problem) {
+        exit_code = report_error(exit_bad_lines, "line {line_number}: {problem.message}")
+      }
+    })
 
-  recorder.save()
+    recorder.save()
+  } catch failure {
+    report_damage(file, recorder)
+    fail failure
+  }
+
+  report_damage(file, recorder)
   Console.print(reports.tally_line(recorder.tally))
-  exit_code
+  if recorder.has_met_damage() { exit_file_trouble } else { exit_code }
+}
+
+fn report_damage(file: cli.File, recorder: Recorder) {
+  if recorder.has_met_damage() { warn("{file.text()}: {damage_message}") }
+  for _, name in recorder.left_out { warn("{name}: {left_out_message}") }
 }
 
 // The file is closed before anything is printed, so that a pager can't hold up the poller.
@@ -175,7 +192,7 @@ fn run(command: Command) -> u8 {
       if reports.wrap_warning(counter, opened.catalog.grid.step) is some(warning) { warn(warning) }
     })
     :rename(file, old_name, new_name) => rename(file.path(), old_name, new_name)
-    :record(file, readings) => return record(file.path(), readings?.path())
+    :record(file, readings) => return record(file, readings?.path())
     :chart(file, link, options) => print_chart(file.path(), link, options.request(), options.csv)
     :usage(file, options) => print_usage(file.path(), options.query(), options.csv)
     :blocks(file, link) => print_blocks(file.path(), link)
@@ -214,6 +231,7 @@ fn main() -> u8 {
         "--before is {time_text(cutoff.seconds)}, which is more than ten minutes in the future",
       )
       Full(_) => report_error(exit_full, "{file.text()}: {full_message}")
+      BadPage(_) => report_error(exit_file_trouble, "{file.text()}: {damage_message}")
       Damage(damage) => report_error(exit_file_trouble, "{file.text()}: {damage.message}")
       io.Error(error) => report_error(exit_file_trouble, error.unquoted())
     }

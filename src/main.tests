@@ -1001,7 +1001,7 @@ test "an old damaged page doesn't stop recording when the file fills" with scena
   with_three_links(1200, () => {
     flip_bit(pages_of_links()[1][0])
     expect run_command("record h", input: sample_polls(1200, 3200))
-      == CommandResult { exit_code: 3, stdout: "6000 readings recorded\n", stderr: damage_warning }
+      == CommandResult { exit_code: 3, stdout: "6,000 readings recorded\n", stderr: damage_warning }
   })
 }
 
@@ -1035,12 +1035,12 @@ test "whichever pages are damaged, each link with a sound last page is recorded,
       left_out += 1600
     }
 
-    tally = "{4800 - left_out} readings recorded\n"
+    tally = "{(4800 - left_out).with_commas()} readings recorded\n"
     expect run_command("record h", input: polls)
       == CommandResult { exit_code: 3, stdout: tally, stderr: warnings }
 
     for page in damaged { flip_bit(page) }
-    expect output_of("record h", polls).starts_with("{left_out} readings recorded")
+    expect output_of("record h", polls).starts_with("{left_out.with_commas()} readings recorded")
     expect List.filled_by(3, summaries) == expected
   })
 }

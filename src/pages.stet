@@ -12,6 +12,9 @@ import ./scale
 // A page that's in use, as the catalog lists it.
 pub data Leaf { first_block: Int, page: u32, size: u32, checksum: u32 }
 
+// A page that holds the wrong bytes, or can't be read.
+pub data BadPage { leaf: Leaf, is_unreadable: Bool = false }
+
 // What's to be written to one page.
 pub type Packed {
   first_block: Int,
@@ -107,9 +110,12 @@ pub fn Pages.room(self) -> Int { @free.size + @released.size - @layout.spare_pag
 pub fn Pages.can_write(self, count: Size) -> Bool { count <= @free.size }
 
 pub fn Pages.read(self, leaf: Leaf) -> List<Block> {
-  bytes = @file.read_data(leaf.page * @layout.page_size, leaf.size)
-  if crc.crc32c(0, bytes) != leaf.checksum { fail Damage.bad_page }
-  block.read_blocks(bytes, @layout.steps) else fail Damage.bad_page
+  bytes = @file.read_data(leaf.page * @layout.page_size, leaf.size) catch Damage.bad_sector {
+    fail BadPage { leaf, is_unreadable: true }
+  }
+
+  if crc.crc32c(0, bytes) != leaf.checksum { fail BadPage { leaf } }
+  block.read_blocks(bytes, @layout.steps) else fail BadPage { leaf }
 }
 
 pub fn Pages.write(edit self, packed: Packed) -> Leaf {

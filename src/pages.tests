@@ -41,7 +41,7 @@ test "a flipped bit is noticed" {
   packed = pages.layout.pack(some_blocks(1))
   leaf = pages.write(packed[0])
   Fs.files["h"][4 * 4096 + 30] ^= 1
-  expect pages.read(leaf) fails Damage.bad_page
+  expect pages.read(leaf) fails BadPage { is_unreadable: false, .. }
 }
 
 test "a catalog can't use a page twice, or one that isn't there" {

@@ -2,7 +2,7 @@ import io
 import system { FakeDisk }
 import zone { Zone }
 import ./chart { Range }
-import ./fixed_file { Damage }
+import ./pages { BadPage }
 import ./samples
 import ./schedule { Hours }
 
@@ -60,8 +60,8 @@ test "a damaged page only matters if it may hold a chosen step" {
   bytes[(4 + opened.catalog.links[0].leaves[leaf].page) * 4096] ^= 1
   io.save("h", bytes)
 
-  expect measured_steps(lost.from, lost.from + 1) fails Damage.bad_page
-  expect measured_steps(lost.to - 60, lost.to) fails Damage.bad_page
+  expect measured_steps(lost.from, lost.from + 1) fails BadPage { is_unreadable: false, .. }
+  expect measured_steps(lost.to - 60, lost.to) fails BadPage { is_unreadable: false, .. }
   expect measured_steps(0, lost.from) == lost.from / 60
   expect measured_steps(lost.to - 59, 2 * end) == (end - lost.to) / 60
 

@@ -1,10 +1,13 @@
 // Gathers readings into blocks, and adds those to a history.
+import io
 import ./block { Block, Draft, StepCount, sum_of }
-import ./catalog { Grid }
+import ./catalog { Grid, Name }
 import ./counter { Counter, Event, Interval, Reading }
-import ./history { History }
+import ./fixed_file { Damage }
+import ./history { Full, History }
 import ./input { BadLine }
 import ./meter { Baseline, Meter, Step }
+import ./pages { BadPage }
 
 // How far a poller's clock may be ahead, in seconds. A link skips readings that are older than its
 // last, so one from next year would silence it until then.
@@ -86,7 +89,8 @@ fn Backlog.drain(edit self) -> List<Block> {
   blocks
 }
 
-type Track { meter: Meter, backlog: Backlog }
+// The tally is of the readings that the history doesn't have yet.
+type Track { meter: Meter, backlog: Backlog, tally: Tally = Tally {} }
 
 // Whether the backlog has none of the steps that the meter has yet to finish.
 spec fn Track.is_in_step(self, grid: Grid) -> Bool {
@@ -123,7 +127,17 @@ fn Track.advance(
 }
 
 // `events` has a count for each Event.
-pub data Tally { recorded: Int = 0, skipped: Int = 0, events: List<Int> }
+pub data Tally {
+  recorded: Int = 0,
+  skipped: Int = 0,
+  events: List<Int> = List.filled(Event.all.size, 0),
+}
+
+pub fn Tally.add(edit self, other: Tally) {
+  @recorded += other.recorded
+  @skipped += other.skipped
+  for event, count in other.events { @events[event] += count }
+}
 
 pub type Recorder {
   history: History,
@@ -131,19 +145,19 @@ pub type Recorder {
   tracks: List<Track?>,    // for each link that has had a reading in this run
   steps: List<Step> = [],  // those that the latest reading completed
   now: Int = 0,
-  pub readonly tally: Tally,
+  pub readonly tally: Tally = Tally {},
+  pub readonly left_out: Map<Size, Name> = Map(),  // the links whose last page is damaged
 }
 
 pub fn Recorder.new(take history: History) -> Recorder {
   var link_by_name = Map<List<u8>, Size>()
   for index, link in history.catalog.links { link_by_name[link.name.bytes] = index }
   tracks: List<Track?> = List.filled(history.catalog.links.size, none)
-  tally = Tally { events: List.filled(Event.all.size, 0) }
-  Recorder { history, link_by_name, tracks, tally }
+  Recorder { history, link_by_name, tracks }
 }
 
 // A reading that isn't after its link's last is skipped, so the same input can be given twice.
-pub fn Recorder.add_line(edit self, text: [u8]) {
+pub fn Recorder.add_line(edit self, text: [u8]) fails BadLine | Full | Damage | io.Error {
   line = input.parse_line(text) else return
   reading = line.reading
   link = @link_by_name.get(line.link) else fail BadLine.unknown_link
@@ -152,28 +166,49 @@ pub fn Recorder.add_line(edit self, text: [u8]) {
   if @is_in_future(reading.time) { fail BadLine.in_future }
 
   grid = @history.catalog.grid
-  if @tracks[link] is none { @tracks[link] = saved_track(@history, link) }
+  if @tracks[link] is none {
+    if @left_out.has(link) { return }
+    @tracks[link] = saved_track(edit @history, link) catch BadPage(_) { return @leave_out(link) }
+  }
+
   edit track = @tracks[link] else {
-    @tracks[link] = Track { meter: Meter(reading, counter.width, grid.step), backlog: Backlog {} }
-    @tally.recorded += 1
+    meter = Meter(reading, counter.width, grid.step)
+    @tracks[link] = Track { meter, backlog: Backlog {}, tally: Tally { recorded: 1 } }
     return
   }
 
   if reading.time <= track.meter.last.time {
-    @tally.skipped += 1
+    track.tally.skipped += 1
     return
   }
 
   event = track.advance(reading, counter, grid, edit @steps).event
-  @tally.recorded += 1
-  @tally.events[Int(event)] += 1
-  if 2 * track.backlog.finished_size >= @history.layout().page_size {
-    @history.append(link, track.backlog.drain(), track.meter)
+  track.tally.recorded += 1
+  track.tally.events[Int(event)] += 1
+  if 2 * track.backlog.finished_size >= @history.layout().page_size { @store(link) }
+}
+
+fn Recorder.store(edit self, link: Size) {
+  edit track = @tracks[link] else return
+  @history.append(link, track.backlog.drain(), track.meter) catch BadPage(_) {
+    return @leave_out(link)
   }
+
+  @tally.add(replace(edit track.tally, Tally {}))
+}
+
+// The link's meter stays as the history has it, so that the readings can be given again.
+fn Recorder.leave_out(edit self, link: Size) {
+  @tracks[link] = none
+  @left_out[link] = @history.catalog.links[link].name
+}
+
+pub fn Recorder.has_met_damage(self) -> Bool {
+  not @left_out.is_empty() or not @history.passed_over.is_empty()
 }
 
 // Returns none if the link has never had a reading.
-fn saved_track(history: History, link: Size) -> Track? {
+fn saved_track(edit history: History, link: Size) -> Track? {
   var meter = try history.catalog.links[link].meter
 
   // A file from the first version may not record a fall to 0. But a counter that gave bytes wasn't
@@ -193,12 +228,8 @@ fn Recorder.is_in_future(edit self, time: Int) -> Bool {
   time > @now + max_clock_lead
 }
 
-pub fn Recorder.save(edit self) {
-  for link in 0..@tracks.size {
-    if edit @tracks[link] is some(track) {
-      @history.append(link, track.backlog.drain(), track.meter)
-    }
-  }
-
+// As for `add_line`, the failures are listed to keep BadPage out, since it would stop every link.
+pub fn Recorder.save(edit self) fails Full | Damage | io.Error {
+  for link in 0..@tracks.size { @store(link) }
   @history.commit()
 }

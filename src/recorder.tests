@@ -1,4 +1,5 @@
 import system { FakeDisk }
+import ./bad_disk { BadSector }
 import ./catalog { Period }
 import ./history
 import ./meter { Meter }
@@ -99,4 +100,30 @@ test "an older file tells a link that fell from one that began at 0, however lon
   record(["{time + 60} 0 50000\n"])
   peak = saved_blocks(0).map(block => block.summary.peak).max()
   expect peak == if past is :fell_to_zero { 7 } else { 50_000 }
+}
+
+test "a page that goes bad partway stops no other link, and the tally has just what was saved" {
+  set_time_limit(120s)
+  samples.create(2)
+  amounts = traffic(70)
+  readings = List.filled_by(2, link => lines(link, amounts))
+  record(readings.flat_map(own => copy own[..=40 * 64]))
+  pages = history.open("h", :read_only).catalog.links[0].leaves.map(leaf => leaf.page)
+  leaf = each(1, pages.size - 1)
+
+  // Link 0's readings wait in memory while link 1 fills the file.
+  var tally = Tally {}, is_left_out = false
+  with Disk, FileInfo = BadSector { number: 4 + pages[leaf], good_reads: each(0..8) } {
+    var recorder = Recorder(history.open("h", :read_write))
+    for line in readings[0][40 * 64..=41 * 64] + readings[1][40 * 64..] { recorder.add_line(line) }
+    recorder.save()
+    (tally, is_left_out) = (recorder.tally, recorder.left_out.has(0))
+  }
+
+  expect leaf == pages.size - 1 or not is_left_out
+  added = if is_left_out { 0 } else { 1 }
+  expect (tally.recorded, tally.skipped) == ((30 + added) * 64, 1 + added)
+  expect_truthful(saved_blocks(0), amounts[..(40 + added) * 64])
+  expect_truthful(saved_blocks(1), amounts)
+  expect not saved_blocks(0)[0].is_exact()
 }
