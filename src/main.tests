@@ -2,7 +2,8 @@
 import bytes as encoding
 import random
 import server/scenarios {
-  CommandResult, check_all_or_nothing, check_concurrent, read_file_bytes, run_command, write_file,
+  CommandResult, check_all_or_nothing, check_concurrent, read_file_bytes, run_command,
+  start_command, wait, write_file,
 }
 import ./catalog { Catalog }
 import ./samples
@@ -1053,5 +1054,16 @@ test "a run that meets a damaged page in a full file says both, and exits with 4
     named = if leaf == 1 { left_out_warning("1") } else { "" }
     expect run_command("record h", input: sample_polls(1200, 4000))
       == CommandResult { exit_code: 4, stderr: "{damage_warning}{named}fade: h: {full_message}\n" }
+  })
+}
+
+test "a poller can get its links from status while its record waits" with scenarios {
+  with_history(() => {
+    poll = start_command("record h")
+    wait(1s)
+    expect start_command("status h").wait_for_exit(1m) == 0
+    poll.type_text("0 wan 5\n")
+    poll.close_input()
+    expect poll.wait_for_exit(1s) == 0 and poll.stdout() == "1 reading recorded\n"
   })
 }
