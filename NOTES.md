@@ -20,7 +20,8 @@ None.
 14. Straight after a rename, `blocks` and `chart` give for the new name exactly what they gave for the old.
 15. A refused rename changes nothing, and after a crash the link has either its old name or its new one.
 16. No command acts on just one of two values that I gave for an option.
-17. A damaged page never stops another link's readings from being saved.
+17. A poll that's waiting for input never holds up another, or undoes what another command saved.
+18. A damaged page never stops another link's readings from being saved.
 
 README.md's limits give the exceptions that the owner has accepted.
 
@@ -49,6 +50,7 @@ README.md's limits give the exceptions that the owner has accepted.
 - `record` only meets a damaged page if it reads it. It reads the last page of each link that it's given, every page when it has to shave, and maybe earlier ones of a link that reads 0. A bad line is reported even if its link is left out.
 - An unreadable page that has been given up is never used again, so `status` shows one page fewer in all.
 - A file takes at most one link for every two pages, and only the links and pins that its catalog has room for. Links can't be removed.
+- `record` gathers input for up to half a second without the file, and then saves it as a batch. Past 1 MiB in all, a batch holds the file until half a second of silence. Other commands may run between batches, and a crash may keep just the earlier ones. A link that was left out is tried again in each batch.
 - A long `record` or `forget` saves as it goes, so a crash may leave it partly done. A `create` that's killed leaves a file that has to be deleted.
 - `usage` takes days as three small letters, and a day may be listed twice. `mon-mon` is just Monday. Hours may end at `24:00` or `00:00`, but can't start at `24:00`. A zone's name is case-sensitive.
 - A month gets its `usage` rows even if the days and hours choose none of its steps. If the clocks go back into the month before, each step goes by the month that they show. With `--monthly`, a period in which no step starts has no rows.

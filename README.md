@@ -47,7 +47,9 @@ With `link --trust-uptime`, you promise that the link's uptime always restarts w
 
 A poller may write 0 when a device doesn't answer. A counter that falls to 0 leaves a gap until it has left 0 again. If the uptime restarts and the counter hasn't fallen, that's a gap too, in which only the counter's rise is counted.
 
-Poll at least once a step, and run `record` once for each poll, since it holds the file until its input ends. It skips readings that it already has, so after a crash just run it again.
+Poll at least once a step. `record` skips a reading that isn't after its link's last, so after a crash just run it again.
+
+`record` leaves the file free while it waits for input. By the time that its input has been silent for two seconds, it has saved the whole lines that it was given. When more comes, it carries on from whatever the file then holds, and it prints one tally at the end. Once its input has passed 1 MiB, it holds the file for as long as more keeps coming.
 
 The exit code is 1 if some lines were bad and the rest were recorded, 2 for a refused command, 3 for a file that's unreadable or damaged, and 4 if the file is so full of pins and totals that shaving can't make room.
 

@@ -31,8 +31,9 @@ table Piece   | text: Str {
 test "the lines are all of the input, apart from one mark at its very start" (pieces: List<Piece>) {
   text = pieces.map(piece => piece.text).join("")
   io.save("readings", text)
-  var reader = io.reader("readings"), lines = List<Text>()
-  each_line(edit reader, line => lines.push(line.utf8_lossy()))
+  var feed = Feed(io.reader("readings")), lines = List<Text>()
+  feed.gather()
+  feed.each_line(line => lines.push(line.utf8_lossy()))
   expect lines.join("") == if pieces.first() == :mark { text[3..] } else { text }
   expect lines.all(line => not line.trim_suffix("\n").has('\n'))
 }

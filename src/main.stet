@@ -8,11 +8,11 @@ import ./chart { BadRequest, Request }
 import ./chart_text
 import ./fixed_file { Damage, FixedFile }
 import ./history { BadRename, Full, History, Refusal }
-import ./input { BadLine }
+import ./input { BadLine, Feed }
 import ./options { Command, read_command }
 import ./pages { BadPage, Pages }
 import ./ranking { Query, Ranking, UnknownLink }
-import ./recorder { Recorder, max_clock_lead }
+import ./recorder { Recorder, Tally, max_clock_lead }
 import ./reports
 import ./units { time_text }
 import ./usage_text
@@ -77,33 +77,64 @@ fn rename(path: Path, old_name: Str, new_name: Name) {
   if new_name != old_name { opened.commit() }
 }
 
-// A bad line is reported and passed over, so that one broken device doesn't stop the others.
+// All that a run of `record` keeps from one batch to the next. The history isn't part of it, since
+// other commands may change that in between.
+type Progress {
+  tally: Tally = Tally {},
+  line_number: Int = 0,
+  exit_code: u8 = 0,
+  has_met_damage: Bool = false,
+  named_links: Set<Size> = Set(),
+}
+
 fn record(file: cli.File, readings: Path?) -> u8 {
-  var reader = io.reader_or_stdin(readings)
+  // Whenever it waits with no time limit, all that it has taken in has been saved.
+  claim before Feed.wait_for_more(_) {
+    after Recorder.add_line(_, _) returned _ { History.commit returned _ }
+  }
+
+  var feed = Feed(io.reader_or_stdin(readings)), progress = Progress {}
+  loop {
+    feed.gather()
+    progress.record_batch(file, edit feed)
+    if not feed.wait_for_more() { break }
+  }
+
+  Console.print(reports.tally_line(progress.tally))
+  if progress.has_met_damage { exit_file_trouble } else { progress.exit_code }
+}
+
+// A bad line is reported and passed over, so that one broken device doesn't stop the others.
+fn Progress.record_batch(edit self, file: cli.File, edit feed: Feed) {
   var recorder = Recorder(history.open(file.path(), :read_write))
-  var line_number = 0, exit_code = u8(0)
   {
-    input.each_line(edit reader, text => {
-      line_number += 1
+    feed.each_line(text => {
+      @line_number += 1
       recorder.add_line(text) catch BadLine(problem) {
-        exit_code = report_error(exit_bad_lines, "line {line_number}: {problem.message}")
+        @exit_code = report_error(exit_bad_lines, "line {@line_number}: {problem.message}")
       }
     })
 
     recorder.save()
   } catch failure {
-    report_damage(file, recorder)
+    @report_damage(file, recorder)
     fail failure
   }
 
-  report_damage(file, recorder)
-  Console.print(reports.tally_line(recorder.tally))
-  if recorder.has_met_damage() { exit_file_trouble } else { exit_code }
+  @report_damage(file, recorder)
+  @tally.add(recorder.tally)
 }
 
-fn report_damage(file: cli.File, recorder: Recorder) {
-  if recorder.has_met_damage() { warn("{file.text()}: {damage_message}") }
-  for _, name in recorder.left_out { warn("{name}: {left_out_message}") }
+// Says only what no earlier batch has.
+fn Progress.report_damage(edit self, file: cli.File, recorder: Recorder) {
+  if recorder.has_met_damage() and not @has_met_damage {
+    warn("{file.text()}: {damage_message}")
+    @has_met_damage = true
+  }
+
+  for link, name in recorder.left_out {
+    if @named_links.add(link) { warn("{name}: {left_out_message}") }
+  }
 }
 
 // The file is closed before anything is printed, so that a pager can't hold up the poller.

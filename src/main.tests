@@ -1138,3 +1138,21 @@ test "input that trickles in holds up no other poll, and has one tally and one c
     expect output_of("record h", "{time} gym 5\n") == "0 readings recorded, 1 old reading skipped\n"
   })
 }
+
+test "a link is named once across silences, and is recorded again once its page is dropped"
+    with scenarios {
+  with_three_links(3, () => {
+    flip_bit(pages_of_links()[1][0])
+    poll = start_command("record h")
+    for minute in 3..6 {
+      if minute == 5 { _ = output_of("verify h --drop-damaged") }
+      poll.type_text(sample_polls(minute, minute + 1))
+      wait(2s)
+    }
+
+    poll.close_input()
+    expect poll.wait_for_exit(1s) == 3
+    expect poll.stdout() == "7 readings recorded, 1 late reading\n"
+    expect poll.stderr() == damage_warning + left_out_warning("1")
+  })
+}
