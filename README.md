@@ -85,6 +85,11 @@ The figures are of the chosen steps that have a rate, so a gap is never a zero, 
 - `usage` goes by each link's present speed, even for old months. After an upgrade, the months before it look emptier than they were, in their share, their rank and their time above.
 - The zones' rules are built into the program. If a zone changes its rules, build it again with a newer Stet.
 - A poll waits while `usage` works out its figures, but not while it prints them.
+- Polls that are waiting for the file run in any order, and readers that overlap can keep them waiting. Any reading that isn't after its link's last is skipped, even if it was never recorded, so a poll that's overtaken is lost.
+- `record` can take more than two seconds to save, if it has to wait for the file or shave a large one.
+- `usage` takes about 1 GB of memory for a year of 1-second steps.
+- A 32-bit link whose surges are gaps can look quiet in `usage`.
+- Large pins cost other days their bits, without warning.
 - A port that was reset to 0 and stays idle shows as not measured.
 - With no uptime, or one that runs on and isn't trusted, a 32-bit counter's reset can pass for a wrap, at up to a quarter above the rate just before it.
 - That rate only vouches for a wrap if it was measured over at least half of the fall's interval, or half a step. So a true wrap that follows two polls in quick succession leaves a gap, in which only the new count is counted. A link that's always polled that way can lose most of its wraps.
@@ -92,13 +97,14 @@ The figures are of the chosen steps that have a rate, so a gap is never a zero, 
 - On a link that trusts its uptime, a counter that's cleared while the uptime runs on can show as a burst, at up to the link's speed, and add up to 4.3 GB if it has 32 bits. So can a false low count that isn't 0, and the return from it. Such peaks and totals stay when the option is turned off.
 - Where there are gaps, a total and a chart's `bytes_high` cover only the bytes that were counted, and the link may have carried more.
 - A link's first reading is trusted even if it's 0, and so is the first after 10,000 steps with none. If the device hadn't answered that poll, its next count can show as a burst.
-- A false count that isn't 0 can add its whole value to a total. The return from it can show as a burst if it came with a restarted uptime, or straight after another false count or a gap.
+- A false count that isn't 0 can add its whole value to a total. The return from it can show as a burst if it came with a restarted uptime, or straight after another false count or a gap, or if it passed for a wrap.
 - A gap's bytes are shared among its days by time, even days when the device was off. A restarted uptime adds no bytes to the gap as a whole, but one day's share may be more than that day carried.
 - If a link is changed from 64 to 32 bits while it reads 0, and its count before the fall doesn't fit in 32, leaving 0 counts nothing.
 - A crash or a power cut loses nothing that was saved. But a damaged copy of the catalog, then a failed sync and then a power cut can lose the whole file, so keep a backup.
 - An unreadable sector costs the page that it's in. Apart from `record`, commands that need the page stop until `verify --drop-damaged` gives it up, and the file never uses it again. So if a whole disk has gone away for a while, wait for it before you drop anything.
 - A damaged page can't be shaved, so the file is full a little sooner until it's dropped.
 - An unreadable copy of the catalog is written again. If it stays unreadable, the file goes on with one copy, which a power cut during a save could tear.
+- `verify` doesn't report a damaged copy of the catalog, or a sector that can't be written. Such a sector can stop recording.
 - Files from earlier versions open as they are. Once this version has written to one, those versions can't read it.
 
 ## How it works
@@ -113,7 +119,7 @@ Each rule is proved of one stage of the program, whenever that stage finishes. T
 
 The file keeps blocks in *pages*, and its *catalog* lists the links, the pins and those pages.
 
-**Readings** (`Meter.advance`, `reset_is_no_burst`, `reset_magnifies_no_spike`)
+**Readings** (`Meter.advance`, `reset_is_no_burst`, `reset_magnifies_no_spike`, `rise_after_restart_is_measured`)
 
 A poll is *on time* if it's within a step and a half of the last. A *good* poll is on time, on a link that kept to its speed, with no reset, restart or change of width, and no time to wrap unseen. A link *starts afresh* after 10,000 steps with no reading.
 
@@ -122,6 +128,7 @@ A poll is *on time* if it's within a step and a half of the last. A *good* poll 
 - A restart that the uptime shows gets no rate, and nor does a poll that isn't on time.
 - If a counter wasn't reset and the link kept to its speed, any rate that's given between two readings comes from just the bytes that it carried, wraps included.
 - A good poll does get a rate if it's a rise, or a wrap to more than 0 that's vouched for, unless it follows a fall that left a gap.
+- After a restart that the uptime shows, to a count above 0, a good poll that's a rise gets its rate and its bytes. The exception is one whose own uptime shows no restart since the reading before that one.
 - If a link trusts its uptime and keeps to its speed, a wrap to more than 0 with an uptime that ran on counts just its bytes, and isn't taken for a false count, unless the link changed its width or starts afresh. It gets a rate just when the poll is on time and there was no time to wrap unseen.
 - Steady traffic ends a gap, however busy the link is: if the next two polls are good, and are a wrap and then a rise, the rise gets a rate. Neither's rate may be more than a quarter above the other's, and the wrap has to end at a count above 1/256 of its bytes.
 - When a counter falls to 0, no interval gets a rate from that fall up to the one in which it leaves 0, however long that takes, unless the link starts afresh first.
@@ -152,10 +159,16 @@ Only tested: choosing and counting the steps, finding their blocks, that no rang
 **Pins, compaction and `forget`** (`History`)
 - When compaction rewrites pages, it writes every block that it has just read from them, with the same total and peak, and ranges that are still true. A block with a pinned second in it, or an unfinished one, is unchanged.
 - When `forget` rewrites pages, it keeps just the blocks that are pinned, unfinished or too new, unchanged.
+- `forget` never acts on a time that's more than ten minutes ahead of the clock.
 - When `record` rewrites a link's last page, it writes the new blocks, and all the earlier ones that it read from that page, unchanged.
 - Only those three and `verify --drop-damaged` call the code that replaces pages, and only `unpin` removes a pin.
 
 Only tested: that `verify --drop-damaged` drops just the damaged pages, that changing a link with `link` keeps its history, that reading pages gives all of their blocks, that compaction and `forget` reach every page that they should, which blocks fade first, that shaving makes room, that readings are only refused when it can't, and that a damaged page stops no other link's readings, and stays where it is.
+
+**Waiting for input** (`record`)
+- Before `record` waits for another batch of input, it has saved the catalog since the last line that it took in.
+
+Only tested: that the save has all of those lines, that it comes within two seconds, that the file is then free, and that other commands' changes are kept.
 
 **Renaming** (`History.rename_link`, `rename`)
 - A rename to a valid name is refused just when no link has the old name, or another has the new one.

@@ -1,5 +1,7 @@
 # Reviews
 
+Each finding below has since been mended, or accepted by the owner as one of README.md's limits.
+
 ## 2027-01-08, of 90aee90
 
 ### What I tried
