@@ -270,6 +270,8 @@ fn History.make_room(edit self, owner: Size, added: [Block]) {
 
   policies = fading.policies(@catalog)
   survey = @survey(policies, owner, added)
+
+  // This comes first, so that a last page that has just gone bad isn't taken for a full file.
   missing_pages = @tail_with(owner, added).missing_pages
   usable = @usable_pages()
   surplus = usable - survey.fewest_pages

@@ -375,3 +375,22 @@ test "a file that has lost a page to a bad sector is full one page sooner" {
   expect record(readings) fails Full {}
   expect open("h", :read_only).catalog.links[0].leaves.size == 9
 }
+
+test "a file is shaved around a damaged page until it's full, and that page stays as it was" {
+  set_time_limit(120s)
+  samples.create(1)
+  add_pin(Period { from: 40 * block_seconds, to: 110 * block_seconds }, none)
+  amounts = traffic(600)
+  readings = lines(0, amounts)
+  record(readings[..=40 * 64])
+  leaf = copy open("h", :read_only).catalog.links[0].leaves[each(0..3)]
+  with Disk, FileInfo = BadSector { number: 4 + leaf.page } {
+    expect record(readings) fails Full {}
+    expect change((edit history) => { _ = history.forget(0) }) fails BadPage { .. }
+  }
+
+  expect open("h", :read_only).catalog.links[0].leaves.has(leaf)
+  blocks = saved_blocks(0)
+  expect blocks.size > 250
+  expect_truthful(blocks, amounts[..blocks.sum(block => block.measured_steps())])
+}
