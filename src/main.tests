@@ -420,6 +420,7 @@ const time_help = "has to be like 2027-01-04 or 2027-01-04T08:00:00Z, or seconds
   + " aren't 4, 6, 8 or 12 digits long (see --help)"
 
 test "every time option takes seconds, unless they have as many digits as a date" with scenarios {
+  set_time_limit(120s)
   (command, option) = each(
     ("pin h case --to 9000-01-01", "--from"),
     ("pin h case --from 0", "--to"),
