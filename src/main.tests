@@ -6,27 +6,10 @@ import server/scenarios {
   start_command, wait, write_file,
 }
 import ./catalog { Catalog }
-import ./samples
 import ./units
-
-// Runs a command that has to succeed, and returns what it printed.
-fn output_of(arguments: Str, input: Str = "") -> Text {
-  outcome = run_command(arguments, input: input)
-  expect outcome == CommandResult { stdout: outcome.stdout }
-  outcome.stdout
-}
-
-// Starts with the smallest history, h, which has one link and blocks of an hour.
-fn with_history(scene: fn()) {
-  scenarios.run(main, autostart: false, () => {
-    _ = output_of("create h --size 64K --block 1h")
-    _ = output_of("link h wan --speed 100M --counter 32")
-    scene()
-  })
-}
-
-fn failure(exit_code: Int, message: Str) -> CommandResult {
-  CommandResult { exit_code, stderr: "fade: {message}\n" }
+import ./commands/helpers {
+  crowded_file, failure, output_of, readings, recorded_blocks, sample_polls, usage_header,
+  with_autumn_history, with_history, with_machine, with_three_links,
 }
 
 test "status lists the links" with scenarios {
@@ -86,24 +69,6 @@ test "a file that's missing, taken or foreign is reported" with scenarios {
     expect run_command("status notes").stderr.contains("isn't a traffic history")
   })
 }
-
-// The counter wraps at 00:55, and is reset at 01:05.
-const readings = """
-  2700 wan 4294960000
-  3000 wan 4294966000
-  3300 wan 4000
-  3600 wan 13000
-  3900 wan 25
-  4200 wan 3025
-
-  """
-
-const recorded_blocks = """
-  start,total_bytes,unplaced_bytes,peak_bytes,peak_at,measured_steps,bits
-  1970-01-01T00:00:00Z,20296,0,9000,1970-01-01T00:55:00Z,3,exact
-  1970-01-01T01:00:00Z,3025,25,3000,1970-01-01T01:05:00Z,1,exact
-
-  """
 
 test "a wrap is counted, and a reset isn't a burst" with scenarios {
   with_history(() => {
@@ -335,7 +300,7 @@ test "an agent that restarts while its counter runs on adds only the rise" with 
 }
 
 test "false zeros, an idle port and a restarted agent are told apart across runs" with scenarios {
-  scenarios.run(main, autostart: false, () => {
+  with_machine(() => {
     _ = output_of("create h --size 1M --block 30m")
     _ = output_of("link h wan --speed 1G --counter 64")
     _ = output_of("link h depot --speed 100M --counter 32")
@@ -456,12 +421,8 @@ test "a spike of two seconds doesn't make a reset a burst" with scenarios {
   })
 }
 
-// An earlier version wrote this, with the first layout in saved/. It has all the links and pins
-// that it can take, and wan last read 3003000000 at 300, after a rise of 3000000.
-const crowded_file: [u8] = embed "../test/crowded.fade"
-
 test "an older file with all the links and pins that it can take still records" with scenarios {
-  scenarios.run(main, autostart: false, () => {
+  with_machine(() => {
     write_file("h", crowded_file)
     expect output_of("record h", "600 wan 1000000 9600\n") == "1 reading recorded, 1 unclear fall\n"
     expect output_of("blocks h wan").lines()[1]
@@ -475,7 +436,7 @@ test "an older file with all the links and pins that it can take still records" 
 }
 
 test "a link that trusts its uptime keeps the wraps in a surge" with scenarios {
-  scenarios.run(main, autostart: false, () => {
+  with_machine(() => {
     _ = output_of("create h --size 1M --block 30m")
     _ = output_of("link h depot --speed 100M --counter 32 --trust-uptime")
     _ = output_of("link h annex --speed 100M --counter 32")
@@ -538,7 +499,7 @@ test "a link that trusts its uptime keeps the wraps in a surge" with scenarios {
 }
 
 test "changing the trust is no reset, and only affects later readings" with scenarios {
-  scenarios.run(main, autostart: false, () => {
+  with_machine(() => {
     write_file("h", crowded_file)
     _ = output_of("link h wan --speed 100M --counter 32 --trust-uptime")
     expect output_of("record h", "600 wan 1708032704 9600\n") == "1 reading recorded, 1 wrap\n"
@@ -550,46 +511,6 @@ test "changing the trust is no reset, and only affects later readings" with scen
       == "1970-01-01T00:00:00Z,3003001000,1000,3000000000,1970-01-01T00:05:00Z,2,exact"
   })
 }
-
-// The readings of a link that carried so many Mbit/s in each hour.
-fn hourly_polls(link: Str, start: Int, first_count: Int, rates: [Int]) -> Text {
-  var polls = "{start} {link} {first_count}\n", count = first_count
-  for hour, rate in rates {
-    count += rate * 450_000_000
-    polls += "{start + 3600 * (hour + 1)} {link} {count}\n"
-  }
-
-  polls
-}
-
-// Starts with a history, h, of two links around the weekend when Chicago's clocks went back.
-fn with_autumn_history(scene: fn()) {
-  scenarios.run(main, autostart: false, () => {
-    _ = output_of("create h --size 1M --step 1h")
-    _ = output_of("link h north --speed 100M --counter 64")
-    _ = output_of("link h depot --speed 1G --counter 64")
-
-    // Between its three parts, north has an hour of 90M and 100 bytes, and then a reset.
-    morning = List.filled(7, 2) + [30, 60, 80, 85]
-    weekend = [70, 82, 75, 40, 20] + List.filled(63, 2) + [35, 65, 88, 95]
-    monday = [72, 81, 78, 45, 25] + List.filled(7, 2)
-    depot = [500, 960, 900, 940]
-      + List.filled(21, 10)
-      + [500, 960, 940]
-      + List.filled(5, 10)
-      + List.filled(8, 200)
-      + List.filled(8, 10)
-    polls = hourly_polls("north", 1_793_336_400, 5000, morning)
-      + hourly_polls("north", 1_793_379_600, 161_550_005_100, weekend)
-      + hourly_polls("north", 1_793_642_400, 4_050_000_000, monday)
-      + hourly_polls("depot", 1_793_509_200, 7000, depot)
-    expect output_of("record h", polls) == "148 readings recorded, 1 reset\n"
-    scene()
-  })
-}
-
-const usage_header = "period,link,speed,steps,measured_steps,mean_low,mean_high,p95_low,p95_high,"
-  + "peak_low,peak_high,above_low,above_high,bits"
 
 test "usage ranks the links, and leaves the file as it was" with scenarios {
   with_autumn_history(() => {
@@ -707,7 +628,7 @@ test "usage prints no rows if it needs a damaged page" with scenarios {
 }
 
 test "a renamed link carries on from its last reading, and ranks by its new name" with scenarios {
-  scenarios.run(main, autostart: false, () => {
+  with_machine(() => {
     _ = output_of("create h --size 1M")
     _ = output_of("link h depot.in --speed 100M --counter 64")
     _ = output_of("link h north.in --speed 100M --counter 32")
@@ -774,7 +695,7 @@ test "a rename that's refused, or to the same name, leaves even an older file al
     with scenarios {
   taken = "0".repeat(64)
   bad_name = "NEW: has to be 1 to 64 ASCII letters, digits or signs, with no spaces (see --help)"
-  scenarios.run(main, autostart: false, () => {
+  with_machine(() => {
     write_file("h", crowded_file)
     for (arguments, outcome) in [
       ("h wan wan", CommandResult {}),
@@ -796,7 +717,7 @@ test "a rename that's refused, or to the same name, leaves even an older file al
 
 test "an older file with no room for a link or a pin has room for a longer name" with scenarios {
   longest = "n".repeat(64)
-  scenarios.run(main, autostart: false, () => {
+  with_machine(() => {
     write_file("h", crowded_file)
     before = output_of("blocks h wan")
     _ = output_of("rename h wan {longest}")
@@ -857,7 +778,7 @@ test "a date and an hour with no dashes don't forget everything" with scenarios 
 
 test "forget takes a time up to ten minutes ahead, and a later one changes nothing" with scenarios {
   (lead, exit_code) = each((600, 0), (601, 2))
-  scenarios.run(main, autostart: false, () => {
+  with_machine(() => {
     write_file("h", crowded_file)
     time = scenarios.checkpoint().at / 1000 + lead
     expect run_command("forget h --before {time}").exit_code == exit_code
@@ -929,7 +850,7 @@ test "a restart that the uptime showed counts when the next reading has no uptim
 
     """
   is_one_run = each(true, false)
-  scenarios.run(main, autostart: false, () => {
+  with_machine(() => {
     _ = output_of("create h --size 1M")
     _ = output_of("link h north.in --speed 1G --counter 64")
     _ = output_of("link h north.out --speed 1G --counter 64")
@@ -943,22 +864,6 @@ test "a restart that the uptime showed counts when the next reading has no uptim
       == ["2026-10-01T00:00:00Z,1050000000,50000000,900000000,2026-10-01T23:55:00Z,2,exact"]
     expect output_of("blocks h north.out").lines()[1..]
       == ["2026-10-01T00:00:00Z,150000000,50000000,100000000,2026-10-01T23:45:00Z,1,exact"]
-  })
-}
-
-// The readings of the links 0, 1 and 2, in turn, for those minutes.
-fn sample_polls(from: Size, to: Size) -> Text {
-  links = List.filled_by(3, link => samples.lines(link, samples.traffic(to / 64 + 1, seed: link)))
-  List.filled_by(to - from, minute => links.map(lines => lines[from + minute]).join("")).join("")
-}
-
-// Starts with the smallest history, h, of those three links, up to that minute.
-fn with_three_links(minutes: Size, scene: fn()) {
-  scenarios.run(main, autostart: false, () => {
-    _ = output_of("create h --size 64K --step 1m --block 64m")
-    for link in 0..3 { _ = output_of("link h {link} --speed 100G --counter 64") }
-    _ = output_of("record h", sample_polls(0, minutes))
-    scene()
   })
 }
 
