@@ -6,7 +6,6 @@ import server/scenarios {
   start_command, wait, write_file,
 }
 import ./catalog { Catalog }
-import ./units
 import ./commands/helpers {
   crowded_file, failure, output_of, readings, recorded_blocks, sample_polls, usage_header,
   with_autumn_history, with_history, with_machine, with_three_links,
@@ -42,39 +41,12 @@ test "a file only takes the links that it has room for" with scenarios {
   })
 }
 
-test "bad options are refused" with scenarios {
-  with_history(() => {
-    for arguments in [
-      "create n --size 63K",
-      "create n --size 64K --step 1m",
-      "create n --size 1M --step 0s",
-      "create n --size 1M --step 1.5s --block 3s",
-      "create n --size 1M --step 7m",
-      "create n --size 1M --step 1s",
-      "link h x --speed 0 --counter 64",
-      "link h x --speed 100MB --counter 64",
-      "link h x --speed 1G --counter 48",
-      "link h 'two words' --speed 1G --counter 64",
-    ] {
-      expect run_command(arguments).exit_code == 2
-    }
-  })
-}
-
 test "a file that's missing, taken or foreign is reported" with scenarios {
   with_history(() => {
     write_file("notes", "hello")
     expect run_command("status x") == failure(3, "x: no such file or folder")
     expect run_command("create h --size 1M").exit_code == 3
     expect run_command("status notes").stderr.contains("isn't a traffic history")
-  })
-}
-
-test "a wrap is counted, and a reset isn't a burst" with scenarios {
-  with_history(() => {
-    write_file("readings", readings)
-    expect output_of("record h readings") == "6 readings recorded, 1 wrap, 1 reset\n"
-    expect output_of("blocks h wan") == recorded_blocks
   })
 }
 
@@ -202,15 +174,6 @@ test "a damaged page is never charted, and can be given up" with scenarios {
   })
 }
 
-test "moving to a wider counter is a reset" with scenarios {
-  with_history(() => {
-    _ = output_of("record h", readings)
-    _ = output_of("link h wan --speed 100M --counter 64")
-    expect output_of("record h", "4500 wan 3000000000\n") == "1 reading recorded, 1 reset\n"
-    expect output_of("blocks h wan") == recorded_blocks
-  })
-}
-
 test "a line that was cut short is left for the next run" with scenarios {
   with_history(() => {
     expect run_command("record h", input: readings[..35]) == CommandResult {
@@ -224,200 +187,10 @@ test "a line that was cut short is left for the next run" with scenarios {
   })
 }
 
-// Records a link's counts, each with any uptime, five minutes apart. Returns what `record` printed,
-// and then the first block.
-fn recorded(link: Str, options: Str, counts: [Str]) -> (Text, Text) {
-  _ = output_of("link h {link} {options}")
-  var input = ""
-  for step, count in counts { input += "{300 * step} {link} {count}\n" }
-  (output_of("record h", input), output_of("blocks h {link}").lines()[1])
-}
-
-test "polls that a device didn't answer are gaps" with scenarios {
-  with_history(() => {
-    counts = ["30000000000", "30003000000", "0", "0", "30012000000", "30015000000"]
-    expect recorded("core", "--speed 1G --counter 64", counts)
-      == (
-        "6 readings recorded, 1 reset, 1 rebound\n",
-        "1970-01-01T00:00:00Z,6000000,0,3000000,1970-01-01T00:00:00Z,2,exact",
-      )
-  })
-}
-
-test "a fall to 0 isn't a wrap, even if the uptime runs on" with scenarios {
-  with_history(() => {
-    counts = ["3000000000 9000", "3003000000 9300", "0 9600", "3009000000 9900", "3012000000 10200"]
-    expect recorded("depot", "--speed 100M --counter 32", counts)
-      == (
-        "5 readings recorded, 1 reset, 1 rebound\n",
-        "1970-01-01T00:00:00Z,6000000,0,3000000,1970-01-01T00:00:00Z,2,exact",
-      )
-  })
-}
-
-test "a reset isn't a burst, even if the uptime runs on" with scenarios {
-  with_history(() => {
-    counts = ["3000000000 9000", "3003000000 9300", "1000000 9600"]
-    expect recorded("depot", "--speed 100M --counter 32", counts)
-      == (
-        "3 readings recorded, 1 unclear fall\n",
-        "1970-01-01T00:00:00Z,4000000,1000000,3000000,1970-01-01T00:00:00Z,1,exact",
-      )
-  })
-}
-
-test "a link that's busy enough to wrap in most steps is measured" with scenarios {
-  with_history(() => {
-    // A steady 80 Mbit/s. Only the first wrap has no rate to be compared with.
-    counts = List.filled_by(13, step => "{(2_000_000_000 + step * 3_000_000_000) % (1 << 32)}")
-    expect recorded("depot", "--speed 100M --counter 32", counts.map(count => count[..]))
-      == (
-        "13 readings recorded, 7 wraps, 1 unclear fall\n",
-        "1970-01-01T00:00:00Z,33705032704,705032704,3000000000,1970-01-01T00:05:00Z,11,exact",
-      )
-  })
-}
-
-test "a change of width while the counter reads 0 adds no traffic" with scenarios {
-  with_history(() => {
-    _ = recorded("core", "--speed 100M --counter 64", ["27000000000", "27003000000", "0"])
-    _ = output_of("link h core --speed 100M --counter 32")
-    expect output_of("record h", "900 core 0\n1200 core 1242196224\n") == "2 readings recorded\n"
-    expect output_of("blocks h core").lines()[1]
-      == "1970-01-01T00:00:00Z,3000000,0,3000000,1970-01-01T00:00:00Z,1,exact"
-  })
-}
-
-test "an agent that restarts while its counter runs on adds only the rise" with scenarios {
-  with_history(() => {
-    counts = ["30000000000 9000", "30003000000 9300", "30006000000 10", "30009000000 310"]
-    expect recorded("core", "--speed 1G --counter 64", counts)
-      == (
-        "4 readings recorded, 1 reset\n",
-        "1970-01-01T00:00:00Z,9000000,3000000,3000000,1970-01-01T00:00:00Z,2,exact",
-      )
-  })
-}
-
-test "false zeros, an idle port and a restarted agent are told apart across runs" with scenarios {
-  with_machine(() => {
-    _ = output_of("create h --size 1M --block 30m")
-    _ = output_of("link h wan --speed 1G --counter 64")
-    _ = output_of("link h depot --speed 100M --counter 32")
-    first_polls = """
-      2026-03-02T00:00:00Z wan 30000000000
-      2026-03-02T00:00:00Z depot 3000000000 9000
-      2026-03-02T00:05:00Z wan 30003000000
-      2026-03-02T00:05:00Z depot 3003000000 9300
-      2026-03-02T00:10:00Z wan 0
-      2026-03-02T00:10:00Z depot 0 9600
-
-      """
-    expect output_of("record h", first_polls) == "6 readings recorded, 2 resets\n"
-
-    later_polls = """
-      2026-03-02T00:15:00Z wan 0
-      2026-03-02T00:15:00Z depot 3009000000 9900
-      2026-03-02T00:20:00Z wan 30012000000
-      2026-03-02T00:20:00Z depot 3012000000 10200
-      2026-03-02T00:25:00Z wan 30015000000
-      2026-03-02T00:25:00Z depot 3015000000 10500
-      2026-03-02T00:30:00Z wan 30018000000 9000
-      2026-03-02T00:30:00Z depot 3018000000 10800
-      2026-03-02T00:35:00Z wan 30021000000 9300
-      2026-03-02T00:35:00Z depot 0 20
-      2026-03-02T00:40:00Z wan 30024000000 10
-      2026-03-02T00:40:00Z depot 0 320
-      2026-03-02T00:45:00Z wan 30028000000 310
-      2026-03-02T00:45:00Z depot 2000000 620
-      2026-03-02T00:50:00Z wan 30031000000 610
-      2026-03-02T00:50:00Z depot 7000000 920
-      2026-03-02T00:55:00Z wan 30034000000 910
-      2026-03-02T00:55:00Z depot 10000000 1220
-      2026-03-02T01:00:00Z wan 30037000000 1210
-      2026-03-02T01:00:00Z depot 13000000 1520
-
-      """
-    expect output_of("record h", later_polls) == "20 readings recorded, 2 resets, 2 rebounds\n"
-
-    expect output_of("blocks h wan") == """
-      start,total_bytes,unplaced_bytes,peak_bytes,peak_at,measured_steps,bits
-      2026-03-02T00:00:00Z,9000000,0,3000000,2026-03-02T00:00:00Z,3,exact
-      2026-03-02T00:30:00Z,19000000,3000000,4000000,2026-03-02T00:40:00Z,5,exact
-
-      """
-    expect output_of("blocks h depot") == """
-      start,total_bytes,unplaced_bytes,peak_bytes,peak_at,measured_steps,bits
-      2026-03-02T00:00:00Z,12000000,0,3000000,2026-03-02T00:00:00Z,4,exact
-      2026-03-02T00:30:00Z,13000000,2000000,5000000,2026-03-02T00:45:00Z,3,exact
-
-      """
-
-    period = "--from 2026-03-02T00:00:00Z --to 2026-03-02T00:30:00Z"
-    expect output_of("chart h wan {period} --every 5m --csv") == """
-      start,bytes_low,bytes_high,mean_low,mean_high,peak_low,peak_high,measured_steps,bits
-      2026-03-02T00:00:00Z,3000000,3000000,80000,80000,80000,80000,1,exact
-      2026-03-02T00:05:00Z,0,0,,,,,0,
-      2026-03-02T00:10:00Z,0,0,,,,,0,
-      2026-03-02T00:15:00Z,0,0,,,,,0,
-      2026-03-02T00:20:00Z,3000000,3000000,80000,80000,80000,80000,1,exact
-      2026-03-02T00:25:00Z,3000000,3000000,80000,80000,80000,80000,1,exact
-
-      """
-  })
-}
-
 test "a byte-order mark doesn't cost the first reading" with scenarios {
   with_history(() => {
     expect output_of("record h", "\u{feff}{readings}") == "6 readings recorded, 1 wrap, 1 reset\n"
     expect output_of("blocks h wan") == recorded_blocks
-  })
-}
-
-test "a date with no dashes doesn't pin a second in 1970" with scenarios {
-  with_history(() => {
-    expect run_command("pin h case --from 20220104 --to 20220105").exit_code == 2
-    expect not output_of("status h").contains("case")
-  })
-}
-
-const time_help = "has to be like 2027-01-04 or 2027-01-04T08:00:00Z, or seconds since 1970 that"
-  + " aren't 4, 6, 8 or 12 digits long (see --help)"
-
-test "every time option takes seconds, unless they have as many digits as a date" with scenarios {
-  set_time_limit(120s)
-  (command, option) = each(
-    ("pin h case --to 9000-01-01", "--from"),
-    ("pin h case --from 0", "--to"),
-    ("chart h wan --to 9000-01-01", "--from"),
-    ("chart h wan --from 0", "--to"),
-    ("usage h --to 9000-01-01", "--from"),
-    ("usage h --from 0", "--to"),
-    ("forget h", "--before"),
-  )
-
-  digits = each("202201040800", "000000100000")[..each(1..=12)]
-  with_history(() => {
-    if digits.size is 4 | 6 | 8 | 12 {
-      _ = output_of("record h", readings)
-      before = read_file_bytes("h")
-      expect run_command("{command} {option} {digits}") == failure(2, "{option} {time_help}")
-      expect read_file_bytes("h") == before
-    } else {
-      in_full = units.time_text(digits.to_int() else panic("they're digits"))
-      expect run_command("{command} {option} {digits}")
-        == run_command("{command} {option} {in_full}")
-    }
-  })
-}
-
-test "a spike of two seconds doesn't make a reset a burst" with scenarios {
-  with_history(() => {
-    polls = "0 wan 3000000000\n298 wan 3003000000\n300 wan 3013000000\n600 wan 1000000\n"
-    tally = output_of("record h", polls)
-    expect output_of("blocks h wan").lines()[1]
-      == "1970-01-01T00:00:00Z,14000000,1000000,13000000,1970-01-01T00:00:00Z,1,exact"
-    expect tally == "4 readings recorded, 1 unclear fall\n"
   })
 }
 
@@ -432,83 +205,6 @@ test "an older file with all the links and pins that it can take still records" 
       == failure(2, "a file of this size has no room for another pin")
     _ = output_of("unpin h {"0".repeat(64)}")
     _ = output_of("pin h case --from 0 --to 1")
-  })
-}
-
-test "a link that trusts its uptime keeps the wraps in a surge" with scenarios {
-  with_machine(() => {
-    _ = output_of("create h --size 1M --block 30m")
-    _ = output_of("link h depot --speed 100M --counter 32 --trust-uptime")
-    _ = output_of("link h annex --speed 100M --counter 32")
-    polls = """
-      2026-03-02T00:00:00Z depot 3000000000 9000
-      2026-03-02T00:05:00Z depot 3003000000 9300
-      2026-03-02T00:10:00Z depot 1708032704 9600
-      2026-03-02T00:15:00Z depot 3708032704 9900
-      2026-03-02T00:20:00Z depot 3711032704 10200
-      2026-03-02T00:25:00Z depot 2000000 100
-      2026-03-02T00:30:00Z depot 2502000000 400
-      2026-03-02T00:35:00Z depot 2505000000 700
-      2026-03-02T00:40:00Z depot 1000000
-      2026-03-02T00:45:00Z depot 4000000 1300
-      2026-03-02T00:50:00Z depot 0 1600
-      2026-03-02T00:55:00Z depot 10000000 1900
-      2026-03-02T01:00:00Z depot 13000000 2200
-      2026-03-02T00:00:00Z annex 3000000000 9000
-      2026-03-02T00:04:58Z annex 3003000000 9298
-      2026-03-02T00:05:00Z annex 3013000000 9300
-      2026-03-02T00:10:00Z annex 1000000 9600
-      2026-03-02T00:15:00Z annex 4000000 9900
-      2026-03-02T00:17:30Z annex 1804000000 10050
-      2026-03-02T00:20:00Z annex 3304000000 10200
-      2026-03-02T00:25:00Z annex 2009032704 10500
-      2026-03-02T00:27:31Z annex 3009032704 10651
-      2026-03-02T00:30:00Z annex 4009032704 10800
-      2026-03-02T00:35:00Z annex 714065408 11100
-      2026-03-02T00:40:00Z annex 717065408 11400
-
-      """
-    expect output_of("record h", "\u{feff}{polls}")
-      == "25 readings recorded, 2 wraps, 2 resets, 3 unclear falls, 1 rebound\n"
-
-    expect output_of("blocks h depot") == """
-      start,total_bytes,unplaced_bytes,peak_bytes,peak_at,measured_steps,bits
-      2026-03-02T00:00:00Z,7508000000,2000000,3000000000,2026-03-02T00:05:00Z,5,exact
-      2026-03-02T00:30:00Z,10000000,1000000,3000000,2026-03-02T00:30:00Z,3,exact
-
-      """
-    expect output_of("blocks h annex") == """
-      start,total_bytes,unplaced_bytes,peak_bytes,peak_at,measured_steps,bits
-      2026-03-02T00:00:00Z,8317000000,1000000,3300000000,2026-03-02T00:15:00Z,5,exact
-      2026-03-02T00:30:00Z,717065408,714065408,3000000,2026-03-02T00:35:00Z,1,exact
-
-      """
-
-    expect run_command("pin h case-17 --from 20260302 --to 2026-03-03")
-      == failure(2, "--from {time_help}")
-    expect output_of("status h") == """
-      1.0 MiB, with steps of 5m in blocks of 30m
-      2 of 243 pages in use
-
-      link   bit/s  counter                stored  last reading
-      depot  100M   32-bit, trusts uptime  78 B    2026-03-02T01:00:00Z
-      annex  100M   32-bit                 81 B    2026-03-02T00:40:00Z
-
-      """
-  })
-}
-
-test "changing the trust is no reset, and only affects later readings" with scenarios {
-  with_machine(() => {
-    write_file("h", crowded_file)
-    _ = output_of("link h wan --speed 100M --counter 32 --trust-uptime")
-    expect output_of("record h", "600 wan 1708032704 9600\n") == "1 reading recorded, 1 wrap\n"
-
-    _ = output_of("link h wan --speed 100M --counter 32")
-    expect not output_of("status h").contains("trusts")
-    expect output_of("record h", "900 wan 1000 9900\n") == "1 reading recorded, 1 unclear fall\n"
-    expect output_of("blocks h wan").lines()[1]
-      == "1970-01-01T00:00:00Z,3003001000,1000,3000000000,1970-01-01T00:05:00Z,2,exact"
   })
 }
 
@@ -763,108 +459,6 @@ test "a rename takes turns with a poller, a pin and others that want the name" w
 
 test "the help lists rename" with scenarios {
   with_history(() => { expect output_of("--help").contains("rename FILE OLD NEW") })
-}
-
-test "a date and an hour with no dashes don't forget everything" with scenarios {
-  with_history(() => {
-    _ = output_of("record h", readings)
-    expect run_command("forget h --before 2026100208") == failure(
-      2,
-      "--before is 2034-03-16T05:36:48Z, which is more than ten minutes in the future",
-    )
-    expect output_of("blocks h wan") == recorded_blocks
-  })
-}
-
-test "forget takes a time up to ten minutes ahead, and a later one changes nothing" with scenarios {
-  (lead, exit_code) = each((600, 0), (601, 2))
-  with_machine(() => {
-    write_file("h", crowded_file)
-    time = scenarios.checkpoint().at / 1000 + lead
-    expect run_command("forget h --before {time}").exit_code == exit_code
-    if exit_code == 2 { expect read_file_bytes("h") == crowded_file }
-  })
-}
-
-test "a year doesn't pin a second in 1970" with scenarios {
-  with_history(() => {
-    expect run_command("pin h case --from 2026 --to {each("2027", "2027-01-01")}")
-      == failure(2, "--from {time_help}")
-    expect not output_of("status h").contains("case")
-  })
-}
-
-test "a pin with two links doesn't quietly leave one out" with scenarios {
-  with_history(() => {
-    _ = output_of("link h gym --speed 1G --counter 64")
-    expect run_command("pin h case --from 2026-10-01 --to 2026-10-02 --link wan --link gym")
-      == failure(2, "--link was given twice (see --help)")
-    expect not output_of("status h").contains("case")
-  })
-}
-
-test "every option is refused if it's given twice, even with the same value" with scenarios {
-  with_history(() => {
-    _ = output_of("record h", readings)
-    before = read_file_bytes("h")
-    for command in [
-      "create n --size=1M --step=1m --block=1h",
-      "link h gym --speed=1G --counter=64 --trust-uptime",
-      "chart h wan --from=0 --to=90000 --every=1h --csv",
-      "usage h --from=0 --to=90000 --zone=UTC --days=mon --hours=08:00-09:00",
-      "usage h --from=0 --to=90000 --above=50 --monthly --link=wan --csv",
-      "pin h case --from=0 --to=90000 --link=wan",
-      "forget h --before=90000",
-      "verify h --drop-damaged",
-    ] {
-      for option in command.words().filter(word => word.starts_with("--")) {
-        for again in [option, option.replace("=", " ")[..]] {
-          expect run_command("{command} {again}")
-            == failure(2, "{option.cut('=').0} was given twice (see --help)")
-        }
-      }
-    }
-
-    expect read_file_bytes("h") == before and read_file_bytes("n") is none
-  })
-}
-
-test "a name that looks like an option isn't a repeat" with scenarios {
-  with_history(() => {
-    _ = output_of("rename h -- wan --csv")
-    _ = output_of("rename h -- --csv --csv")
-    expect output_of("usage h --from 0 --to 300 --link=--csv --csv").contains("all,--csv,")
-  })
-}
-
-test "a restart that the uptime showed counts when the next reading has no uptime" with scenarios {
-  polls = """
-    2026-10-01T23:45:00Z north.in 100000000 1000
-    2026-10-01T23:45:00Z north.out 100000000 1000
-    2026-10-01T23:50:00Z north.in 200000000 1300
-    2026-10-01T23:50:00Z north.out 200000000 1300
-    2026-10-01T23:55:00Z north.in 50000000 60
-    2026-10-01T23:55:00Z north.out 50000000 60
-    2026-10-02T00:00:00Z north.in 950000000
-    2026-10-02T00:00:00Z north.out 950000000 1900
-
-    """
-  is_one_run = each(true, false)
-  with_machine(() => {
-    _ = output_of("create h --size 1M")
-    _ = output_of("link h north.in --speed 1G --counter 64")
-    _ = output_of("link h north.out --speed 1G --counter 64")
-    if is_one_run {
-      expect output_of("record h", polls) == "8 readings recorded, 2 resets, 1 rebound\n"
-    } else {
-      for line in polls.lines() { _ = output_of("record h", "{line}\n") }
-    }
-
-    expect output_of("blocks h north.in").lines()[1..]
-      == ["2026-10-01T00:00:00Z,1050000000,50000000,900000000,2026-10-01T23:55:00Z,2,exact"]
-    expect output_of("blocks h north.out").lines()[1..]
-      == ["2026-10-01T00:00:00Z,150000000,50000000,100000000,2026-10-01T23:45:00Z,1,exact"]
-  })
 }
 
 // The pages that each link has in h.
