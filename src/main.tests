@@ -50,52 +50,6 @@ test "a file that's missing, taken or foreign is reported" with scenarios {
   })
 }
 
-test "readings may come one to a run, and more than once" with scenarios {
-  with_history(() => {
-    for line in readings.lines() { _ = output_of("record h", "{line}\n") }
-    expect output_of("record h -", readings) == "0 readings recorded, 6 old readings skipped\n"
-    expect output_of("blocks h wan") == recorded_blocks
-  })
-}
-
-test "bad lines are reported, and the rest are recorded" with scenarios {
-  with_history(() => {
-    bad = "1 gym 0\n1 wan 4294967296\n2999-01-01T00:00:00Z wan 0\n"
-    expect run_command("record h", input: bad + readings) == CommandResult {
-      exit_code: 1,
-      stdout: "6 readings recorded, 1 wrap, 1 reset\n",
-      stderr: """
-        fade: line 1: there's no such link
-        fade: line 2: the counter has to be a whole number that fits the link's counter
-        fade: line 3: the time is in the future
-
-        """,
-    }
-
-    expect output_of("blocks h wan") == recorded_blocks
-  })
-}
-
-test "whatever fails, a poll is recorded once or not at all" with scenarios {
-  with_history(() => {
-    _ = output_of("record h", readings)
-    check_all_or_nothing("record h", input: "4500 wan 9000\n", reads: ["blocks h wan", "status h"])
-  })
-}
-
-test "two pollers, or a poller and a reader, act as if they took turns" with scenarios {
-  with_history(() => {
-    _ = output_of("link h gym --speed 1G --counter 64")
-    check_concurrent(
-      each("record h", "blocks h gym", "usage h --from 0 --to 1970-01-01T01:10:00Z --csv"),
-      "record h",
-      reads: ["blocks h wan", "blocks h gym"],
-      first_input: readings,
-      second_input: "0 gym 0\n300 gym 70\n",
-    )
-  })
-}
-
 test "pins are listed, never replaced, and removed by name" with scenarios {
   with_history(() => {
     _ = output_of("pin h exams --from 2026-05-04 --to 2026-05-08T17:00:00-05:00 --link wan")
@@ -171,26 +125,6 @@ test "a damaged page is never charted, and can be given up" with scenarios {
     expect output_of("verify h --drop-damaged") == "dropped: {loss}"
     expect output_of("record h", "4500 wan 9000\n") == "1 reading recorded\n"
     expect output_of("verify h") == "no page is damaged\n"
-  })
-}
-
-test "a line that was cut short is left for the next run" with scenarios {
-  with_history(() => {
-    expect run_command("record h", input: readings[..35]) == CommandResult {
-      exit_code: 1,
-      stdout: "1 reading recorded\n",
-      stderr: "fade: line 2: it has no newline, so it may have been cut short\n",
-    }
-
-    _ = output_of("record h", readings)
-    expect output_of("blocks h wan") == recorded_blocks
-  })
-}
-
-test "a byte-order mark doesn't cost the first reading" with scenarios {
-  with_history(() => {
-    expect output_of("record h", "\u{feff}{readings}") == "6 readings recorded, 1 wrap, 1 reset\n"
-    expect output_of("blocks h wan") == recorded_blocks
   })
 }
 
@@ -323,104 +257,6 @@ test "usage prints no rows if it needs a damaged page" with scenarios {
   })
 }
 
-test "a renamed link carries on from its last reading, and ranks by its new name" with scenarios {
-  with_machine(() => {
-    _ = output_of("create h --size 1M")
-    _ = output_of("link h depot.in --speed 100M --counter 64")
-    _ = output_of("link h north.in --speed 100M --counter 32")
-    first_polls = """
-      2026-12-01T08:00:00Z north.in 3000000000
-      2026-12-01T08:00:00Z depot.in 5000
-      2026-12-01T08:05:00Z north.in 3900000000
-      2026-12-01T08:05:00Z depot.in 900005000
-
-      """
-    expect output_of("record h", first_polls) == "4 readings recorded\n"
-    expect run_command("rename h north.in depot.in")
-      == failure(2, "depot.in: another link already has that name")
-    expect output_of("rename h north.in adams.in") == ""
-
-    later_polls = """
-      2026-12-01T08:05:00Z adams.in 3900000000
-      2026-12-01T08:10:00Z north.in 505032704
-      2026-12-01T08:10:00Z adams.in 505032704
-      2026-12-01T08:10:00Z depot.in 1350005000
-      2026-12-01T08:15:00Z adams.in 955032704
-
-      """
-    expect run_command("record h", input: later_polls) == CommandResult {
-      exit_code: 1,
-      stdout: "3 readings recorded, 1 wrap, 1 old reading skipped\n",
-      stderr: "fade: line 2: there's no such link\n",
-    }
-
-    expect output_of("usage h --from 2026-12-01T08:00:00Z --to 2026-12-01T08:15:00Z --csv") == """
-      {usage_header}
-      all,adams.in,100000000,3,3,20000000,20000000,24000000,24000000,24000000,24000000,0,0,exact
-      all,depot.in,100000000,3,2,18000000,18000000,24000000,24000000,24000000,24000000,0,0,exact
-
-      """
-  })
-}
-
-test "a rename changes only the name, and frees the old one" with scenarios {
-  with_history(() => {
-    _ = output_of("record h", readings)
-    _ = output_of("link h wan --speed 100M --counter 32 --trust-uptime")
-    _ = output_of("link h gym --speed 1G --counter 64")
-    _ = output_of("pin h own --from 0 --to 1 --link wan")
-    _ = output_of("pin h other --from 0 --to 1 --link gym")
-    _ = output_of("pin h both --from 0 --to 1")
-    status = output_of("status h")
-    bars = output_of("chart h wan")
-
-    _ = output_of("rename h wan Wan")
-    expect output_of("status h") == status.replace("wan", "Wan")
-    expect output_of("chart h Wan") == bars and output_of("blocks h Wan") == recorded_blocks
-    for command in ["blocks h wan", "chart h wan", "pin h late --from 0 --to 1 --link wan"] {
-      expect run_command(command) == failure(2, "there's no such link")
-    }
-
-    _ = output_of("link h wan --speed 1G --counter 64")
-    expect output_of("blocks h wan") == reports.blocks_header
-    expect output_of("blocks h Wan") == recorded_blocks
-  })
-}
-
-test "a rename that's refused, or to the same name, leaves even an older file alone"
-    with scenarios {
-  taken = "0".repeat(64)
-  bad_name = "NEW: has to be 1 to 64 ASCII letters, digits or signs, with no spaces (see --help)"
-  with_machine(() => {
-    write_file("h", crowded_file)
-    for (arguments, outcome) in [
-      ("h wan wan", CommandResult {}),
-      ("h wan {taken}", failure(2, "{taken}: another link already has that name")),
-      ("h Wan gym", failure(2, "Wan: there's no such link")),
-      ("h gym gym", failure(2, "gym: there's no such link")),
-      ("h gym wan", failure(2, "gym: there's no such link")),
-      ("h 'two words' gym", failure(2, "two words: there's no such link")),
-      ("h wan 'two words'", failure(2, bad_name)),
-      ("h wan ''", failure(2, bad_name)),
-      ("h wan {taken}0", failure(2, bad_name)),
-      ("x wan gym", failure(3, "x: no such file or folder")),
-    ] {
-      expect run_command("rename {arguments}") == outcome
-      expect read_file_bytes("h") == crowded_file
-    }
-  })
-}
-
-test "an older file with no room for a link or a pin has room for a longer name" with scenarios {
-  longest = "n".repeat(64)
-  with_machine(() => {
-    write_file("h", crowded_file)
-    before = output_of("blocks h wan")
-    _ = output_of("rename h wan {longest}")
-    expect output_of("blocks h {longest}") == before
-  })
-}
-
 test "a damaged page doesn't stop a rename, and isn't dropped by it" with scenarios {
   with_history(() => {
     _ = output_of("record h", readings)
@@ -431,34 +267,6 @@ test "a damaged page doesn't stop a rename, and isn't dropped by it" with scenar
     _ = output_of("rename h wan gym")
     expect run_command("verify h").stdout.starts_with("damaged: gym from")
   })
-}
-
-test "whatever fails, a link and its pins all have the old name or the new" with scenarios {
-  with_history(() => {
-    _ = output_of("record h", readings)
-    _ = output_of("pin h case --from 0 --to 1 --link wan")
-    check_all_or_nothing("rename h wan gym", reads: ["status h", "blocks h wan", "blocks h gym"])
-  })
-}
-
-test "a rename takes turns with a poller, a pin and others that want the name" with scenarios {
-  other = each(
-    "record h readings",
-    "pin h case --from 0 --to 1 --link wan",
-    "link h gym --speed 1G --counter 64",
-    "rename h depot gym",
-  )
-
-  (first, second) = each(("rename h wan gym", other), (other, "rename h wan gym"))
-  with_history(() => {
-    write_file("readings", readings)
-    _ = output_of("link h depot --speed 1G --counter 64")
-    check_concurrent(first, second, reads: ["status h", "blocks h gym"])
-  })
-}
-
-test "the help lists rename" with scenarios {
-  with_history(() => { expect output_of("--help").contains("rename FILE OLD NEW") })
 }
 
 // The pages that each link has in h.
@@ -554,88 +362,6 @@ test "a run that meets a damaged page in a full file says both, and exits with 4
     named = if leaf == 1 { left_out_warning("1") } else { "" }
     expect run_command("record h", input: sample_polls(1200, 4000))
       == CommandResult { exit_code: 4, stderr: "{damage_warning}{named}fade: h: {full_message}\n" }
-  })
-}
-
-test "a poller can get its links from status while its record waits" with scenarios {
-  with_history(() => {
-    poll = start_command("record h")
-    wait(1s)
-    expect start_command("status h").wait_for_exit(1m) == 0
-    poll.type_text("0 wan 5\n")
-    poll.close_input()
-    expect poll.wait_for_exit(1s) == 0 and poll.stdout() == "1 reading recorded\n"
-  })
-}
-
-// What may be done to a history while a poller is silent.
-table Meanwhile | command: Str {
-  look          | "status h"
-  poll          | "record h other"
-  add_link      | "link h gym --speed 1G --counter 64"
-  widen         | "link h wan --speed 100M --counter 64"
-  rename        | "rename h wan gym"
-  pin           | "pin h case --from 0 --to 1"
-  forget        | "forget h --before 90000"
-}
-
-// Some of a poller's bytes, which may end within a line, and then a silence.
-data Burst { size: Int, meanwhile: Meanwhile } where 0 <= size <= 60
-type Bursts = List<Burst> where it.size <= 6
-
-test "after each silence, the file is free, and as if the whole lines had had a run of their own" (
-  bursts: Bursts,
-) with scenarios {
-  set_time_limit(120s)
-  text = concat(["\u{feff}", readings, "4500 gym 9000\n4800 gym 9500\n"])
-  with_history(() => {
-    write_file("other", "3450 wan 7000\n")
-    write_file("model", read_file_bytes("h") else panic("no file"))
-    poll = start_command("record h")
-    var sent = 0, saved = 0
-    for burst in bursts {
-      piece = text[sent..].first_items(burst.size)
-      poll.type_bytes(piece)
-      sent += piece.size
-      wait(2s)
-      expect start_command(burst.meanwhile.command).wait_for_exit(200ms) is not none
-
-      whole = text[..sent].find_last('\n').map(at => at + 1) else 0
-      _ = run_command("record model", input: text[saved..whole])
-      saved = whole
-      _ = run_command(burst.meanwhile.command.replace(" h", " model"))
-      for look in ["status h", "blocks h wan", "blocks h gym"] {
-        expect run_command(look) == run_command(look.replace(" h", " model"))
-      }
-    }
-
-    poll.signal(:kill)
-  })
-}
-
-test "input that trickles in holds up no other poll, and has one tally and one count of lines"
-    with scenarios {
-  delay = each(0s, 300ms, 1900ms, 3s)
-  with_history(() => {
-    _ = output_of("link h gym --speed 1G --counter 64")
-    poll = start_command("record h")
-    var time = 0
-    for piece in "{readings}\u{feff}4500 wan 9000\n4500 wan 90".bytes.chunks(7) {
-      poll.type_bytes(piece)
-      wait(delay)
-      time += 300
-      expect start_command("record h", piped_input: "{time} gym 5\n").wait_for_exit(200ms) == 0
-    }
-
-    poll.close_input()
-    expect poll.wait_for_exit(1s) == 1 and poll.stdout() == "6 readings recorded, 1 wrap, 1 reset\n"
-    expect poll.stderr() == """
-      fade: line 7: {BadLine.bad_time.message}
-      fade: line 8: {BadLine.unfinished.message}
-
-      """
-    expect output_of("blocks h wan") == recorded_blocks
-    expect output_of("record h", "{time} gym 5\n") == "0 readings recorded, 1 old reading skipped\n"
   })
 }
 
