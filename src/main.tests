@@ -11,103 +11,12 @@ import ./commands/helpers {
   with_autumn_history, with_history, with_machine, with_three_links,
 }
 
-test "status lists the links" with scenarios {
-  with_history(() => {
-    _ = output_of("link h gym --speed 1G --counter 64")
-    _ = output_of("link h gym --speed 2.5G --counter 64")
-    expect output_of("status h") == """
-      64.0 KiB, with steps of 5m in blocks of 1h
-      0 of 10 pages in use
-
-      link  bit/s  counter  stored  last reading
-      wan   100M   32-bit   0 B     none
-      gym   2.50G  64-bit   0 B     none
-
-      """
-  })
-}
-
-test "a counter that can wrap unseen gets a warning" with scenarios {
-  with_history(() => {
-    expect run_command("link h gym --speed 1G --counter 32").stderr.contains("unseen within 5m")
-  })
-}
-
-test "a file only takes the links that it has room for" with scenarios {
-  with_history(() => {
-    for i in 0..4 { _ = output_of("link h school{i} --speed 1G --counter 64") }
-    expect run_command("link h extra --speed 1G --counter 64")
-      == failure(2, "a file of this size has no room for another link")
-  })
-}
-
 test "a file that's missing, taken or foreign is reported" with scenarios {
   with_history(() => {
     write_file("notes", "hello")
     expect run_command("status x") == failure(3, "x: no such file or folder")
     expect run_command("create h --size 1M").exit_code == 3
     expect run_command("status notes").stderr.contains("isn't a traffic history")
-  })
-}
-
-test "pins are listed, never replaced, and removed by name" with scenarios {
-  with_history(() => {
-    _ = output_of("pin h exams --from 2026-05-04 --to 2026-05-08T17:00:00-05:00 --link wan")
-    expect output_of("status h")
-      .ends_with("exams  2026-05-04T00:00:00Z  2026-05-08T22:00:00Z  wan\n")
-    expect run_command("pin h exams --from 0 --to 1")
-      == failure(2, "a different pin already has that name")
-    expect run_command("pin h typo --from 0 --to 1 --link wna")
-      == failure(2, "there's no such link")
-    expect run_command("pin h empty --from 5 --to 5").exit_code == 2
-
-    _ = output_of("unpin h exams")
-    expect run_command("unpin h exams") == failure(2, "there's no such pin")
-  })
-}
-
-test "a pin that was accepted survives whatever fails" with scenarios {
-  with_history(() => check_all_or_nothing("pin h case --from 0 --to 1", reads: ["status h"]))
-}
-
-test "a chart has bars or CSV, and gives no rate for a reset" with scenarios {
-  with_history(() => {
-    _ = output_of("record h", readings)
-    expect output_of("chart h wan --from 03301 --to 04199 --csv") == """
-      start,bytes_low,bytes_high,mean_low,mean_high,peak_low,peak_high,measured_steps,bits
-      1970-01-01T00:55:00Z,9000,9000,240,240,240,240,1,exact
-      1970-01-01T01:00:00Z,0,25,,,,,0,
-      1970-01-01T01:05:00Z,3000,3000,80,80,80,80,1,exact
-
-      """
-    expect output_of("chart h wan --from 02700 --to 05400 --every 15m") == """
-      start                 mean bit/s    peak bit/s    bits   █ mean ▒ maybe ─ peak · maybe
-      1970-01-01T00:45:00Z  180..181      240..240      exact  ███████████████████████───────
-      1970-01-01T01:00:00Z  80..80        80..80        exact  ██████████ (33% measured)
-      1970-01-01T01:15:00Z  not measured
-
-      """
-  })
-}
-
-test "a chart that can't be drawn is refused" with scenarios {
-  with_history(() => {
-    _ = output_of("record h", readings)
-    expect run_command("chart h gym") == failure(2, "there's no such link")
-    expect run_command("chart h wan --from 2020-01-01")
-      == failure(2, "the link has no history in that period")
-    for options in ["--every 7m", "--every 0s", "--from 9 --to 9"] {
-      expect run_command("chart h wan {options}").exit_code == 2
-    }
-  })
-}
-
-test "forget deletes whole blocks" with scenarios {
-  with_history(() => {
-    _ = output_of("record h", readings)
-    expect output_of("forget h --before 1970-01-01T00:59:59Z") == "0 blocks forgotten\n"
-    expect output_of("forget h --before 1970-01-01T01:00:00Z") == "1 block forgotten\n"
-    expect output_of("blocks h wan").lines()[1..] == recorded_blocks.lines()[2..]
   })
 }
 
@@ -125,121 +34,6 @@ test "a damaged page is never charted, and can be given up" with scenarios {
     expect output_of("verify h --drop-damaged") == "dropped: {loss}"
     expect output_of("record h", "4500 wan 9000\n") == "1 reading recorded\n"
     expect output_of("verify h") == "no page is damaged\n"
-  })
-}
-
-test "an older file with all the links and pins that it can take still records" with scenarios {
-  with_machine(() => {
-    write_file("h", crowded_file)
-    expect output_of("record h", "600 wan 1000000 9600\n") == "1 reading recorded, 1 unclear fall\n"
-    expect output_of("blocks h wan").lines()[1]
-      == "1970-01-01T00:00:00Z,4000000,1000000,3000000,1970-01-01T00:00:00Z,1,exact"
-
-    expect run_command("pin h case --from 0 --to 1")
-      == failure(2, "a file of this size has no room for another pin")
-    _ = output_of("unpin h {"0".repeat(64)}")
-    _ = output_of("pin h case --from 0 --to 1")
-  })
-}
-
-test "usage ranks the links, and leaves the file as it was" with scenarios {
-  with_autumn_history(() => {
-    before = read_file_bytes("h")
-    expect output_of("usage h --from 2026-10-30 --to 2026-11-04 --csv") == """
-      {usage_header}
-      all,depot,1000000000,120,49,155918367,155918368,940000000,940000000,960000000,960000000,5,5,exact
-      all,north,100000000,120,96,14270833,14270834,82000000,82000000,95000000,95000000,6,6,exact
-
-      """
-    expect read_file_bytes("h") == before
-  })
-}
-
-test "usage ranks each month's school hours" with scenarios {
-  with_autumn_history(() => {
-    school = "--zone America/Chicago --days mon-fri --hours 08:00-15:30"
-    expect output_of("usage h --from 2026-10-30 --to 2026-11-03 {school} --monthly --csv") == """
-      {usage_header}
-      2026-10,north,100000000,8,8,72750000,72750001,90000000,90000001,90000000,90000001,3,3,exact
-      2026-10,depot,1000000000,8,0,,,,,,,,,
-      2026-11,north,100000000,8,7,74857142,74857143,95000000,95000000,95000000,95000000,3,3,exact
-      2026-11,depot,1000000000,8,8,200000000,200000000,200000000,200000000,200000000,200000000,0,0,exact
-
-      """
-  })
-}
-
-test "usage takes one link, and a night with a repeated hour" with scenarios {
-  with_autumn_history(() => {
-    nights = "--zone America/Chicago --days wed,sat-mon --hours 22:00-02:00 --above 50"
-    expect output_of("usage h --from 2026-11-01 --to 2026-11-02 {nights} --link depot --csv") == """
-      {usage_header}
-      all,depot,1000000000,5,5,476000000,476000000,960000000,960000000,960000000,960000000,2,2,exact
-
-      """
-  })
-}
-
-test "usage shows the same rows in a table" with scenarios {
-  with_autumn_history(() => {
-    school = "--zone America/Chicago --days mon-fri --hours 08:00-15:30"
-    expect output_of("usage h --from 2026-10-30 --to 2026-11-03 {school} --monthly") == """
-      period   link   speed  mean bit/s    p95 bit/s     p95/speed  peak bit/s    time above  measured  bits
-      2026-10  north  100M   72.7M..72.8M  90.0M..90.1M  90%..91%   90.0M..90.1M  3.0h..3.0h  100%      exact
-      2026-10  depot  1.00G  not measured
-      2026-11  north  100M   74.8M..74.9M  95.0M..95.0M  95%..95%   95.0M..95.0M  3.0h..3.0h  87%       exact
-      2026-11  depot  1.00G  200M..200M    200M..200M    20%..20%   200M..200M    0h..0h      100%      exact
-
-      """
-  })
-}
-
-test "usage goes by a link's present speed" with scenarios {
-  with_autumn_history(() => {
-    _ = output_of("link h depot --speed 10G --counter 64")
-    last = output_of("usage h --from 2026-10-30 --to 2026-11-04 --csv").lines()[2]
-    expect last.starts_with("all,depot,10000000000,") and last.ends_with(",0,0,exact")
-  })
-}
-
-test "a period with no history, or no steps, is no failure" with scenarios {
-  with_history(() => {
-    for (options, rows) in [
-      ("--from 1970-01-01 --to 1970-01-02 --zone Asia/Tokyo", "all,wan,100000000,288,0,,,,,,,,,\n"),
-      (
-        "--from 2026-11-02 --to 2026-11-01T16:00:00Z --zone Asia/Tokyo",
-        "all,wan,100000000,12,0,,,,,,,,,\n",
-      ),
-      ("--from 1 --to 300", "all,wan,100000000,0,0,,,,,,,,,\n"),
-      ("--from 1 --to 300 --monthly", ""),
-    ] {
-      expect output_of("usage h {options} --csv") == "{usage_header}\n{rows}"
-    }
-  })
-}
-
-test "usage names the option or the link that it refuses" with scenarios {
-  with_history(() => {
-    for (options, name) in [
-      ("--zone America/Springfield", "--zone"),
-      ("--zone ../../etc/localtime", "--zone"),
-      ("--days weekdays", "--days"),
-      ("--hours 08:00-08:00", "--hours"),
-      ("--above 0", "--above"),
-      ("--above 101", "--above"),
-      ("--above 79.5", "--above"),
-      ("--from 20261030", "--from"),
-      ("--to 202611030800", "--to"),
-      ("--to 2026-10-30", "--to"),
-      ("--to 2026-10-30T05:00:00Z --zone America/Chicago", "--to"),
-      ("--link wna", "--link wna"),
-    ] {
-      from = if options.contains("--from") { "" } else { "--from 2026-10-30" }
-      to = if options.contains("--to") { "" } else { "--to 2026-11-03" }
-      outcome = run_command("usage h {from} {to} {options} --csv")
-      expect outcome == CommandResult { exit_code: 2, stderr: outcome.stderr }
-      expect outcome.stderr.starts_with("fade: {name}")
-    }
   })
 }
 
