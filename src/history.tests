@@ -291,7 +291,7 @@ test "a page that can't be read is found and dropped like a damaged one" {
   samples.create(1)
   record(lines(0, traffic(30)))
   first_page = open("h", :read_only).catalog.links[0].leaves[0].page
-  with Disk, FileInfo = BadSector { number: 4 + first_page } {
+  with Disk, FileInfo = BadSector { number: samples.sector_of(first_page) } {
     expect verify().map(loss => loss.leaf) == [0]
     drop_damaged()
     expect verify().is_empty()
@@ -326,7 +326,7 @@ test "any other error in reading stops the command, and drops nothing" {
   whole = io.read("h")
   page = open("h", :read_only).catalog.links[0].leaves[1].page
   error = each(bad_disk.out_of_memory, bad_disk.timed_out, bad_disk.stale_handle)
-  with Disk, FileInfo = BadSector { number: each(0, 2, 4 + Int(page)), error } {
+  with Disk, FileInfo = BadSector { number: each(0, 2, samples.sector_of(page)), error } {
     expect verify() fails io.Error { .. }
     expect drop_damaged() fails io.Error { .. }
   }
@@ -371,7 +371,7 @@ test "a file that has lost a page to a bad sector is full one page sooner" {
   readings = lines(0, traffic(140))
   record(readings[..=30 * 64])
   first_page = open("h", :read_only).catalog.links[0].leaves[0].page
-  with Disk, FileInfo = BadSector { number: 4 + first_page } { drop_damaged() }
+  with Disk, FileInfo = BadSector { number: samples.sector_of(first_page) } { drop_damaged() }
   expect record(readings) fails Full {}
   expect open("h", :read_only).catalog.links[0].leaves.size == 9
 }
@@ -384,7 +384,7 @@ test "a file is shaved around a damaged page until it's full, and that page stay
   readings = lines(0, amounts)
   record(readings[..=40 * 64])
   leaf = copy open("h", :read_only).catalog.links[0].leaves[each(0..3)]
-  with Disk, FileInfo = BadSector { number: 4 + leaf.page } {
+  with Disk, FileInfo = BadSector { number: samples.sector_of(leaf.page) } {
     expect record(readings) fails Full {}
     expect change((edit history) => { _ = history.forget(0) }) fails BadPage { .. }
   }

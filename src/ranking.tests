@@ -56,9 +56,7 @@ test "a damaged page only matters if it may hold a chosen step" {
   opened = history.open("h", :read_only)
   leaf = each(0..3)
   lost = opened.catalog.leaf_period(0, leaf)
-  var bytes = io.read("h")
-  bytes[(4 + opened.catalog.links[0].leaves[leaf].page) * 4096] ^= 1
-  io.save("h", bytes)
+  io.save("h", samples.with_bit_flipped(io.read("h"), opened.catalog.links[0].leaves[leaf].page))
 
   expect measured_steps(lost.from, lost.from + 1) fails BadPage { is_unreadable: false, .. }
   expect measured_steps(lost.to - 60, lost.to) fails BadPage { is_unreadable: false, .. }

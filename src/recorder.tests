@@ -113,7 +113,10 @@ test "a page that goes bad partway stops no other link, and the tally has just w
 
   // Link 0's readings wait in memory while link 1 fills the file.
   var tally = Tally {}, is_left_out = false
-  with Disk, FileInfo = BadSector { number: 4 + pages[leaf], good_reads: each(0..8) } {
+  with Disk, FileInfo = BadSector {
+    number: samples.sector_of(pages[leaf]),
+    good_reads: each(0..8),
+  } {
     var recorder = Recorder(history.open("h", :read_write))
     for line in readings[0][40 * 64..=41 * 64] + readings[1][40 * 64..] { recorder.add_line(line) }
     recorder.save()

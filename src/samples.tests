@@ -1,9 +1,12 @@
 // Made-up traffic, and a small history, h, to record it in.
+import bytes
 import random
 import ./block { Block }
-import ./catalog { Grid, all_time }
+import ./catalog { Catalog, Grid, all_time }
 import ./counter { Counter }
+import ./fixed_file { FileSize, sector_size }
 import ./history
+import ./pages { Layout }
 import ./recorder { Recorder }
 
 pub const file_size = 1 << 16
@@ -45,6 +48,26 @@ pub fn record(readings: [Text]) {
 
 pub fn saved_blocks(link: Size) -> List<Block> {
   history.open("h", :read_only).blocks(link, all_time)
+}
+
+// Reads the first copy of the catalog from a history's bytes, as fixed_file.stet lays it out.
+pub fn catalog_in(file: [u8]) -> Catalog {
+  saved = file[28..].first_items(Int(file.load_le64(20)))
+  bytes.try_decode<Catalog>(saved) else panic("no catalog")
+}
+
+fn page_offset(page: u32, size: FileSize, page_grid: Grid) -> Int {
+  size - fixed_file.data_capacity(size) + page * Layout(size, page_grid.block_steps).page_size
+}
+
+// Each page of h is one sector.
+pub fn sector_of(page: u32) -> Int { page_offset(page, file_size, grid) / sector_size }
+
+// Returns any history's bytes with one page damaged, or mended again.
+pub fn with_bit_flipped(file: [u8], page: u32) -> List<u8> {
+  var flipped = copy file
+  flipped[page_offset(page, file.size, catalog_in(file).grid) + 2] ^= 1
+  flipped
 }
 
 // Checks that the blocks hold exactly these steps, with true totals, peaks and ranges.
