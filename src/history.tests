@@ -4,9 +4,53 @@ import system { FakeDisk }
 import ./bad_disk { BadSector }
 import ./block { Draft }
 import ./catalog { all_time }
-import ./samples { expect_block_truthful, expect_truthful, lines, record, saved_blocks, traffic }
+import ./samples {
+  block_seconds, expect_block_truthful, expect_truthful, lines, record, saved_blocks, traffic,
+}
 
 with Fs, Disk, FileInfo, FileControl = FakeDisk.new()
+
+fn change<E>(apply: fn(edit History) fails E) {
+  var history = open("h", :read_write)
+  apply(edit history)
+  history.commit()
+}
+
+fn add_pin(period: Period, link: Name?) {
+  change((edit history) => history.pin(Pin { name: "case", period, link }))
+}
+
+fn verify() -> List<Loss> { open("h", :read_only).find_losses() }
+
+fn drop_damaged() {
+  change((edit history) => { _ = history.drop_losses() })
+}
+
+// The periods that `verify` finds damaged, and the blocks that are left after
+// `verify --drop-damaged`.
+fn salvage() -> (List<Period>, List<Block>) {
+  losses = verify()
+  drop_damaged()
+  (losses.map(loss => loss.period), saved_blocks(0))
+}
+
+// Finding blocks
+
+test "a period's blocks are found, whichever pages they're in" {
+  samples.create(1)
+  record(lines(0, traffic(30)))
+  opened = open("h", :read_only)
+  expect opened.catalog.links[0].leaves.size == 3
+  for number in 1..30 {
+    edge = number * block_seconds
+    expect opened.blocks(0, Period { from: edge - 1, to: edge + 1 })
+        .map(block => block.summary.number)
+      == [number - 1, number]
+    expect opened.blocks(0, Period { from: edge, to: edge + block_seconds }).size == 1
+  }
+}
+
+// Shaving
 
 test "a file takes several times its size, and fades the old blocks most" {
   samples.create(1)
@@ -34,68 +78,6 @@ test "a block that's left open while the file is shaved can still be finished" {
   record(lines(0, amounts[..30]) + lines(1, traffic(150)))
   record(lines(0, amounts))
   expect_truthful(saved_blocks(0), amounts)
-}
-
-test "when only summaries are left, readings are refused and no total is dropped" {
-  set_time_limit(120s)
-  samples.create(1)
-  amounts = traffic(1800)
-  expect record(lines(0, amounts)) fails Full {}
-  blocks = saved_blocks(0)
-  expect blocks.size > 1500
-  expect_truthful(blocks, amounts[..blocks.sum(block => block.measured_steps())])
-}
-
-test "readings are taken while shaving can make room in the last page" {
-  samples.create(1)
-  add_pin(Period { from: 0, to: 100 * 64 * 60 }, none)
-  amounts = traffic(130)
-  expect record(lines(0, amounts)) succeeds
-  expect_truthful(saved_blocks(0), amounts)
-}
-
-// The pages that a link needs for these steps, if it already has the first `saved` of them, and all
-// of its finished blocks after the `pinned` ones lose every bit.
-fn fewest_pages(amounts: [Int], saved: Size, pinned: Size) -> Int {
-  blocks = List.filled_by(amounts.size.ceil_div(64), number => {
-    var draft = Draft(number, 64)
-    for step, amount in amounts[number * 64..].first_items(64) { draft.amounts[step] = amount }
-    var block = Block(draft)
-    if pinned <= number < saved / 64 { block.shave_to(0) }
-    block
-  })
-
-  Layout(samples.file_size, 64).pack(blocks).size
-}
-
-test "readings are refused just when no shaving could make room, and then no bit is lost" {
-  set_time_limit(120s)
-  seed = each(0..9)
-  links = 1 + seed % 3
-  var rng = random.new(seed), saved = List.filled(links, 0)
-  pinned = (100 + rng.below(10)) / links
-  amounts = traffic(400, seed: seed)
-  readings = List.filled_by(links, link => lines(link, amounts))
-  samples.create(links)
-  add_pin(Period { from: 0, to: pinned * block_seconds }, none)
-
-  var pages = List.filled(links, 0)
-  loop {
-    link = rng.below(links)
-    steps = saved[link] + 1 + rng.below(4 * 64)
-    more = readings[link][saved[link]..=steps]
-    pages[link] = fewest_pages(amounts[..steps], saved[link], pinned)
-    if pages.sum() > Layout(samples.file_size, 64).usable_pages() {
-      before = List.filled_by(links, saved_blocks)
-      expect record(more) fails Full {}
-      expect List.filled_by(links, saved_blocks) == before
-      return
-    }
-
-    expect record(more) succeeds
-    saved[link] = steps
-    pages[link] = fewest_pages(amounts[..steps], steps, pinned)
-  }
 }
 
 test "a power cut at any point in a compaction loses nothing, and a second run finishes" {
@@ -128,19 +110,75 @@ test "a power cut at any point in a compaction loses nothing, and a second run f
   expect cut > 40 and not saved_blocks(0)[0].is_exact()
 }
 
-fn change<E>(apply: fn(edit History) fails E) {
-  var history = open("h", :read_write)
-  apply(edit history)
-  history.commit()
+// A full file
+
+// The pages that a link needs for these steps, if it already has the first `saved` of them, and all
+// of its finished blocks after the `pinned` ones lose every bit.
+fn fewest_pages(amounts: [Int], saved: Size, pinned: Size) -> Int {
+  blocks = List.filled_by(amounts.size.ceil_div(64), number => {
+    var draft = Draft(number, 64)
+    for step, amount in amounts[number * 64..].first_items(64) { draft.amounts[step] = amount }
+    var block = Block(draft)
+    if pinned <= number < saved / 64 { block.shave_to(0) }
+    block
+  })
+
+  Layout(samples.file_size, 64).pack(blocks).size
 }
 
-fn add_pin(period: Period, link: Name?) {
-  change((edit history) => history.pin(Pin { name: "case", period, link }))
+test "when only summaries are left, readings are refused and no total is dropped" {
+  set_time_limit(120s)
+  samples.create(1)
+  amounts = traffic(1800)
+  expect record(lines(0, amounts)) fails Full {}
+  blocks = saved_blocks(0)
+  expect blocks.size > 1500
+  expect_truthful(blocks, amounts[..blocks.sum(block => block.measured_steps())])
 }
+
+test "readings are taken while shaving can make room in the last page" {
+  samples.create(1)
+  add_pin(Period { from: 0, to: 100 * block_seconds }, none)
+  amounts = traffic(130)
+  expect record(lines(0, amounts)) succeeds
+  expect_truthful(saved_blocks(0), amounts)
+}
+
+test "readings are refused just when no shaving could make room, and then no bit is lost" {
+  set_time_limit(120s)
+  seed = each(0..9)
+  links = 1 + seed % 3
+  var rng = random.new(seed), saved = List.filled(links, 0)
+  pinned = (100 + rng.below(10)) / links
+  amounts = traffic(400, seed: seed)
+  readings = List.filled_by(links, link => lines(link, amounts))
+  samples.create(links)
+  add_pin(Period { from: 0, to: pinned * block_seconds }, none)
+
+  var pages = List.filled(links, 0)
+  loop {
+    link = rng.below(links)
+    steps = saved[link] + 1 + rng.below(4 * 64)
+    more = readings[link][saved[link]..=steps]
+    pages[link] = fewest_pages(amounts[..steps], saved[link], pinned)
+    if pages.sum() > Layout(samples.file_size, 64).usable_pages() {
+      before = List.filled_by(links, saved_blocks)
+      expect record(more) fails Full {}
+      expect List.filled_by(links, saved_blocks) == before
+      return
+    }
+
+    expect record(more) succeeds
+    saved[link] = steps
+    pages[link] = fewest_pages(amounts[..steps], steps, pinned)
+  }
+}
+
+// Pins, and forgetting
 
 test "a pinned period stays exact while the blocks around it and other links fade" {
   samples.create(2)
-  add_pin(Period { from: 3 * 64 * 60 - 1, to: 4 * 64 * 60 }, "1")
+  add_pin(Period { from: 3 * block_seconds - 1, to: 4 * block_seconds }, "1")
   amounts = traffic(150)
   record(lines(1, amounts) + lines(0, amounts))
   expect saved_blocks(1)[..5].map(block => block.is_exact()) == [false, false, true, true, false]
@@ -167,54 +205,20 @@ test "a file that's full of pinned blocks refuses readings, and shaves nothing" 
 
 test "forgetting frees pages, and spares pinned and open blocks" {
   samples.create(1)
-  add_pin(Period { from: 50 * 64 * 60, to: 51 * 64 * 60 }, none)
+  add_pin(Period { from: 50 * block_seconds, to: 51 * block_seconds }, none)
   record(lines(0, traffic(100)[..99 * 64 + 5]))
   before = saved_blocks(0)
 
   var history = open("h", :read_write)
-  expect history.forget(41 * 64 * 60 - 1) == 40
+  expect history.forget(41 * block_seconds - 1) == 40
   expect history.blocks(0, all_time) == before[40..]
   expect history.forget(1 << 30) == 58
   expect history.blocks(0, all_time) == [before[50], before[99]]
   expect history.pages.room() == 9
 }
 
-test "after two links swap names, a pin keeps its own link from shaving and forgetting" {
-  samples.create(2)
-  add_pin(samples.grid.block_period(2), "0")
-  change((edit history) => {
-    history.rename_link("0", "spare")
-    history.rename_link("1", "0")
-    history.rename_link("spare", "1")
-  })
-
-  first = traffic(150)
-  second = traffic(150, seed: 2)
-  record(lines(1, first) + lines(0, second))
-  expect_truthful(saved_blocks(0), first)
-  expect_truthful(saved_blocks(1), second)
-  expect saved_blocks(0)[..4].map(block => block.is_exact()) == [false, false, true, false]
-  expect not saved_blocks(1)[2].is_exact()
-
-  pinned = saved_blocks(0)[2]
-  change((edit history) => { _ = history.forget(1 << 30) })
-  expect saved_blocks(0) == [pinned] and saved_blocks(1).is_empty()
-}
-
-test "a link in a full file can take the longest name" {
-  samples.create(1)
-  add_pin(all_time, "0")
-  expect record(lines(0, traffic(120))) fails Full {}
-  before = saved_blocks(0)
-  change((edit history) => history.rename_link("0", "n".repeat(64)))
-  expect open("h", :read_only).link_named("n".repeat(64)) == 0
-  expect saved_blocks(0) == before
-}
-
 // What a link was given, and the blocks that the file had of it after the last command.
 data Model { amounts: List<Int>, readings: List<Text>, steps: Size = 0, blocks: List<Block> = [] }
-
-const block_seconds = 64 * 60
 
 // Checks a link after a command that may have taken it up to `steps`, or forgotten up to `before`.
 fn Model.check(edit self, link: Size, steps: Size, pins: [Pin], before: Int) {
@@ -281,11 +285,41 @@ test "any mix of recording, pinning and forgetting keeps just the right blocks" 
   expect has_faded
 }
 
-fn verify() -> List<Loss> { open("h", :read_only).find_losses() }
+// Renaming
 
-fn drop_damaged() {
-  change((edit history) => { _ = history.drop_losses() })
+test "after two links swap names, a pin keeps its own link from shaving and forgetting" {
+  samples.create(2)
+  add_pin(samples.grid.block_period(2), "0")
+  change((edit history) => {
+    history.rename_link("0", "spare")
+    history.rename_link("1", "0")
+    history.rename_link("spare", "1")
+  })
+
+  first = traffic(150)
+  second = traffic(150, seed: 2)
+  record(lines(1, first) + lines(0, second))
+  expect_truthful(saved_blocks(0), first)
+  expect_truthful(saved_blocks(1), second)
+  expect saved_blocks(0)[..4].map(block => block.is_exact()) == [false, false, true, false]
+  expect not saved_blocks(1)[2].is_exact()
+
+  pinned = saved_blocks(0)[2]
+  change((edit history) => { _ = history.forget(1 << 30) })
+  expect saved_blocks(0) == [pinned] and saved_blocks(1).is_empty()
 }
+
+test "a link in a full file can take the longest name" {
+  samples.create(1)
+  add_pin(all_time, "0")
+  expect record(lines(0, traffic(120))) fails Full {}
+  before = saved_blocks(0)
+  change((edit history) => history.rename_link("0", "n".repeat(64)))
+  expect open("h", :read_only).link_named("n".repeat(64)) == 0
+  expect saved_blocks(0) == before
+}
+
+// Damage
 
 test "a page that can't be read is found and dropped like a damaged one" {
   samples.create(1)
@@ -296,14 +330,6 @@ test "a page that can't be read is found and dropped like a damaged one" {
     drop_damaged()
     expect verify().is_empty()
   }
-}
-
-// The periods that `verify` finds damaged, and the blocks that are left after
-// `verify --drop-damaged`.
-fn salvage() -> (List<Period>, List<Block>) {
-  losses = verify()
-  drop_damaged()
-  (losses.map(loss => loss.period), saved_blocks(0))
 }
 
 test "any sector that can't be read is like one that holds the wrong bytes" {

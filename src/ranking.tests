@@ -52,7 +52,7 @@ fn measured_steps(from: Int, to: Int, hours: Hours = Hours {}) -> Int {
 test "a damaged page only matters if it may hold a chosen step" {
   samples.create(1)
   samples.record(samples.lines(0, samples.traffic(30)))
-  end = 30 * 64 * 60
+  end = 30 * samples.block_seconds
   opened = history.open("h", :read_only)
   leaf = each(0..3)
   lost = opened.catalog.leaf_period(0, leaf)

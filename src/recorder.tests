@@ -1,6 +1,5 @@
 import system { FakeDisk }
 import ./bad_disk { BadSector }
-import ./catalog { Period }
 import ./history
 import ./meter { Meter }
 import ./samples { expect_truthful, lines, record, saved_blocks, traffic }
@@ -43,20 +42,6 @@ test "uneven polls and mishaps give the same blocks in one run as in a run each"
 
   record(in_one_run)
   expect saved_blocks(0) == saved_blocks(1)
-}
-
-test "a period's blocks are found, whichever pages they're in" {
-  samples.create(1)
-  record(lines(0, traffic(30)))
-  opened = history.open("h", :read_only)
-  expect opened.catalog.links[0].leaves.size == 3
-  for number in 1..30 {
-    edge = number * 64 * 60
-    expect opened.blocks(0, Period { from: edge - 1, to: edge + 1 })
-        .map(block => block.summary.number)
-      == [number - 1, number]
-    expect opened.blocks(0, Period { from: edge, to: edge + 64 * 60 }).size == 1
-  }
 }
 
 // Leaves link 0 as the first version did, which forgot a fall at the next reading.

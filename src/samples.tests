@@ -11,6 +11,7 @@ import ./recorder { Recorder }
 
 pub const file_size = 1 << 16
 pub const grid = Grid { step: 60, block_steps: 64 }
+pub const block_seconds = 64 * 60
 
 // The links are named 0, 1 and so on.
 pub fn create(links: Size) {
