@@ -4,20 +4,58 @@ fn Meter.read(edit self, reading: Reading, counter: Counter) -> (Event, List<Ste
   (event, steps)
 }
 
-// Returns the minutes that these times and counts complete, and the bytes of the unfinished one.
-fn minutes(width: Width, readings: [(Int, Int)]) -> (List<Step>, Int) {
-  var meter = Meter(Reading { time: readings[0].0, count: u64(readings[0].1) }, width, 60)
-  var steps = List<Step>()
-  for (time, count) in readings[1..] {
-    reading = Reading { time, count: u64(count) }
-    steps.append(meter.read(reading, Counter { speed: 300_000_000, width }).1)
+// What a run of readings comes to, in steps of a minute.
+data Followed {
+  intervals: List<(Event, Int)> = [],  // each one's event, and the bytes of the steps it finished
+  steps: List<Step> = [],
+  open_bytes: Int = 0,
+}
+
+fn follow(counter: Counter, readings: [Reading]) -> Followed {
+  var meter = Meter(readings[0], counter.width, 60), followed = Followed {}
+  for reading in readings[1..] {
+    (event, steps) = meter.read(reading, counter)
+    followed.intervals.push((event, steps.sum(step => step.bytes)))
+    followed.steps.append(steps)
   }
 
-  (steps, meter.open_bytes)
+  Followed { ..followed, open_bytes: meter.open_bytes }
+}
+
+fn Followed.events(self) -> List<Event> { @intervals.map(interval => interval.0) }
+
+fn at(minute: Size, count: u64, uptime: Size? = none) -> Reading {
+  Reading { time: 60 * minute, count, uptime }
 }
 
 fn measured(number: Int, bytes: Amount) -> Step { Step { number, bytes, is_measured: true } }
 fn gap(number: Int, bytes: Amount) -> Step { Step { number, bytes, is_measured: false } }
+
+// Returns the minutes that these times and counts complete, and the bytes of the unfinished one.
+fn minutes(width: Width, counts: [(Int, Int)]) -> (List<Step>, Int) {
+  readings = counts.map(((time, count)) => Reading { time, count: u64(count) })
+  followed = follow(Counter { speed: 300_000_000, width }, readings)
+  (followed.steps, followed.open_bytes)
+}
+
+// On a link that can carry 1,000 bytes a minute.
+fn intervals(width: Width, readings: [Reading]) -> List<(Event, Int)> {
+  follow(Counter { speed: 125, width }, readings).intervals
+}
+
+// On a 32-bit link that can carry most of its counter's range in a minute.
+fn busy_events(counts: [Int]) -> List<Event> {
+  readings = List.filled_by(counts.size, minute => at(minute, u64(counts[minute] % (1 << 32))))
+  follow(Counter { speed: 500_000_000, width: 32 }, readings).events()
+}
+
+// On a 32-bit link that trusts its uptime, and starts a gigabyte short of wrapping.
+fn trusting(megabits: Int, readings: [Reading]) -> List<(Event, Int)> {
+  counter = Counter { speed: megabits * 1_000_000, width: 32, trusts_uptime: true }
+  follow(counter, [at(0, (1 << 32) - 1_000_000_000, 9000)] + readings).intervals
+}
+
+// Sharing bytes among steps
 
 test "bytes are shared among steps by time" {
   expect minutes(64, [(60, 0), (120, 600)]) == ([measured(1, 600)], 0)
@@ -28,17 +66,6 @@ test "bytes are shared among steps by time" {
 test "a missed poll leaves a gap, whose bytes still count" {
   expect minutes(64, [(0, 0), (120, 601), (180, 700)])
     == ([gap(0, 300), gap(1, 301), measured(2, 99)], 0)
-}
-
-test "a wrap in steady traffic is measured, and a reset is a gap" {
-  top = 1 << 32
-  expect minutes(32, [(0, top - 900), (60, top - 300), (120, 300), (180, 5), (240, 605)])
-    == ([measured(0, 600), measured(1, 600), gap(2, 5), measured(3, 600)], 0)
-}
-
-test "a reset isn't measured by the pace of a burst that has ended" {
-  (steps, _) = minutes(32, [(0, 0), (60, 2_300_000_000), (120, 2_300_000_600), (180, 5)])
-  expect steps[2] == gap(2, 5)
 }
 
 test "after a very long silence the meter starts afresh" {
@@ -64,17 +91,60 @@ test "no byte is lost or made up, and no step is skipped" (start: u8, polls: Lis
   for i, step in steps { expect step.number == start / 60 + i }
 }
 
+// Wraps and resets
+
+test "a wrap in steady traffic is measured, and a reset is a gap" {
+  top = 1 << 32
+  expect minutes(32, [(0, top - 900), (60, top - 300), (120, 300), (180, 5), (240, 605)])
+    == ([measured(0, 600), measured(1, 600), gap(2, 5), measured(3, 600)], 0)
+}
+
+test "a reset isn't measured by the pace of a burst that has ended" {
+  (steps, _) = minutes(32, [(0, 0), (60, 2_300_000_000), (120, 2_300_000_600), (180, 5)])
+  expect steps[2] == gap(2, 5)
+}
+
+// The event of a wrap after a rise, with steps of a minute. Both are at 1,000 bytes a second.
+fn wrap_after(rise_seconds: Size, wrap_seconds: Size) -> Event {
+  high = (1 << 32) - 1
+  readings = [
+    Reading { time: 0, count: u64(high - 1000 * rise_seconds) },
+    Reading { time: rise_seconds, count: u64(high) },
+    Reading { time: rise_seconds + wrap_seconds, count: u64(1000 * wrap_seconds - 1) },
+  ]
+
+  follow(Counter { speed: 1_000_000, width: 32 }, readings).events()[1]
+}
+
+test wrap_after {
+  2, 4    => :wrap
+  2, 5    => :unclear_fall
+  29, 58  => :wrap
+  29, 59  => :unclear_fall
+  30, 90  => :wrap
+  29, 600 => :unclear_fall
+  30, 600 => :late
+}
+
+test "after any surge to a steady rate, the gaps end by the second rise" {
+  start = 1001 + each(0..16) * (1 << 28)
+  bytes = each(1..=15) * 250_000_000
+  events = busy_events([start - 1000] + List.filled_by(30, minute => start + minute * bytes))
+  var rises = 0
+  for minute, event in events[1..] {
+    if (start + minute * bytes) % (1 << 32) + bytes < 1 << 32 { rises += 1 }
+    expect event.is_measured or rises < 2
+  }
+
+  expect rises >= 2
+}
+
+// Counters that read 0
+
 test "a false zero isn't followed by a burst" {
   count = 2_000_000_000
   expect minutes(each(32, 64), [(0, count), (60, 0), (120, count + 50), (180, count + 70)])
     == ([gap(0, 0), gap(1, 0), measured(2, 20)], 0)
-}
-
-test "a burst after a restart that the uptime confirms is measured" {
-  counter = Counter { speed: 1_000_000, width: 32 }
-  var meter = Meter(Reading { time: 0, count: 900, uptime: 5000 }, 32, 60)
-  expect meter.read(Reading { time: 60, count: 5, uptime: 9 }, counter).0 == :reset
-  expect meter.read(Reading { time: 120, count: 999, uptime: 69 }, counter).0 == :rise
 }
 
 // A minute on a link, and the poll that ends it. A poll that isn't answered reads 0.
@@ -110,21 +180,6 @@ test "unanswered polls are gaps, and never add a rate or a byte" (polls: List<Mi
   }
 }
 
-// Returns the event and the bytes of each interval, on a link that can carry 1,000 bytes a minute.
-fn intervals(width: Width, readings: [Reading]) -> List<(Event, Int)> {
-  var meter = Meter(readings[0], width, 60), all = List<(Event, Int)>()
-  for reading in readings[1..] {
-    (event, steps) = meter.read(reading, Counter { speed: 125, width })
-    all.push((event, steps.sum(step => step.bytes)))
-  }
-
-  all
-}
-
-fn at(minute: Size, count: u64, uptime: Size? = none) -> Reading {
-  Reading { time: 60 * minute, count, uptime }
-}
-
 test "bytes only count if the counter leaves 0 for less, and the link had time for them" {
   (earlier, count, expected) = each(
     (500, 499, (Event.down, 499)),
@@ -157,32 +212,10 @@ test "a link that begins at 0, or starts afresh there, hasn't fallen" {
     == [(:reset, 0), (:late, 0), (:rise, 600)]
 }
 
+// False counts that aren't 0
+
 test "one low count that isn't 0 is followed by a rebound" {
   expect intervals(64, [at(0, 500), at(1, 5), at(2, 600)]) == [(:reset, 5), (:rebound, 0)]
-}
-
-// Returns the events of a 32-bit link that can carry most of its counter's range in a minute.
-fn busy_events(counts: [Int]) -> List<Event> {
-  counter = Counter { speed: 500_000_000, width: 32 }
-  var meter = Meter(at(0, u64(counts[0])), 32, 60), all = List<Event>()
-  for minute in 1..counts.size {
-    all.push(meter.read(at(minute, u64(counts[minute] % (1 << 32))), counter).0)
-  }
-
-  all
-}
-
-test "after any surge to a steady rate, the gaps end by the second rise" {
-  start = 1001 + each(0..16) * (1 << 28)
-  bytes = each(1..=15) * 250_000_000
-  events = busy_events([start - 1000] + List.filled_by(30, minute => start + minute * bytes))
-  var rises = 0
-  for minute, event in events[1..] {
-    if (start + minute * bytes) % (1 << 32) + bytes < 1 << 32 { rises += 1 }
-    expect event.is_measured or rises < 2
-  }
-
-  expect rises >= 2
 }
 
 test "false low counts on a quiet link are no burst, wherever the counter stands" {
@@ -204,37 +237,14 @@ test "with no pace, a leap is a rebound unless it's within a quarter of the wrap
   expect busy_events([2_000_000_000, 4_600_000_000, 4_600_000_000 + leap]) == [:unclear_fall, event]
 }
 
-// The event of a wrap after a rise, with steps of a minute. Both are at 1,000 bytes a second.
-fn wrap_after(rise_seconds: Size, wrap_seconds: Size) -> Event {
+test "a burst after a restart that the uptime confirms is measured" {
   counter = Counter { speed: 1_000_000, width: 32 }
-  high = (1 << 32) - 1
-  var meter = Meter(Reading { time: 0, count: u64(high - 1000 * rise_seconds) }, 32, 60)
-  _ = meter.read(Reading { time: rise_seconds, count: u64(high) }, counter)
-  fall = Reading { time: rise_seconds + wrap_seconds, count: u64(1000 * wrap_seconds - 1) }
-  meter.read(fall, counter).0
+  var meter = Meter(Reading { time: 0, count: 900, uptime: 5000 }, 32, 60)
+  expect meter.read(Reading { time: 60, count: 5, uptime: 9 }, counter).0 == :reset
+  expect meter.read(Reading { time: 120, count: 999, uptime: 69 }, counter).0 == :rise
 }
 
-test wrap_after {
-  2, 4    => :wrap
-  2, 5    => :unclear_fall
-  29, 58  => :wrap
-  29, 59  => :unclear_fall
-  30, 90  => :wrap
-  29, 600 => :unclear_fall
-  30, 600 => :late
-}
-
-// Returns the event and the bytes of each interval, on a 32-bit link that trusts its uptime.
-fn trusting(megabits: Int, readings: [Reading]) -> List<(Event, Int)> {
-  counter = Counter { speed: megabits * 1_000_000, width: 32, trusts_uptime: true }
-  var meter = Meter(at(0, (1 << 32) - 1_000_000_000, 9000), 32, 60), all = List<(Event, Int)>()
-  for reading in readings {
-    (event, steps) = meter.read(reading, counter)
-    all.push((event, steps.sum(step => step.bytes)))
-  }
-
-  all
-}
+// Links that trust their uptime
 
 test trusting {
   500, [at(1, 7, 9060)] => [(:wrap, 1_000_000_007)]
