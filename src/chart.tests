@@ -1,24 +1,16 @@
 import ./block { Draft }
 import ./scale { Amount }
-
-const grid = Grid { step: 10, block_steps: 4 }
+import ./tiny_blocks { Few, grid, shaved_block }
 
 type Slot = measured(Amount) | gap(unplaced: u32)
-type Few = Int where 0 <= it <= 12
 data Sample { slots: [Slot; 4], bits: Few, is_missing: Bool }
 
-fn shaved_block(number: Int, slots: [Slot], bits: Few) -> Block {
-  var draft = Draft(number, 4)
-  for step, slot in slots {
-    match slot {
-      :measured(amount) => draft.amounts[step] = amount
-      :gap(bytes) => draft.unplaced += bytes
-    }
-  }
+fn Slot.amount(self) -> Amount? {
+  if self is :measured(amount) { amount } else { none }
+}
 
-  var block = Block(draft)
-  block.shave_to(min(bits, block.bits))
-  block
+fn Slot.unplaced(self) -> Int {
+  if self is :gap(bytes) { bytes } else { 0 }
 }
 
 fn Range.holds(self, value: Int) -> Bool { @low <= value <= @high }
@@ -34,7 +26,10 @@ test "every row's ranges hold the truth, and rows of whole blocks are exact" (
       slots.grow_by(4, :gap(0))
     } else {
       slots.extend(sample.slots)
-      blocks.push(shaved_block(number, sample.slots, sample.bits))
+      unplaced = sample.slots.sum(slot => slot.unplaced())
+      blocks.push(
+        shaved_block(number, sample.slots.map(slot => slot.amount()), sample.bits, unplaced)
+      )
     }
   }
 
@@ -44,14 +39,9 @@ test "every row's ranges hold the truth, and rows of whole blocks are exact" (
     expect row.from == reached
     reached = row.to
 
-    var amounts = List<Int>(), unplaced = 0
-    for slot in slots[row.from / 10..row.to / 10] {
-      match slot {
-        :measured(amount) => amounts.push(amount)
-        :gap(bytes) => unplaced += bytes
-      }
-    }
-
+    in_row = slots[row.from / 10..row.to / 10]
+    amounts = in_row.filter_map(slot => slot.amount())
+    unplaced = in_row.sum(slot => slot.unplaced())
     expect traffic.measured_steps == amounts.size and traffic.measured.holds(amounts.sum())
     expect traffic.total().holds(amounts.sum() + unplaced)
     expect traffic.peak.holds(amounts.max() else 0)
@@ -64,7 +54,7 @@ test "every row's ranges hold the truth, and rows of whole blocks are exact" (
 }
 
 test "with no bits left, the total still narrows the steps around a burst" {
-  block = shaved_block(0, [:measured(10), :measured(9000), :measured(20), :measured(30)], 0)
+  block = shaved_block(0, [10, 9000, 20, 30], 0)
   expect Decoded(block).part(2, 4).measured == Range { low: 20, high: 50 }
   expect Decoded(block).part(2, 4).peak == Range { low: 10, high: 40 }
   expect Decoded(block).part(0, 2).peak == Range.exactly(9000)

@@ -1,16 +1,8 @@
 import ./block { Draft }
-import ./catalog { Grid, Period }
 import ./chart { Rows, Traffic }
 import ./scale { Amount }
 import ./step_set { Run }
-
-const grid = Grid { step: 10, block_steps: 4 }
-
-fn shaved_block(number: Int, amounts: [Amount?], bits: Bits, unplaced: Int = 0) -> Block {
-  var block = Block(Draft { number, amounts, unplaced })
-  block.shave_to(min(bits, block.bits))
-  block
-}
+import ./tiny_blocks { Few, grid, shaved_block }
 
 fn steps_between(from: Int, to: Int) -> StepSet {
   var steps = StepSet()
@@ -89,7 +81,6 @@ fn expect_within(inner: Figures, outer: Figures) {
   expect inner.peak.is_within(outer.peak) and inner.above.is_within(outer.above)
 }
 
-type Few = Int where 0 <= it <= 12
 data Day { amounts: [Amount?; 4], is_chosen: [Bool; 4], unplaced: u32, bits: Few }
 
 test "the ranges hold the truth, and are no wider than a chart's steps give" (
