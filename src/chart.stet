@@ -3,6 +3,7 @@ part proofs/chart
 
 import ./block { Block, Draft, ranges_hold, sum_of }
 import ./catalog { Grid, Period, all_time }
+import ./refusal { Refusal }
 import ./scale { Amount, Bits, Bounds }
 
 const default_row_count = 48
@@ -207,24 +208,19 @@ pub data Rows { period: Period, seconds: Int }
 // What the user asked for. Whatever is left out is chosen to suit the blocks.
 pub data Request { from: Int?, to: Int?, row_seconds: Int? }
 
-pub table BadRequest | message: Str {
-  uneven_rows        | "--every has to be a whole number of the file's steps"
-  nothing_recorded   | "the link has no history in that period"
-}
-
 pub fn Request.period(self) -> Period {
   Period { from: @from else all_time.from, to: @to else all_time.to }
 }
 
 // `blocks` are those that overlap the request's period.
 pub fn Request.rows(self, blocks: [Block], grid: Grid) -> Rows {
-  first = blocks.first() else fail BadRequest.nothing_recorded
+  first = blocks.first() else fail Refusal.nothing_recorded
   from = @from else grid.block_period(first.summary.number).from
   to = @to else grid.block_period(blocks[blocks.size - 1].summary.number).to
   period = Period { from: from.round_down(grid.step), to: to.round_up(grid.step) }
   steps = (period.to - period.from) / grid.step
   seconds = @row_seconds else (default_row_steps(steps, grid.block_steps) * grid.step)
-  if seconds % grid.step != 0 { fail BadRequest.uneven_rows }
+  if seconds % grid.step != 0 { fail Refusal.uneven_rows }
   Rows { period, seconds }
 }
 

@@ -9,24 +9,13 @@ import ./fading { Policy, Survey }
 import ./fixed_file { Access, Damage, FileSize }
 import ./meter { Meter }
 import ./pages { BadPage, Layout, Leaf, Packed, Pages, blocks_in }
+import ./refusal { Refusal }
 
 // Links don't share pages, so with fewer than this each, shaving couldn't free any.
 const pages_per_link = 2
 
 // The most pages that compaction holds in memory.
 const max_batch_pages = 64
-
-pub table Refusal  | message: Str {
-  too_small        | "that size is too small for blocks of so many steps"
-  no_room_for_link | "a file of this size has no room for another link"
-  unknown_link     | "there's no such link"
-  link_name_taken  | "another link already has that name"
-  no_room_for_pin  | "a file of this size has no room for another pin"
-  unknown_pin      | "there's no such pin"
-  pin_name_taken   | "a different pin already has that name"
-}
-
-pub data BadRename { name: Text, refusal: Refusal }
 
 pub data Full {}
 
@@ -60,7 +49,7 @@ pub fn History.layout(self) -> Layout { @pages.layout }
 pub fn History.usable_pages(self) -> Int { @layout().usable_pages() - @catalog.retired_pages.size }
 
 pub fn History.link_named(self, name: Str) -> Size {
-  @catalog.find_link(name) else fail Refusal.unknown_link
+  @catalog.find_link(name) else fail Refusal.unknown_link(none)
 }
 
 fn History.can_hold(self, catalog: Catalog) -> Bool {
@@ -112,12 +101,9 @@ pub fn History.rename_link(edit self, old_name: Str, new_name: Name) {
 
   claim never uses files
 
-  if @catalog.find_link(old_name) is none {
-    fail BadRename { name: old_name, refusal: :unknown_link }
-  }
-
+  if @catalog.find_link(old_name) is none { fail Refusal.unknown_link(old_name) }
   if new_name != old_name and @catalog.find_link(new_name) is not none {
-    fail BadRename { name: new_name, refusal: :link_name_taken }
+    fail Refusal.link_name_taken(new_name)
   }
 
   for edit link in @catalog.links {

@@ -4,17 +4,17 @@ import io
 import system
 import ./block { Block }
 import ./catalog { Grid, Name, Period, Pin, all_time }
-import ./chart { BadRequest, Request }
+import ./chart { Request }
 import ./chart_text
 import ./fixed_file { Damage, FixedFile }
-import ./history { BadRename, Full, History, Refusal }
+import ./history { Full, History }
 import ./input { BadLine, Feed }
 import ./options { Command, read_command }
 import ./pages { BadPage, Pages }
-import ./ranking { Query, Ranking, UnknownLink }
+import ./ranking { Query, Ranking }
 import ./recorder { Recorder, Tally, max_clock_lead }
+import ./refusal { Refusal }
 import ./reports
-import ./units { time_text }
 import ./usage_text
 
 const exit_bad_lines = u8(1)
@@ -175,11 +175,9 @@ fn print_usage(path: Path, query: Query, as_csv: Bool) {
   })
 }
 
-data FutureCutoff { seconds: Int }
-
 // A time in the future is a slip, which would delete every finished block.
 fn forget(path: Path, before: Int) {
-  if before > Clock.now().seconds() + max_clock_lead { fail FutureCutoff { seconds: before } }
+  if before > Clock.now().seconds() + max_clock_lead { fail Refusal.future_cutoff(before) }
 
   var forgotten = 0
   change(path, (edit opened) => { forgotten = opened.forget(before) })
@@ -253,14 +251,7 @@ fn main() -> u8 {
   file = command.file()
   run(command) catch failure {
     match failure {
-      Refusal(refusal) => report_error(exit_refused, refusal.message)
-      BadRename(bad) => report_error(exit_refused, "{bad.name}: {bad.refusal.message}")
-      BadRequest(problem) => report_error(exit_refused, problem.message)
-      UnknownLink(link) => report_error(exit_refused, "--link {link.name}: there's no such link")
-      FutureCutoff(cutoff) => report_error(
-        exit_refused,
-        "--before is {time_text(cutoff.seconds)}, which is more than ten minutes in the future",
-      )
+      Refusal(refusal) => report_error(exit_refused, refusal.message())
       Full(_) => report_error(exit_full, "{file.text()}: {full_message}")
       BadPage(_) => report_error(exit_file_trouble, "{file.text()}: {damage_message}")
       Damage(damage) => report_error(exit_file_trouble, "{file.text()}: {damage.message}")

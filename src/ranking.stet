@@ -4,14 +4,13 @@ import ./catalog { Name, Period }
 import ./counter { Speed }
 import ./history { History }
 import ./meter { StepSeconds }
+import ./refusal { Refusal }
 import ./schedule { Schedule, Selection }
 import ./step_set { Run, StepSet }
 import ./usage { Figures, Percent, Threshold }
 
 // What the user asked for. With no link, it's about them all.
 pub data Query { schedule: Schedule, percent: Percent, is_monthly: Bool, link: Name? }
-
-pub data UnknownLink { name: Name }
 
 // One link in one period. It has no figures if none of the chosen steps was measured.
 pub data Row { period: Text, link: Name, speed: Speed, steps: Int, figures: Figures? }
@@ -35,7 +34,9 @@ data LinkUsage { name: Name, speed: Speed, figures: Map<Int, Figures> }
 
 pub fn Ranking.new(history: History, query: Query) -> Ranking {
   catalog = history.catalog
-  if query.link is some(name) and catalog.find_link(name) is none { fail UnknownLink { name } }
+  if query.link is some(name) and catalog.find_link(name) is none {
+    fail Refusal.unknown_link("--link {name}")
+  }
 
   step = catalog.grid.step
   periods: List<Selection> = if query.is_monthly {
