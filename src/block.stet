@@ -147,6 +147,10 @@ fn Block.scale(self) -> Scale { Scale(@summary.floor, @summary.peak) }
 
 pub fn Block.is_exact(self) -> Bool { @bits == @scale().exact_bits }
 
+pub fn Block.bits_if_shaved(self) -> Bits? {
+  if @is_exact() { none } else { @bits }
+}
+
 fn Block.is_gap(self, step: Size) -> Bool {
   not @gaps.is_empty() and (@gaps[step / 8] >> (step % 8)) & 1 == 1
 }

@@ -3,35 +3,11 @@ part proofs/chart
 
 import ./block { Block, Draft, ranges_hold, sum_of }
 import ./catalog { Grid, Period, all_time }
+import ./range { Range }
 import ./refusal { Refusal }
 import ./scale { Amount, Bits, Bounds }
 
 const default_row_count = 48
-
-// Years of a fast link's bytes don't fit in an Int.
-pub data Range { low: i128 = 0, high: i128 = 0 }
-
-fn Range.exactly(bytes: Int) -> Range { Range { low: bytes, high: bytes } }
-
-pub fn Range.plus(self, other: Range) -> Range {
-  Range { low: @low + other.low, high: @high + other.high }
-}
-
-fn Range.larger(self, other: Range) -> Range {
-  Range { low: max(@low, other.low), high: max(@high, other.high) }
-}
-
-// Narrows the range of one part of an exact total, by the range of the rest.
-pub fn Range.narrowed(self, rest: Range, total: Int) -> Range {
-  Range { low: max(@low, total - rest.high), high: min(@high, total - rest.low) }
-}
-
-// Converts bytes to bits per second, rounding outward.
-pub fn Range.rate(self, seconds: Int) -> Range {
-  require seconds > 0, @low >= 0
-
-  Range { low: @low * 8 / seconds, high: (@high * 8 + seconds - 1) / seconds }
-}
 
 // What's known about a run of steps. The ranges are in bytes.
 pub data Traffic {
@@ -109,7 +85,7 @@ fn whole_block(block: Block) -> Traffic {
     measured: Range.exactly(summary.total - summary.unplaced),
     unplaced: Range.exactly(summary.unplaced),
     peak: Range.exactly(summary.peak),
-    bits: if block.is_exact() { none } else { block.bits },
+    bits: block.bits_if_shaved(),
   }
 }
 

@@ -60,8 +60,6 @@ test "with no bits left, the total still narrows the steps around a burst" {
   expect Decoded(block).part(0, 2).peak == Range.exactly(9000)
 }
 
-expect Range { low: 100, high: 100 }.rate(300) == Range { low: 2, high: 3 }
-
 test default_row_steps {
   1, 288       => 1
   288, 288     => 6

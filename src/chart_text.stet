@@ -1,10 +1,10 @@
 // Shows a chart's rows as CSV, or as bars for a terminal.
 import ./block { Block }
 import ./catalog { Grid, Period }
-import ./chart { Range, Rows, Traffic }
+import ./chart { Rows, Traffic }
 import ./meter { StepSeconds }
-import ./scale { Bits }
-import ./units { short_text, time_text }
+import ./range { Range }
+import ./units { bits_text, csv_range, range_text, time_text }
 
 const bar_width = 30
 
@@ -19,10 +19,6 @@ fn csv_line(row: Period, traffic: Traffic, step: StepSeconds) -> Text {
   rates = "{csv_range(traffic.mean_rate(step))},{csv_range(traffic.peak_rate(step))}"
   "{start},{rates},{traffic.measured_steps},{bits_text(traffic.bits)}\n"
 }
-
-pub fn csv_range(range: Range) -> Text { "{range.low},{range.high}" }
-
-pub fn bits_text(fewest: Bits?) -> Text { fewest.map(bits => "{bits}") else "exact" }
 
 pub fn write_bars<E>(blocks: [Block], grid: Grid, rows: Rows, add: fn([u8]) fails E) {
   var top = i128(0)
@@ -48,10 +44,6 @@ fn bar_line(row: Period, traffic: Traffic, step: StepSeconds, top: i128) -> Text
 fn columns(start: Str, mean: Str, peak: Str, bits: Str, picture: Str) -> Text {
   line = "{start.pad_end(20)}  {mean.pad_end(12)}  {peak.pad_end(12)}  {bits.pad_end(5)}  {picture}"
   "{line.trim_end()}\n"
-}
-
-pub fn range_text(range: Range) -> Text {
-  "{short_text(range.low, :down)}..{short_text(range.high, :up)}"
 }
 
 fn bar(mean: Range, peak: Range, top: i128) -> Text {

@@ -1,8 +1,8 @@
 // Reads the lines that a poller writes: TIME LINK COUNTER [UPTIME].
 import io
 import tasks
-import time
-import ./counter { Reading, Time }
+import ./counter { Reading }
+import ./units { parse_time }
 
 pub table BadLine | message: Str {
   wrong_fields    | "expected TIME LINK COUNTER [UPTIME]"
@@ -97,10 +97,6 @@ pub fn parse_line(text: [u8]) -> Line? {
   }
 
   Line { link, reading }
-}
-
-pub fn parse_time(word: [u8]) -> Time? {
-  Time.of(word.parse_digits(10) else (try time.parse(word)).seconds())
 }
 
 fn parse_uptime(word: [u8]) -> Size? { Size.of(try word.parse_digits(10)) }

@@ -1,8 +1,8 @@
 import io
 import system { FakeDisk }
 import zone { Zone }
-import ./chart { Range }
 import ./pages { BadPage }
+import ./range { Range }
 import ./samples
 import ./schedule { Hours }
 

@@ -7,7 +7,7 @@ import ./counter { Counter, Event }
 import ./history { History, Loss }
 import ./meter { StepSeconds }
 import ./recorder { Tally }
-import ./units { duration_text, short_text, time_text }
+import ./units { bits_text, duration_text, short_text, time_text }
 
 fn size_text(bytes: Int) -> Text { printf.format_size(bytes, :binary) }
 
@@ -83,7 +83,7 @@ pub fn block_line(block: Block, grid: Grid) -> Text {
     "{summary.peak},{time_text(start + summary.peak_step * grid.step)}"
   }
 
-  bits = if block.is_exact() { "exact" } else { "{block.bits}" }
+  bits = bits_text(block.bits_if_shaved())
   "{time_text(start)},{summary.total},{summary.unplaced},{peak},{block.measured_steps()},{bits}\n"
 }
 

@@ -1,10 +1,11 @@
-// Sizes, rates and times, as people type and read them.
+// Sizes, rates, times and ranges, as people type and read them.
 import settings { SizeBase }
 import time
 import zone { Zone }
 import ./counter { Speed, Time }
 import ./fixed_file { FileSize }
-import ./input
+import ./range { Range }
+import ./scale { Bits }
 
 pub data TypedSize { bytes: FileSize }
 
@@ -35,6 +36,11 @@ pub TypedSpeed is FromText {
   }
 }
 
+// Reads seconds since 1970, or RFC 3339.
+pub fn parse_time(word: [u8]) -> Time? {
+  Time.of(word.parse_digits(10) else (try time.parse(word)).seconds())
+}
+
 // If just a date was typed, `seconds` is its start in UTC.
 pub data TypedTime { seconds: Time, date: time.Date? = none }
 
@@ -54,7 +60,7 @@ pub TypedTime is FromText {
     // Such a number is meant as a date, like 2027, 202701, 20270104 or 202701040800.
     if text.size is 4 | 6 | 8 | 12 and text.bytes.all(c => c.is_digit()) { return none }
 
-    date = time.Date.parse(text) else return TypedTime { seconds: try input.parse_time(text) }
+    date = time.Date.parse(text) else return TypedTime { seconds: try parse_time(text) }
     TypedTime { seconds: try Time.of(date.start_of_day().seconds()), date }
   }
 }
@@ -95,3 +101,11 @@ test short_text {
   999_001, :up          => "1.00M"
   10_000_000_000, :down => "10.0G"
 }
+
+pub fn range_text(range: Range) -> Text {
+  "{short_text(range.low, :down)}..{short_text(range.high, :up)}"
+}
+
+pub fn csv_range(range: Range) -> Text { "{range.low},{range.high}" }
+
+pub fn bits_text(if_shaved: Bits?) -> Text { if_shaved.map(bits => "{bits}") else "exact" }

@@ -5,9 +5,10 @@
 part proofs/usage
 
 import ./block { Block, Draft, sum_of }
-import ./chart { Range }
+import ./chart
 import ./counter { Speed }
 import ./meter { StepSeconds }
+import ./range { Range }
 import ./scale { Amount, Bits }
 import ./step_set { StepSet }
 

@@ -1,9 +1,8 @@
 // Shows a ranking's rows as CSV, or as a table for a terminal.
-import ./chart { Range }
-import ./chart_text { bits_text, csv_range, range_text }
 import ./meter { StepSeconds }
+import ./range { Range }
 import ./ranking { Ranking, Row }
-import ./units { Rounding, duration_text, short_text }
+import ./units { Rounding, bits_text, csv_range, duration_text, range_text, short_text }
 
 const csv_header = "period,link,speed,steps,measured_steps,mean_low,mean_high,p95_low,p95_high,"
   + "peak_low,peak_high,above_low,above_high,bits\n"

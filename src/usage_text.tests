@@ -1,4 +1,3 @@
-import ./chart { Range }
 import ./usage { Figures }
 
 const shaved = Row {
