@@ -52,6 +52,18 @@ pub fn Catalog.open_block(self, link: Size) -> Int? {
 
 // Whether a block has a pinned second in it, or the link's last reading.
 pub spec fn Catalog.must_keep(self, link: Size, number: Int) -> Bool {
+  // One pinned second is enough. This says so without the test of overlap that's below.
+  claim every pin in @pins {
+    every second in pin.period.from..pin.period.to {
+      if @links.get(link) is some(pinned)
+          and (pin.link is none or pin.link == pinned.name)
+          and second >= 0
+          and second / (@grid.step * @grid.block_steps) == number {
+        result
+      }
+    }
+  }
+
   owner = @links.get(link) else return false
   length = @grid.step * @grid.block_steps
   owner.meter is some(meter) and meter.last.time / length == number or any pin in @pins {

@@ -27,6 +27,8 @@ pub data Policy {
 // Returns one for each link.
 pub fn policies(catalog: Catalog) -> List<Policy> {
   claim result.size == catalog.links.size
+
+  // Each has the catalog's own grid and periods, which the next claim doesn't imply.
   claim every link, policy in result {
     policy.grid == catalog.grid and every pin in catalog.pins {
       if pin.link is none or pin.link == catalog.links[link].name { policy.pinned.has(pin.period) }
@@ -76,15 +78,6 @@ pub fn Policy.protects(self, block: Block) -> Bool {
 pub fn Policy.shave(self, edit block: Block, level: Size) {
   claim block.is_faded_from(old block)
   claim if @must_keep(old block.summary.number) { block == old block }
-
-  // A block that has even one pinned second loses nothing.
-  claim every period in @pinned {
-    every second in period.from..period.to {
-      if second >= 0 and second / (@grid.step * @grid.block_steps) == old block.summary.number {
-        block == old block
-      }
-    }
-  }
 
   if @protects(block) { return }
   block.shave_to(((level - @handicap(block)) / one_bit).clamp(0, block.bits))
