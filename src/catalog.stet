@@ -96,8 +96,17 @@ pub fn Catalog.leaf_period(self, link: Size, leaf: Size) -> Period {
   }
 }
 
-// The most bytes that the catalog can come to take through recording alone. A retired page takes
-// less than its leaf did. Existing files were filled by these numbers, so they can't be raised.
+// The most bytes that each part of a saved catalog takes, as catalog.tests checks. Existing files
+// were filled by these numbers, so they can't be raised.
+const max_fixed_bytes = 64  // the grid, and the headers of the catalog and its lists
+const max_link_bytes = 260  // the longest name, a counter and a meter, but no leaves
+const max_pin_bytes = 160   // a period, and the longest names of a pin and a link
+const max_page_bytes = 20   // the page's leaf, or its number once it's retired
+
+// The most bytes that the catalog can come to take without a new link or pin.
 pub fn Catalog.largest_size(self, layout: Layout) -> Int {
-  64 + 260 * @links.size + 160 * @pins.size + 20 * layout.page_count
+  max_fixed_bytes
+    + max_link_bytes * @links.size
+    + max_pin_bytes * @pins.size
+    + max_page_bytes * layout.page_count
 }

@@ -3,15 +3,15 @@
 //
 // The catalog in memory is complete and consistent between changes, so it can be committed then.
 part history/links_and_pins, history/finding, history/appending, history/compacting
-part history/salvaging
+part history/salvaging, history/first_version
 
 import bytes
 import ./block { Block }
 import ./catalog { Catalog, Grid, Link, Name, Period, Pin }
-import ./counter { Counter }
+import ./counter { Counter, Reading }
 import ./fading { Policy, Survey }
 import ./fixed_file { Access, Damage, FileSize }
-import ./meter { Meter }
+import ./meter { Baseline, Meter }
 import ./pages { BadPage, Layout, Leaf, Packed, Pages, blocks_in }
 import ./refusal { Refusal }
 

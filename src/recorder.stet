@@ -6,7 +6,7 @@ import ./counter { Counter, Event, Interval, Reading }
 import ./fixed_file { Damage }
 import ./history { Full, History }
 import ./input { BadLine }
-import ./meter { Baseline, Meter, Step }
+import ./meter { Meter, Step }
 import ./pages { BadPage }
 
 // How far a poller's clock may be ahead, in seconds. A link skips readings that are older than its
@@ -209,16 +209,7 @@ pub fn Recorder.has_met_damage(self) -> Bool {
 
 // Returns none if the link has never had a reading.
 fn saved_track(edit history: History, link: Size) -> Track? {
-  var meter = try history.catalog.links[link].meter
-
-  // A file from the first version may not record a fall to 0. But a counter that gave bytes wasn't
-  // always 0. Its value is lost, so it's taken to be 1, and leaving 0 counts nothing.
-  if meter.last.count == 0
-      and meter.before_fall is none
-      and (meter.open_bytes > 0 or history.has_bytes_since_start(link)) {
-    meter.before_fall = Baseline { reading: Reading { ..meter.last, count: 1 }, pace: meter.pace }
-  }
-
+  meter = try history.restored_meter(link)
   Track { meter, backlog: Backlog { draft: history.open_block(link).map(block => block.reopen()) } }
 }
 

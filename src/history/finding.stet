@@ -32,19 +32,3 @@ pub fn History.open_block(self, link: Size) -> Block? {
   last = try blocks.pop()
   if last.summary.number == @catalog.open_block(link) { last } else { none }
 }
-
-// Whether a block has any of the link's bytes since it last started afresh. That takes a silence of
-// several blocks, so it's where their numbers skip. A damaged page ends the search too.
-pub fn History.has_bytes_since_start(edit self, link: Size) -> Bool {
-  var next = @catalog.open_block(link) else return false
-  for leaf in reverse 0..@catalog.links[link].leaves.size {
-    blocks = @read_or_pass_over(link, leaf) else return false
-    for block in reverse blocks {
-      if block.summary.number < next - 1 { return false }
-      if block.summary.total > 0 { return true }
-      next = block.summary.number
-    }
-  }
-
-  false
-}
