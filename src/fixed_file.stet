@@ -27,8 +27,10 @@ pub table Damage | message: Str {
   no_catalog     | "it isn't a traffic history, or both copies of its catalog are damaged"
   resized        | "it isn't the size that it was created with"
   bad_catalog    | "its catalog can't be read"
-  bad_sector     | "a sector can't be read"
 }
+
+// It has no message, since whoever reads a page or a copy of the catalog takes it for damage there.
+pub data UnreadableSector {}
 
 pub type Access = read_only | read_write
 
@@ -62,8 +64,8 @@ pub fn open(path: Path, access: Access) -> (FixedFile, List<u8>) {
   file.lock(shared: access is :read_only)
   size = FileSize.of(file.size()) else fail Damage.no_catalog
   opened = FixedFile { file, size }
-  first = opened.read_copy(0) catch Damage.bad_sector { none }
-  second = opened.read_copy(1) catch Damage.bad_sector { none }
+  first = opened.read_copy(0) catch UnreadableSector(_) { none }
+  second = opened.read_copy(1) catch UnreadableSector(_) { none }
   catalog = first else second else fail Damage.no_catalog
 
   // After a crash or a failed sync, the second copy on the disk may point to data that's about to
@@ -135,7 +137,7 @@ fn whole_sectors(data: [u8]) -> List<u8> {
 fn FixedFile.read(self, offset: Size, size: Size) -> List<u8>? {
   FileInfo.forget_causes()
   @file.read_exact(offset, size) catch error {
-    if FileInfo.take_cause(error.reason)?.name() == "EIO" { fail Damage.bad_sector }
+    if FileInfo.take_cause(error.reason)?.name() == "EIO" { fail UnreadableSector {} }
     fail error
   }
 }

@@ -12,9 +12,10 @@ import ./input { BadLine, Feed }
 import ./options { Command, read_command }
 import ./pages { BadPage, Pages }
 import ./ranking { Query, Ranking }
-import ./recorder { Recorder, Tally, max_clock_lead }
+import ./recorder { Recorder, Tally }
 import ./refusal { Refusal }
 import ./reports
+import ./units { max_clock_lead }
 import ./usage_text
 
 const exit_bad_lines = u8(1)

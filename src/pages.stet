@@ -5,7 +5,7 @@
 // file too.
 import crc
 import ./block { Block, StepCount, encoding }
-import ./fixed_file { Damage, FileSize, FixedFile }
+import ./fixed_file { Damage, FileSize, FixedFile, UnreadableSector }
 import ./planes
 import ./scale
 
@@ -110,7 +110,7 @@ pub fn Pages.room(self) -> Int { @free.size + @released.size - @layout.spare_pag
 pub fn Pages.can_write(self, count: Size) -> Bool { count <= @free.size }
 
 pub fn Pages.read(self, leaf: Leaf) -> List<Block> {
-  bytes = @file.read_data(leaf.page * @layout.page_size, leaf.size) catch Damage.bad_sector {
+  bytes = @file.read_data(leaf.page * @layout.page_size, leaf.size) catch UnreadableSector(_) {
     fail BadPage { leaf, is_unreadable: true }
   }
 

@@ -8,10 +8,7 @@ import ./history { Full, History }
 import ./input { BadLine }
 import ./meter { Meter, Step }
 import ./pages { BadPage }
-
-// How far a poller's clock may be ahead, in seconds. A link skips readings that are older than its
-// last, so one from next year would silence it until then.
-pub const max_clock_lead = 600
+import ./units { max_clock_lead }
 
 // The steps that the history doesn't have yet.
 type Backlog { finished: List<Block> = [], finished_size: Int = 0, draft: Draft? = none }
@@ -213,7 +210,8 @@ fn saved_track(edit history: History, link: Size) -> Track? {
   Track { meter, backlog: Backlog { draft: history.open_block(link).map(block => block.reopen()) } }
 }
 
-// The clock is only read again for a reading that's later than it last said.
+// A link skips readings that are older than its last, so one from next year would silence it until
+// then. The clock is only read again for a reading that's later than it last said.
 fn Recorder.is_in_future(edit self, time: Int) -> Bool {
   if time > @now { @now = Clock.now().seconds() }
   time > @now + max_clock_lead

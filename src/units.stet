@@ -36,6 +36,10 @@ pub TypedSpeed is FromText {
   }
 }
 
+// Clocks differ a little, so a time that's meant to be past, in a reading or for `forget`, may be
+// this many seconds ahead of this machine's. One that's further ahead is a mistake.
+pub const max_clock_lead = 600
+
 // Reads seconds since 1970, or RFC 3339.
 pub fn parse_time(word: [u8]) -> Time? {
   Time.of(word.parse_digits(10) else (try time.parse(word)).seconds())
