@@ -18,12 +18,7 @@ import ./refusal { Refusal }
 // Links don't share pages, so with fewer than this each, shaving couldn't free any.
 const pages_per_link = 2
 
-pub type History {
-  pub readonly catalog: Catalog,
-  pub readonly size: FileSize,
-  pub readonly passed_over: Set<Leaf> = Set(),  // the damaged pages that recording has done without
-  pages: Pages,
-}
+pub type History { pub readonly catalog: Catalog, pub readonly size: FileSize, pages: Pages }
   // Only `unpin` ever removes a pin. `rename_link` has its own claim that it keeps them all.
   claim every method except [unpin, rename_link] { (old @catalog).pins.is_prefix_of(@catalog.pins) }
 
@@ -51,12 +46,11 @@ fn History.read(self, link: Size, start: Size, end: Size) -> List<Block> {
   @catalog.links[link].leaves[start..end].flat_map(leaf => @pages.read(leaf))
 }
 
-// Returns none for a damaged page, which isn't tried again.
-fn History.read_or_pass_over(edit self, link: Size, position: Size) -> List<Block>? {
-  leaf = @catalog.links[link].leaves[position]
-  if @passed_over.has(leaf) { return none }
+// Returns none for a damaged page, and adds it to `passed_over`, so that it isn't tried again.
+fn History.read_or_pass_over(self, leaf: Leaf, edit passed_over: Set<Leaf>) -> List<Block>? {
+  if passed_over.has(leaf) { return none }
   @pages.read(leaf) catch BadPage(_) {
-    @passed_over.add(leaf)
+    passed_over.add(leaf)
     return none
   }
 }

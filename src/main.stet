@@ -9,8 +9,9 @@ import ./chart_text
 import ./fixed_file { Damage, FixedFile }
 import ./history { Full, History }
 import ./input { BadLine, Feed }
+import ./met_damage { MetDamage }
 import ./options { Command, read_command }
-import ./pages { BadPage, Pages }
+import ./pages { BadPage, Pages, bad_page_message }
 import ./ranking { Query, Ranking }
 import ./recorder { Recorder, Tally }
 import ./refusal { Refusal }
@@ -25,11 +26,6 @@ const exit_full = u8(4)
 
 const full_message = "it's full, and shaving can't free enough, so some readings weren't saved."
   + " Unpin or forget a period, and record them again"
-
-const damage_message = "a page is damaged, and the verify command can say which"
-
-const left_out_message = "its last page is damaged, so its readings weren't saved."
-  + " Record them again after verify --drop-damaged"
 
 // Once a file is created, every write to it goes through the check that it doesn't grow.
 claim never uses files except [
@@ -84,8 +80,7 @@ type Progress {
   tally: Tally = Tally {},
   line_number: Int = 0,
   exit_code: u8 = 0,
-  has_met_damage: Bool = false,
-  named_links: Set<Size> = Set(),
+  damage: MetDamage = MetDamage {},
 }
 
 fn record(file: cli.File, readings: Path?) -> u8 {
@@ -102,7 +97,7 @@ fn record(file: cli.File, readings: Path?) -> u8 {
   }
 
   Console.print(reports.tally_line(progress.tally))
-  if progress.has_met_damage { exit_file_trouble } else { progress.exit_code }
+  if not progress.damage.is_empty() { exit_file_trouble } else { progress.exit_code }
 }
 
 // A bad line is reported and passed over, so that one broken device doesn't stop the others.
@@ -126,16 +121,8 @@ fn Progress.record_batch(edit self, file: cli.File, edit feed: Feed) {
   @tally.add(recorder.tally)
 }
 
-// Says only what no earlier batch has.
 fn Progress.report_damage(edit self, file: cli.File, recorder: Recorder) {
-  if recorder.has_met_damage() and not @has_met_damage {
-    warn("{file.text()}: {damage_message}")
-    @has_met_damage = true
-  }
-
-  for link, name in recorder.left_out {
-    if @named_links.add(link) { warn("{name}: {left_out_message}") }
-  }
+  for warning in @damage.add(recorder.damage, file.text()) { warn(warning) }
 }
 
 // The file is closed before anything is printed, so that a pager can't hold up the poller.
@@ -254,7 +241,7 @@ fn main() -> u8 {
     match failure {
       Refusal(refusal) => report_error(exit_refused, refusal.message())
       Full(_) => report_error(exit_full, "{file.text()}: {full_message}")
-      BadPage(_) => report_error(exit_file_trouble, "{file.text()}: {damage_message}")
+      BadPage(_) => report_error(exit_file_trouble, "{file.text()}: {bad_page_message}")
       Damage(damage) => report_error(exit_file_trouble, "{file.text()}: {damage.message}")
       io.Error(error) => report_error(exit_file_trouble, error.unquoted())
     }

@@ -15,6 +15,8 @@ pub data Leaf { first_block: Int, page: u32, size: u32, checksum: u32 }
 // A page that holds the wrong bytes, or can't be read.
 pub data BadPage { leaf: Leaf, is_unreadable: Bool = false }
 
+pub const bad_page_message = "a page is damaged, and the verify command can say which"
+
 // What's to be written to one page.
 pub type Packed {
   first_block: Int,

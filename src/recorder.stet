@@ -1,11 +1,12 @@
 // Gathers readings into blocks, and adds those to a history.
 import io
 import ./block { Block, Draft, StepCount, sum_of }
-import ./catalog { Grid, Name }
+import ./catalog { Grid }
 import ./counter { Counter, Event, Interval, Reading }
 import ./fixed_file { Damage }
 import ./history { Full, History }
 import ./input { BadLine }
+import ./met_damage { MetDamage }
 import ./meter { Meter, Step }
 import ./pages { BadPage }
 import ./units { max_clock_lead }
@@ -136,14 +137,15 @@ pub fn Tally.add(edit self, other: Tally) {
   for event, count in other.events { @events[event] += count }
 }
 
+// It holds the history for one batch of lines. met_damage.stet says what it does with a bad page.
 pub type Recorder {
   history: History,
   link_by_name: Map<List<u8>, Size>,
-  tracks: List<Track?>,    // for each link that has had a reading in this run
+  tracks: List<Track?>,    // for each link that has had a reading in this batch
   steps: List<Step> = [],  // those that the latest reading completed
   now: Int = 0,
   pub readonly tally: Tally = Tally {},
-  pub readonly left_out: Map<Size, Name> = Map(),  // the links whose last page is damaged
+  pub readonly damage: MetDamage = MetDamage {},
 }
 
 pub fn Recorder.new(take history: History) -> Recorder {
@@ -164,8 +166,8 @@ pub fn Recorder.add_line(edit self, text: [u8]) fails BadLine | Full | Damage | 
 
   grid = @history.catalog.grid
   if @tracks[link] is none {
-    if @left_out.has(link) { return }
-    @tracks[link] = saved_track(edit @history, link) catch BadPage(_) { return @leave_out(link) }
+    if @damage.left_out.has(link) { return }
+    @tracks[link] = @saved_track(link) catch BadPage(_) { return @leave_out(link) }
   }
 
   edit track = @tracks[link] else {
@@ -185,9 +187,21 @@ pub fn Recorder.add_line(edit self, text: [u8]) fails BadLine | Full | Damage | 
   if 2 * track.backlog.finished_size >= @history.layout().page_size { @store(link) }
 }
 
+// Returns none if the link has never had a reading.
+fn Recorder.saved_track(edit self, link: Size) -> Track? {
+  meter = try @history.restored_meter(link, edit @damage.passed_over)
+  draft = @history.open_block(link).map(block => block.reopen())
+  Track { meter, backlog: Backlog { draft } }
+}
+
 fn Recorder.store(edit self, link: Size) {
   edit track = @tracks[link] else return
-  @history.append(link, track.backlog.drain(), track.meter) catch BadPage(_) {
+  @history.append(
+    link,
+    track.backlog.drain(),
+    track.meter,
+    edit @damage.passed_over,
+  ) catch BadPage(_) {
     return @leave_out(link)
   }
 
@@ -197,17 +211,7 @@ fn Recorder.store(edit self, link: Size) {
 // The link's meter stays as the history has it, so that the readings can be given again.
 fn Recorder.leave_out(edit self, link: Size) {
   @tracks[link] = none
-  @left_out[link] = @history.catalog.links[link].name
-}
-
-pub fn Recorder.has_met_damage(self) -> Bool {
-  not @left_out.is_empty() or not @history.passed_over.is_empty()
-}
-
-// Returns none if the link has never had a reading.
-fn saved_track(edit history: History, link: Size) -> Track? {
-  meter = try history.restored_meter(link)
-  Track { meter, backlog: Backlog { draft: history.open_block(link).map(block => block.reopen()) } }
+  @damage.left_out[link] = @history.catalog.links[link].name
 }
 
 // A link skips readings that are older than its last, so one from next year would silence it until

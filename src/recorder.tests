@@ -2,6 +2,7 @@ import system { FakeDisk }
 import ./bad_disk { BadSector }
 import ./history
 import ./meter { Meter }
+import ./pages { Leaf }
 import ./samples { expect_truthful, lines, record, saved_blocks, traffic }
 
 with Fs, Disk, FileInfo, FileControl = FakeDisk.new()
@@ -48,7 +49,8 @@ test "uneven polls and mishaps give the same blocks in one run as in a run each"
 fn forget_fall() {
   var opened = history.open("h", :read_write)
   saved = opened.catalog.links[0].meter else panic("the link has had readings")
-  opened.append(0, [], Meter { ..saved, before_fall: none })
+  var passed_over = Set<Leaf>()
+  opened.append(0, [], Meter { ..saved, before_fall: none }, edit passed_over)
   opened.commit()
 }
 
@@ -105,7 +107,7 @@ test "a page that goes bad partway stops no other link, and the tally has just w
     var recorder = Recorder(history.open("h", :read_write))
     for line in readings[0][40 * 64..=41 * 64] + readings[1][40 * 64..] { recorder.add_line(line) }
     recorder.save()
-    (tally, is_left_out) = (recorder.tally, recorder.left_out.has(0))
+    (tally, is_left_out) = (recorder.tally, recorder.damage.left_out.has(0))
   }
 
   expect leaf == pages.size - 1 or not is_left_out

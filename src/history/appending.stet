@@ -5,8 +5,14 @@ pub data Full {}
 
 // Adds blocks to the end of a link, where the first may replace the open one. `meter` is the state
 // after them. The two change together, so that no reading is lost or counted twice after a crash.
-// The only damaged page that it fails for is the link's own last.
-pub fn History.append(edit self, link: Size, blocks: [Block], meter: Meter) {
+// The only damaged page that it fails for is the link's own last. Others go in `passed_over`.
+pub fn History.append(
+  edit self,
+  link: Size,
+  blocks: [Block],
+  meter: Meter,
+  edit passed_over: Set<Leaf>,
+) {
   claim if succeeds {
     @catalog.links[link].meter == meter and (blocks.is_empty() or History.try_append returned true)
   } else {
@@ -14,9 +20,11 @@ pub fn History.append(edit self, link: Size, blocks: [Block], meter: Meter) {
   }
 
   while not blocks.is_empty() and not @try_append(link, blocks) {
-    // If a page goes bad during the shaving, that starts again without it.
-    @make_room(link, blocks) catch BadPage(bad) {
-      if not @passed_over.add(bad.leaf) { fail bad }
+    @make_room(link, blocks, edit passed_over) catch BadPage(bad) {
+      // If a page goes bad during the shaving, that starts again without it. The only page that's
+      // read even after it's been passed over is the link's own last, which can't be done without.
+      if passed_over.has(bad.leaf) { fail bad }
+      passed_over.add(bad.leaf)
     }
   }
 

@@ -5,7 +5,7 @@ part of history
 const max_batch_pages = 64
 
 // Shaves until a link's new blocks fit. If no shaving would be enough, it fails without any.
-fn History.make_room(edit self, owner: Size, added: [Block]) {
+fn History.make_room(edit self, owner: Size, added: [Block], edit passed_over: Set<Leaf>) {
   // No block is lost, each keeps its total, its peak and true ranges, and one that's pinned or
   // unfinished doesn't change at all.
   claim before History.replace(_, link, start, end, packed) {
@@ -15,7 +15,7 @@ fn History.make_room(edit self, owner: Size, added: [Block]) {
   }
 
   policies = fading.policies(@catalog)
-  survey = @survey(policies, owner, added)
+  survey = @survey(policies, owner, added, edit passed_over)
 
   // This comes first, so that a last page that has just gone bad isn't taken for a full file.
   missing_pages = @tail_with(owner, added).missing_pages
@@ -32,7 +32,7 @@ fn History.make_room(edit self, owner: Size, added: [Block]) {
   loop {
     level = survey.level_freeing(to_free * @layout().page_size)
     for link, policy in policies {
-      @compact(link, (edit blocks) => policy.shave_all(edit blocks, level))
+      @compact(link, passed_over, (edit blocks) => policy.shave_all(edit blocks, level))
     }
 
     if @tail_with(owner, added).missing_pages <= 0 { return }
@@ -50,12 +50,19 @@ spec fn is_fair_shave(was: [Block], now: [Block], catalog: Catalog, link: Size) 
   }
 }
 
-fn History.survey(edit self, policies: [Policy], owner: Size, added: [Block]) -> Survey {
+// Reads every page, to see what shaving could free.
+fn History.survey(
+  self,
+  policies: [Policy],
+  owner: Size,
+  added: [Block],
+  edit passed_over: Set<Leaf>,
+) -> Survey {
   var survey = Survey(@layout().page_size)
   for link, policy in policies {
     survey.start_link()
-    for leaf in 0..@catalog.links[link].leaves.size {
-      if @read_or_pass_over(link, leaf) is some(blocks) {
+    for leaf in @catalog.links[link].leaves {
+      if @read_or_pass_over(leaf, edit passed_over) is some(blocks) {
         for block in blocks { survey.add(block, policy) }
       } else {
         survey.add_damaged_page()
@@ -69,6 +76,7 @@ fn History.survey(edit self, policies: [Policy], owner: Size, added: [Block]) ->
 }
 
 // Removes the blocks that ended by that time, unless they're pinned or open. Returns how many.
+// Unlike shaving, it passes over no page, so a damaged one stops it.
 pub fn History.forget(edit self, before: Int) -> Int {
   // What's written back is just the blocks that are pinned, unfinished or too new, unchanged.
   spec catalog = old @catalog
@@ -84,7 +92,7 @@ pub fn History.forget(edit self, before: Int) -> Int {
   grid = @catalog.grid
   var forgotten = 0
   for link, policy in fading.policies(@catalog) {
-    @compact(link, (edit blocks) => {
+    @compact(link, passed_over: Set(), shrink: (edit blocks) => {
       count = blocks.size
       blocks.retain(
         block => policy.protects(block) or grid.block_period(block.summary.number).to > before
@@ -96,16 +104,15 @@ pub fn History.forget(edit self, before: Int) -> Int {
   forgotten
 }
 
-// Passes a link's blocks to `shrink`, a few pages at a time, and packs what's left. Each batch
-// begins with the last page of the one before, to fill it up, so `shrink` sees some blocks twice.
-// A batch stops short of a page that has been passed over, and the next begins after that page.
-fn History.compact(edit self, link: Size, shrink: fn(edit List<Block>)) {
+// Passes a link's blocks to `shrink`, a few pages at a time, and packs what's left. It may pass a
+// block twice. It goes around the pages in `passed_over`, and fails at any other that's damaged.
+fn History.compact(edit self, link: Size, passed_over: Set<Leaf>, shrink: fn(edit List<Block>)) {
   batch = min(@layout().spare_pages(), max_batch_pages)
   var start = 0
   loop {
     count = @catalog.links[link].leaves.size
     limit = min(start + batch, count)
-    damaged = @catalog.links[link].leaves[start..limit].find_where(leaf => @passed_over.has(leaf))
+    damaged = @catalog.links[link].leaves[start..limit].find_where(leaf => passed_over.has(leaf))
     end = damaged.map(offset => start + offset) else limit
     var blocks = @read(link, start, end)
     shrink(edit blocks)
@@ -116,6 +123,15 @@ fn History.compact(edit self, link: Size, shrink: fn(edit List<Block>)) {
     }
 
     if end == count { return }
-    start += if damaged is none { max(packed.size - 1, 0) } else { packed.size + 1 }
+
+    // The batch now has `packed.size` leaves, so the one that was at `end` has moved to here.
+    next = start + packed.size
+    if damaged is not none {
+      start = next + 1  // That's the damaged page, so skip it.
+    } else if not packed.is_empty() {
+      start = next - 1  // Take the batch's last page again, to fill it up.
+    } else {
+      start = next
+    }
   }
 }

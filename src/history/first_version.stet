@@ -4,14 +4,14 @@
 part of history
 
 // Returns the link's meter, with any such fall put back, or none if it has never had a reading.
-pub fn History.restored_meter(edit self, link: Size) -> Meter? {
+pub fn History.restored_meter(self, link: Size, edit passed_over: Set<Leaf>) -> Meter? {
   var meter = try @catalog.links[link].meter
 
   // A counter that gave bytes wasn't always 0. Its value is lost, so it's taken to be 1, and
   // leaving 0 counts nothing.
   if meter.last.count == 0
       and meter.before_fall is none
-      and (meter.open_bytes > 0 or @has_bytes_since_start(link)) {
+      and (meter.open_bytes > 0 or @has_bytes_since_start(link, edit passed_over)) {
     meter.before_fall = Baseline { reading: Reading { ..meter.last, count: 1 }, pace: meter.pace }
   }
 
@@ -20,10 +20,10 @@ pub fn History.restored_meter(edit self, link: Size) -> Meter? {
 
 // Whether a block has any of the link's bytes since it last started afresh. That takes a silence of
 // several blocks, so it's where their numbers skip. A damaged page ends the search too.
-fn History.has_bytes_since_start(edit self, link: Size) -> Bool {
+fn History.has_bytes_since_start(self, link: Size, edit passed_over: Set<Leaf>) -> Bool {
   var next = @catalog.open_block(link) else return false
-  for leaf in reverse 0..@catalog.links[link].leaves.size {
-    blocks = @read_or_pass_over(link, leaf) else return false
+  for leaf in reverse @catalog.links[link].leaves {
+    blocks = @read_or_pass_over(leaf, edit passed_over) else return false
     for block in reverse blocks {
       if block.summary.number < next - 1 { return false }
       if block.summary.total > 0 { return true }
