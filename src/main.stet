@@ -1,21 +1,19 @@
 // fade: keeps years of network traffic in a file that never grows. README.md describes it.
 import cli
 import io
-import system
+import ./batches
 import ./block { Block }
 import ./catalog { Grid, Name, Period, Pin, all_time }
 import ./chart { Request }
 import ./chart_text
 import ./fixed_file { Damage, FixedFile }
-import ./history { Full, History }
-import ./input { BadLine, Feed }
-import ./met_damage { MetDamage }
+import ./history { Full, History, full_message }
 import ./options { Command, read_command }
 import ./pages { BadPage, Pages, bad_page_message }
 import ./ranking { Query, Ranking }
-import ./recorder { Recorder, Tally }
 import ./refusal { Refusal }
 import ./reports
+import ./stderr
 import ./units { max_clock_lead }
 import ./usage_text
 
@@ -23,9 +21,6 @@ const exit_bad_lines = u8(1)
 const exit_refused = u8(2)
 const exit_file_trouble = u8(3)
 const exit_full = u8(4)
-
-const full_message = "it's full, and shaving can't free enough, so some readings weren't saved."
-  + " Unpin or forget a period, and record them again"
 
 // Once a file is created, every write to it goes through the check that it doesn't grow.
 claim never uses files except [
@@ -63,8 +58,6 @@ fn change<E>(path: Path, apply: fn(edit History) fails E) {
   opened.commit()
 }
 
-fn warn(message: Str) { io.print_error("fade: {message}") }
-
 // If the name stays the same, nothing is saved, since that would change an older file's format.
 fn rename(path: Path, old_name: Str, new_name: Name) {
   claim before History.commit(_) { History.rename_link returned _ and new_name != old_name }
@@ -74,55 +67,11 @@ fn rename(path: Path, old_name: Str, new_name: Name) {
   if new_name != old_name { opened.commit() }
 }
 
-// All that a run of `record` keeps from one batch to the next. The history isn't part of it, since
-// other commands may change that in between.
-type Progress {
-  tally: Tally = Tally {},
-  line_number: Int = 0,
-  exit_code: u8 = 0,
-  damage: MetDamage = MetDamage {},
-}
-
 fn record(file: cli.File, readings: Path?) -> u8 {
-  // Whenever it waits with no time limit, all that it has taken in has been saved.
-  claim before Feed.wait_for_more(_) {
-    after Recorder.add_line(_, _) returned _ { History.commit returned _ }
-  }
-
-  var feed = Feed(io.reader_or_stdin(readings)), progress = Progress {}
-  loop {
-    feed.gather()
-    progress.record_batch(file, edit feed)
-    if not feed.wait_for_more() { break }
-  }
-
-  Console.print(reports.tally_line(progress.tally))
-  if not progress.damage.is_empty() { exit_file_trouble } else { progress.exit_code }
-}
-
-// A bad line is reported and passed over, so that one broken device doesn't stop the others.
-fn Progress.record_batch(edit self, file: cli.File, edit feed: Feed) {
-  var recorder = Recorder(history.open(file.path(), :read_write))
-  {
-    feed.each_line(text => {
-      @line_number += 1
-      recorder.add_line(text) catch BadLine(problem) {
-        @exit_code = report_error(exit_bad_lines, "line {@line_number}: {problem.message}")
-      }
-    })
-
-    recorder.save()
-  } catch failure {
-    @report_damage(file, recorder)
-    fail failure
-  }
-
-  @report_damage(file, recorder)
-  @tally.add(recorder.tally)
-}
-
-fn Progress.report_damage(edit self, file: cli.File, recorder: Recorder) {
-  for warning in @damage.add(recorder.damage, file.text()) { warn(warning) }
+  done = batches.record(file, readings)
+  Console.print(reports.tally_line(done.tally))
+  if not done.damage.is_empty() { return exit_file_trouble }
+  if done.has_bad_lines { exit_bad_lines } else { 0 }
 }
 
 // The file is closed before anything is printed, so that a pager can't hold up the poller.
@@ -206,7 +155,9 @@ fn run(command: Command) -> u8 {
     :link(file, name, options) => change(file.path(), (edit opened) => {
       counter = options.to_counter()
       opened.set_link(name, counter)
-      if reports.wrap_warning(counter, opened.catalog.grid.step) is some(warning) { warn(warning) }
+      if reports.wrap_warning(counter, opened.catalog.grid.step) is some(warning) {
+        stderr.warn(warning)
+      }
     })
     :rename(file, old_name, new_name) => rename(file.path(), old_name, new_name)
     :record(file, readings) => return record(file, readings?.path())
@@ -231,7 +182,8 @@ fn run(command: Command) -> u8 {
 }
 
 fn report_error(exit_code: u8, message: Str) -> u8 {
-  io.report(exit_code, "fade: {system.unquoted_line(message)}")
+  stderr.print_error(message)
+  exit_code
 }
 
 fn main() -> u8 {

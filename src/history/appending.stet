@@ -3,6 +3,9 @@ part of history
 
 pub data Full {}
 
+pub const full_message = "it's full, and shaving can't free enough, so some readings weren't saved."
+  + " Unpin or forget a period, and record them again"
+
 // Adds blocks to the end of a link, where the first may replace the open one. `meter` is the state
 // after them. The two change together, so that no reading is lost or counted twice after a crash.
 // The only damaged page that it fails for is the link's own last. Others go in `passed_over`.
