@@ -20,7 +20,12 @@ pub fn reset_is_no_burst(
   earlier_seconds = before.time - start.last.time
   var meter = copy start, steps = List<Step>()
   earlier = meter.advance(before, counter, step, edit steps)
+  spec pace = meter.pace
+  prove pace.seconds > 0 and pace.bytes * earlier_seconds <= earlier.bytes * pace.seconds
   reset = meter.advance(after, counter, step, edit steps)
+  prove reset.bytes <= carried
+    or earlier.event.is_measured
+      and 4 * reset.bytes * pace.seconds <= 5 * pace.bytes * (after.time - before.time)
   proof_only(
     reset.bytes <= carried
       or earlier.event.is_measured
