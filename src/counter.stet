@@ -1,4 +1,4 @@
-// Tells what happened between two readings of a byte counter.
+// Tells what happened between two readings of a byte counter. meter.stet explains the terms.
 
 // Seconds since 1970, up to the end of the year 9999.
 pub type Time = Int where 0 <= it <= 253_402_300_799
@@ -13,11 +13,11 @@ pub data Counter { speed: Speed, width: Width, trusts_uptime: Bool = false }
 // `uptime` is the seconds since the counter or its agent last started again, if the poller knows.
 pub data Reading { time: Time, count: u64, uptime: Size? = none }
 
-// A rate that the link is known to have carried.
+// A rate that the link is known to have carried. The default is no traffic, and vouches for none.
 pub data Pace { bytes: u64 = 0, seconds: Time = 1 }
 
 // An interval's rate is only shown if it `is_measured`. In the others, the bytes that are counted
-// are those that the link carried if the counts are true, or a wrap that's within the margin.
+// are those that the link carried if the counts are true, or a wrap that the pace vouches for.
 pub table Event | is_measured: Bool {
   rise          | true
   wrap          | true
@@ -63,8 +63,8 @@ pub fn Pace.is_burst(self, bytes: u64, seconds: Time) -> Bool {
   4 * i128(bytes) * @seconds > 5 * i128(@bytes) * seconds
 }
 
-// `pace` is the rate that may vouch for a wrap.
-pub fn Counter.judge(self, before: Reading, after: Reading, pace: Pace) -> Interval {
+// Tells what two readings show by themselves. `pace` is the rate that may vouch for a wrap.
+pub fn Counter.judge_pair(self, before: Reading, after: Reading, pace: Pace) -> Interval {
   require before.time < after.time, @can_show(before.count), @can_show(after.count)
 
   // Nothing is counted that the link couldn't have carried.

@@ -2,7 +2,7 @@ const top = 1 << 32
 
 // Judges five minutes on a link that carried a million bytes in the five before.
 fn judged(megabits: Int, width: Width, from: u64, to: u64, uptime: Size?) -> (Event, u64) {
-  interval = Counter { speed: megabits * 1_000_000, width }.judge(
+  interval = Counter { speed: megabits * 1_000_000, width }.judge_pair(
     Reading { time: 1000, count: from, uptime: 5000 },
     Reading { time: 1300, count: to, uptime },
     Pace { bytes: 1_000_000, seconds: 300 },

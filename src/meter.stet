@@ -1,4 +1,16 @@
 // Turns readings that come at any time into the bytes of each whole step.
+//
+// The time between two readings is an *interval*. One that's *measured* gives a rate, and any other
+// is a *gap*. If a count is below the last, that's a *fall*, which may be a wrap or a reset. To
+// tell which, the meter keeps a *pace*: the rate that the link has just carried, or 0 after a gap.
+// A pace *vouches* for a wrap that's at most a quarter faster, and anything faster is a *burst*.
+//
+// `Meter.advance` takes each reading through three stages, which follow it in this order:
+//
+// 1. `interval_to` decides what happened, and how many bytes count. It has the rules that need to
+//    know about earlier readings, and asks `Counter.judge_pair` what the last two show.
+// 2. `spread` shares those bytes among the steps that the interval touches.
+// 3. `remember` keeps the reading, the pace and any fall, for the next reading.
 part proofs/meter_rules, proofs/meter
 
 import ./counter { Counter, Event, Interval, Pace, Reading, Time, Width }
@@ -13,6 +25,7 @@ pub type StepSeconds = Int where 1 <= it <= 3600
 // Steps are numbered from 1970. One `is_measured` if every second of it was.
 pub data Step { number: Int, bytes: Amount, is_measured: Bool }
 
+// How things stood just before a fall, in case the low count turns out to be false.
 pub data Baseline { reading: Reading, pace: Pace }
 
 pub data Meter {
@@ -31,8 +44,8 @@ pub fn Meter.new(first: Reading, width: Width, step: StepSeconds) -> Meter {
   Meter { last: first, width, is_open_measured: first.time % step == 0 }
 }
 
-// Whether the counter fell to 0 and hasn't left it. That may be a poller that gets no answer, or a
-// port that was reset and is idle, and the readings can't say which.
+// A counter is *down* if it fell to 0 and hasn't left it. That may be a poller that gets no answer,
+// or a port that was reset and is idle, and the readings can't say which.
 fn Meter.is_down(self) -> Bool { @last.count == 0 and @before_fall is not none }
 
 // Takes the next reading, and replaces `finished` with the steps that it completes.
@@ -80,55 +93,55 @@ pub fn Meter.advance(
     return Interval { event: :late, bytes: 0 }
   }
 
-  var interval = @judge(reading, counter, step)
-  if interval.event.is_measured and 2 * seconds > 3 * step { interval.event = :late }
+  interval = @interval_to(reading, counter, step)
   @spread(interval, seconds, step, edit finished)
-  has_fallen = reading.count < @last.count and interval.event is :reset | :unclear_fall
-  stays_down = @is_down() and reading.count == 0
-  if not stays_down {
-    @before_fall = if has_fallen { Baseline { reading: @last, pace: @pace } } else { none }
-  }
-
-  @last = reading
-  @width = counter.width
-
-  // A wrap may have been a guess, so it mustn't raise the pace that the next guess goes by.
-  @pace = match interval.event {
-    :rise => Pace { bytes: interval.bytes, seconds }
-    :wrap => @pace.slower(Pace { bytes: interval.bytes, seconds })
-    :reset | :unclear_fall | :jump | :rebound | :down | :hidden_wraps | :late => Pace {}
-  }
-
+  @remember(reading, counter.width, interval)
   interval
 }
 
-// Adds what two readings of one counter can't show.
-fn Meter.judge(self, reading: Reading, counter: Counter, step: StepSeconds) -> Interval {
+// Decides what happened since the last reading. The first of these rules that applies settles it.
+fn Meter.interval_to(self, reading: Reading, counter: Counter, step: StepSeconds) -> Interval {
+  // A counter that's down gives no rate, even as it leaves 0.
   seconds = reading.time - @last.time
   if @is_down() and @before_fall is some(earlier) {
     return counter.judge_from_zero(earlier.reading.count, reading.count, seconds)
   }
 
+  // A fall to 0 is never a wrap, and counts of different widths can't be compared.
   falls_to_zero = @last.count > 0 and reading.count == 0
   if falls_to_zero or counter.width != @width { return Interval { event: :reset, bytes: 0 } }
 
   // A rate that was only measured briefly may have been a spike, so it vouches for no wrap.
   pace = if 2 * @pace.seconds >= min(seconds, step) { @pace } else { Pace {} }
-  interval = counter.judge(@last, reading, pace)
+  interval = counter.judge_pair(@last, reading, pace)
 
-  // A device that's restarting may report a low count just once. Measured from there, the
-  // counter's whole value would be a burst. The latest uptime says whether it really restarted.
-  earlier = @before_fall else return interval
+  // What the two readings show by themselves stands, unless the first was false or the second late.
+  if @is_rebound(reading, counter, interval.bytes) { return Interval { event: :rebound, bytes: 0 } }
+  is_late = 2 * seconds > 3 * step
+  if is_late and interval.event.is_measured {
+    Interval { ..interval, event: :late }
+  } else {
+    interval
+  }
+}
+
+// Whether the last count was false, and this reading is the leap back from it, of so many bytes. A
+// device that's restarting may report a low count just once. Measured from there, the counter's
+// whole value would be a burst.
+fn Meter.is_rebound(self, reading: Reading, counter: Counter, bytes: u64) -> Bool {
+  earlier = @before_fall else return false
+
+  // The latest uptime says whether it really restarted.
   witness = if reading.uptime is none { @last } else { reading }
-  is_rebound = reading.count >= earlier.reading.count
-    and earlier.pace.is_burst(interval.bytes, seconds)
+  leaps_back = reading.count >= earlier.reading.count
+    and earlier.pace.is_burst(bytes, reading.time - @last.time)
     and not witness.has_restarted_since(earlier.reading)
-  if not is_rebound { return interval }
+  if not leaps_back { return false }
 
   // But a counter that goes over halfway round between polls passes its old value after every wrap.
   // So if a gap left no pace to go by, a wrap and a rise at the same rate bear each other out.
   is_busy = earlier.pace == Pace {} and counter.wraps_steadily(earlier.reading, @last, reading)
-  if is_busy { interval } else { Interval { event: :rebound, bytes: 0 } }
+  not is_busy
 }
 
 // Shares an interval's bytes among its steps by time. It rounds the running sum and not each share,
@@ -174,4 +187,24 @@ fn Meter.spread(
       @is_open_measured = true
     }
   }
+}
+
+// Keeps what the next reading will be judged by.
+fn Meter.remember(edit self, reading: Reading, width: Width, interval: Interval) {
+  has_fallen = reading.count < @last.count and interval.event is :reset | :unclear_fall
+  stays_down = @is_down() and reading.count == 0
+  if not stays_down {
+    @before_fall = if has_fallen { Baseline { reading: @last, pace: @pace } } else { none }
+  }
+
+  // A wrap may have been a guess, so it mustn't raise the pace that the next guess goes by.
+  rate = Pace { bytes: interval.bytes, seconds: reading.time - @last.time }
+  @pace = match interval.event {
+    :rise => rate
+    :wrap => @pace.slower(rate)
+    :reset | :unclear_fall | :jump | :rebound | :down | :hidden_wraps | :late => Pace {}
+  }
+
+  @last = reading
+  @width = width
 }
