@@ -74,8 +74,8 @@ fn Feed.fill_soon(edit self, size: Int) {
   })
 }
 
-// Returns none for a blank line or a comment.
-pub fn parse_line(text: [u8]) -> Line? {
+// Returns none for a blank line or a comment. It's inline, since it runs for every reading.
+pub inline fn parse_line(text: [u8]) -> Line? {
   var words = text.words()
   time_word = try words.next()
   if time_word.starts_with("#") { return none }
