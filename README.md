@@ -1,84 +1,213 @@
 # fade
 
-Keeps years of network traffic in one file that never grows. It takes byte counters, untangles their resets and wraps, and stores each day's rates as nested logarithmic codes. New readings are exact. As the file fills, old and quiet days lose their last bits and are compacted in place, but each day's total and peak stay exact. Charts give ranges, which show how much precision is left.
+`fade` keeps years of network traffic in one file that never grows. It's meant for an office, such as a school district's, that wants a long history of its links on one small disk.
 
-## Using it
+Your own poller reads each link's byte counter every few minutes, and gives the readings to `fade`, which works out the rates. New history is exact. As the file fills, old and quiet days become less precise, but each day's total and peak stay exact. Every answer is a range, so you can see how much precision is left.
 
-Build it with `stet build -o tmp/fade`, and put `tmp/fade` on your PATH.
+## Recording your first readings
 
-    fade create traffic.fade --size 64M
-    fade link traffic.fade north.in --speed 100M --counter 32
-    fade record traffic.fade <<END
-    2027-01-04T08:00:00Z north.in 3000000000
-    2027-01-04T08:05:00Z north.in 3900000000
-    2027-01-04T08:10:00Z north.in 580032704
-    2027-01-04T08:15:00Z north.in 1200
-    2027-01-04T08:20:00Z north.in 450001200
-    END
-    fade chart traffic.fade north.in --from 2027-01-04T08:00:00Z --to 2027-01-04T08:20:00Z
-    fade pin traffic.fade case-17 --from 2027-01-04 --to 2027-01-05
+Build the program with `stet build -o tmp/fade`, and put `tmp/fade` on your PATH. Then run the examples in order, in an empty folder.
 
-That counter wraps at 08:10, which is measured, and is reset at 08:15, which leaves a gap. A morning from five years ago, in a small file, looks like this:
+First make a file, and add a *link* to it. A link is one counter, so each direction of a connection is a link of its own. This one runs at 100 Mbit/s, and has a counter of 32 bits. A *reading* is a line with a time, a link's name and its count of bytes.
 
-    start                 mean bit/s    peak bit/s    bits   █ mean ▒ maybe ─ peak · maybe
-    2021-02-01T07:00:00Z  899k..1.05M   1.09M..1.24M  5      █
-    2021-02-01T08:00:00Z  28.4M..32.3M  31.3M..36.0M  5      ████████████████████████▒▒▒···
-    2021-02-01T09:00:00Z  28.7M..32.7M  31.3M..36.0M  5      ████████████████████████▒▒▒···
+```sh
+fade create traffic.fade --size 64M
+fade link traffic.fade north.in --speed 100M --counter 32
+fade record traffic.fade <<END
+2027-01-04T08:00:00Z north.in 3000000000
+2027-01-04T08:05:00Z north.in 3900000000
+2027-01-04T08:10:00Z north.in 580032704
+2027-01-04T08:15:00Z north.in 1200
+2027-01-04T08:20:00Z north.in 450001200
+END
+```
+```text
+5 readings recorded, 1 wrap, 1 unclear fall
+```
 
-| Command | What it does |
-|-|-|
-| `create FILE --size 64M [--step 5m] [--block 24h]` | Makes the file. A *step* has one rate, and a *block* has an exact total and peak. |
-| `link FILE NAME --speed 1G --counter 64 [--trust-uptime]` | Adds or changes a link. Each direction is a link of its own. |
-| `rename FILE OLD NEW` | Gives a link another name, as described below. |
-| `record FILE [READINGS]` | Adds lines of `TIME LINK COUNTER [UPTIME]`, by default from standard input. |
-| `chart FILE LINK [--from T] [--to T] [--every 1h] [--csv]` | Shows the ranges of the mean and peak rates in bits per second, and in CSV of the bytes too. |
-| `usage FILE --from T --to T [--zone NAME] [--days LIST] [--hours HH:MM-HH:MM] [--above PERCENT] [--monthly] [--link LINK] [--csv]` | Ranks the links by how full they are in the chosen hours, as described below. |
-| `blocks FILE LINK` | Lists each block's total, its peak step and the bits it has left, as CSV. |
-| `pin FILE NAME --from T --to T [--link LINK]`, `unpin FILE NAME` | Stops a period from fading, or lets it fade again. |
-| `forget FILE --before T` | Deletes old blocks that aren't pinned. It refuses a time that's more than ten minutes in the future. |
-| `verify FILE [--drop-damaged]` | Finds damaged or unreadable pages, or gives them up. |
-| `status FILE` | Shows the space in use, the links and the pins. |
+That line is the *tally*. The count fell twice. A counter falls when it *wraps*, by passing its highest value and going on from 0, or when it's *reset*, as by a reboot. At 08:10, a wrap fits the traffic just before, so it's taken for one. At 08:15, a wrap would mean a sudden burst of nearly 100 Mbit/s. That's probably a reset, but the readings can't show which, so it's an *unclear fall* and gets no rate.
 
-Every command refuses an option that's given twice. So to pin two links, or two periods, make two pins.
+```sh
+fade chart traffic.fade north.in --from 2027-01-04T08:00:00Z --to 2027-01-04T08:20:00Z
+```
+```text
+start                 mean bit/s    peak bit/s    bits   █ mean ▒ maybe ─ peak · maybe
+2027-01-04T08:00:00Z  24.0M..24.0M  24.0M..24.0M  exact  ████████████████████████████
+2027-01-04T08:05:00Z  26.0M..26.0M  26.0M..26.0M  exact  ██████████████████████████████
+2027-01-04T08:10:00Z  not measured
+2027-01-04T08:15:00Z  12.0M..12.0M  12.0M..12.0M  exact  ██████████████
+```
 
-A time is seconds since 1970 or RFC 3339, and an option also takes a date such as 2027-01-04. An option refuses a number of 4, 6, 8 or 12 digits, which looks like a year or a date with no dashes. Days are in UTC, unless you give `usage` a zone, and `--to` isn't included. `UPTIME` is the seconds since the counter or the agent that reports it last restarted, whether the device did or not. Give it if you can: a restart that it shows is never taken for a wrap or a rise. By default, one that runs on settles nothing, since a counter can be cleared while its agent keeps running.
+Time is cut into *steps*, which are five minutes long by default, and a step's rate is its average. A step whose rate is known is *measured*, and any other is a *gap*. Steps are stored in *blocks*, which are a day long by default. Each block has a total, and a *peak*, which is its busiest measured step.
 
-With `link --trust-uptime`, you promise that the link's uptime always restarts with its counter. A fall to more than 0 with an uptime that runs on is then a wrap, at any rate that the link could have carried, so surges keep their bytes and peaks. Running `link` without the option turns it off. Changing it is no reset, and only affects later readings.
+```sh
+fade blocks traffic.fade north.in
+```
+```text
+start,total_bytes,unplaced_bytes,peak_bytes,peak_at,measured_steps,bits
+2027-01-04T00:00:00Z,2325001200,1200,975000000,2027-01-04T08:05:00Z,3,exact
+```
 
-A poller may write 0 when a device doesn't answer. A counter that falls to 0 leaves a gap until it has left 0 again. If the uptime restarts and the counter hasn't fallen, that's a gap too, in which only the counter's rise is counted.
+The counter showed 1,200 bytes after its fall, so the link carried at least those during the gap. Such bytes are *unplaced*: they're in the block's total, but in no step's rate.
 
-Poll at least once a step. `record` skips a reading that isn't after its link's last, so after a crash just run it again.
+## How history fades
 
-`record` leaves the file free while it waits for input. By the time that its input has been silent for two seconds, it has saved the whole lines that it was given. When more comes, it carries on from whatever the file then holds, and it prints one tally at the end. Once its input has passed 1 MiB, it holds the file for as long as more keeps coming.
+Each step's rate is stored as a short code. When the file runs out of room, `record` *shaves* the last bits off the codes, in old and quiet blocks first, and each bit that's lost makes a range about twice as wide. A *pin* keeps a period from being shaved, as for an investigation.
 
-The exit code is 1 if some lines were bad and the rest were recorded, 2 for a refused command, 3 for a file that's unreadable or damaged, and 4 if the file is so full of pins and totals that shaving can't make room.
+This example pins one day, and then puts five years of made-up traffic in a file of just 1 MiB.
 
-If a link's last page is damaged, `record` names that link once on standard error, leaves its readings out of the tally, and saves all the others. Give them again after `verify --drop-damaged`, before any newer ones. Shaving passes over a damaged page, and doesn't drop it. A run that meets one says so, and exits with 3 even if lines were bad too, or with 4 if the file is full.
+```sh
+fade create years.fade --size 1M
+fade link years.fade school --speed 100M --counter 64
+fade link years.fade depot --speed 1G --counter 64
+fade pin years.fade case-17 --from 2021-02-02 --to 2021-02-03
+awk 'BEGIN {
+  for (step = 0; step <= 1826 * 288; step++) {
+    time = 1609459200 + 300 * step
+    printf "%.0f school %.0f\n%.0f depot %.0f\n", time, school, time, depot
+    is_busy = step % 288 >= 14 * 12 && step % 288 < 22 * 12
+    school += (is_busy ? 60 + step * 7 % 31 : 1 + step % 3) * 37500000
+    depot += (100 + step * 11 % 97) * 37500000
+  }
+}' | fade record years.fade
+fade chart years.fade school --from 2021-02-01T13:00:00Z --to 2021-02-01T16:00:00Z --every 1h
+```
+```text
+1,051,778 readings recorded
+start                 mean bit/s    peak bit/s    bits   █ mean ▒ maybe ─ peak · maybe
+2021-02-01T13:00:00Z  1.95M..2.26M  2.93M..3.33M  5      █
+2021-02-01T14:00:00Z  70.0M..80.1M  90.0M..90.0M  5      ███████████████████████▒▒▒▒───
+2021-02-01T15:00:00Z  69.1M..80.1M  79.1M..90.0M  5      ███████████████████████▒▒▒▒···
+```
 
-### Renaming a link
+That day's codes have 5 bits left, so the true mean of the hour from 14:00 is somewhere from 70.0 to 80.1 Mbit/s. In the bars, "maybe" is the stretch from a range's low end to its high end. The whole day's mean and peak are still exact, apart from being rounded outward to three digits, and the pinned day after it has lost nothing.
 
-    fade rename traffic.fade north.in adams.in
+```sh
+fade chart years.fade school --from 2021-02-01 --to 2021-02-03 --every 24h
+```
+```text
+start                 mean bit/s    peak bit/s    bits   █ mean ▒ maybe ─ peak · maybe
+2021-02-01T00:00:00Z  26.3M..26.4M  90.0M..90.0M  5      █████████─────────────────────
+2021-02-02T00:00:00Z  26.3M..26.4M  90.0M..90.0M  exact  █████████─────────────────────
+```
 
-It's still the same link, with its history, speed, counter width, trust in its uptime, pins and place in `status`. The next reading under the new name carries on from the last one, with no reset or gap, and `usage` shows the new name even for old months. It works in a full file, and with a damaged page.
+## Finding the links that need upgrading
 
-The old name is unknown from then on, so change it in the poller too. It's also free for another link, so two links can swap names through a third. A name is 1 to 64 ASCII letters, digits or signs, and case matters. Links are never merged, so a name that another link has is refused. Renaming a link to its own name changes nothing.
+`usage` ranks the links by how full they are in the hours that matter to you.
 
-### Which links need upgrading
-
-    fade usage traffic.fade --from 2026-10-30 --to 2026-11-03 --monthly \
-      --zone America/Chicago --days mon-fri --hours 08:00-15:30
-
-    period   link   speed  mean bit/s    p95 bit/s     p95/speed  peak bit/s    time above  measured  bits
-    2026-10  north  100M   72.7M..72.8M  90.0M..90.1M  90%..91%   90.0M..90.1M  3.0h..3.0h  100%      exact
-    2026-10  depot  1.00G  not measured
-    2026-11  north  100M   74.8M..74.9M  95.0M..95.0M  95%..95%   95.0M..95.0M  3.0h..3.0h  87%       exact
-    2026-11  depot  1.00G  200M..200M    200M..200M    20%..20%   200M..200M    0h..0h      100%      exact
-
-A step is chosen if it starts in the period and, on the zone's clock, in the days and hours. By default that's every hour of every day, in UTC. A bare date is the start of that local day. An hour that the clocks repeat counts twice, and one that they skip doesn't count. Days may be like `wed,sat-mon`. Hours leave out their end, and may pass midnight, as in `22:00-02:00`, where each step still goes by its own day.
+```sh
+fade usage years.fade --from 2025-10-01 --to 2025-12-01 --monthly \
+  --zone America/Chicago --days mon-fri --hours 08:00-15:30
+```
+```text
+period   link    speed  mean bit/s    p95 bit/s     p95/speed  peak bit/s    time above    measured  bits
+2025-10  school  100M   65.2M..65.4M  88.9M..89.4M  88%..90%   90.0M..90.0M  48.2h..53.1h  100%      10
+2025-10  depot   1.00G  147M..149M    191M..193M    19%..20%   195M..196M    0h..0h        100%      9
+2025-11  school  100M   74.9M..75.1M  88.9M..89.2M  88%..90%   90.0M..90.0M  48.2h..53.3h  100%      10
+2025-11  depot   1.00G  147M..149M    191M..193M    19%..20%   195M..196M    0h..0h        100%      9
+```
 
 Each link has a row for the whole period, or with `--monthly` for each local month. Links go by the high end of their 95th percentile as a share of their speed, and then by name, with the unmeasured ones last.
 
-The figures are of the chosen steps that have a rate, so a gap is never a zero, and unplaced bytes count nowhere. The 95th percentile of n rates is the kth smallest, where k is 0.95 × n rounded up. A step is *above* if its rate is more than `--above` percent of the speed, by default 80. `bits` is the fewest left in any of those steps' blocks. `--csv` gives whole numbers, with rates in bits per second and `above` in steps, and quotes a name that has a comma or a quote in it.
+A step is chosen if it starts in the period and, on the zone's clock, in the days and hours. By default that's every hour of every day, in UTC. A bare date is the start of that local day. An hour that the clocks repeat counts twice, and one that they skip doesn't count. Days may be like `wed,sat-mon`. Hours leave out their end, and may pass midnight, as in `22:00-02:00`, where each step still goes by its own day.
+
+The figures are of the chosen steps that were measured, so a gap is never a zero, and unplaced bytes count nowhere.
+
+- `p95` is the 95th percentile. Of n rates it's the kth smallest, where k is 0.95 × n rounded up.
+- `time above` adds up the steps whose rate is more than `--above` percent of the speed, by default 80.
+- `measured` is the share of the chosen steps that have a rate.
+- `bits` is the fewest left in any of those steps' blocks.
+
+`--csv` gives whole numbers, with rates in bits per second and `above` in steps. It quotes a name that has a comma or a quote in it.
+
+## Feeding it from a poller
+
+Poll at least once a step, and give `record` lines of `TIME LINK COUNTER [UPTIME]`. You can run it once for each poll, or keep it running on a pipe. It skips a reading that isn't after its link's last, so after a crash just run it again.
+
+`record` leaves the file free while it waits for input. By the time that its input has been silent for two seconds, it has saved the whole lines that it was given. When more comes, it carries on from whatever the file then holds, and it prints one tally at the end. Once its input has passed 1 MiB, it holds the file for as long as more keeps coming.
+
+### Uptimes
+
+`UPTIME` is the seconds since the counter or the agent that reports it last restarted, whether the device did or not. Give it if you can, because a restart that it shows is never taken for a wrap or a rise. If it restarts and the counter hasn't fallen, that's a gap in which only the counter's rise is counted. By default, an uptime that runs on settles nothing, since a counter can be cleared while its agent keeps running.
+
+With `link --trust-uptime`, you promise that the link's uptime always restarts with its counter. A fall to more than 0 with an uptime that runs on is then a wrap, at any rate that the link could have carried, so surges keep their bytes and peaks. Running `link` without the option turns it off. Changing it is no reset, and only affects later readings.
+
+### The tally's words
+
+| Words | What happened | Does it get a rate? |
+|-|-|-|
+| wrap | The count fell, and as a wrap that's at most a quarter faster than the traffic just before, or a trusted uptime ran on. | Yes |
+| reset | The uptime restarted, or the counter's width was changed, or the count fell to 0 or in a way that no wrap at the link's speed explains. | No |
+| unclear fall | The count fell, and that may have been either a reset or a wrap during a surge. | No |
+| rebound | The count fell and then leapt back to its old value or above, so the low count is taken to be false. The leap adds no bytes. | No |
+| impossible jump | The count rose by more than the link could have carried. That adds no bytes. | No |
+| possible unseen wrap | The link is fast enough that its counter could have gone all the way round once more between the readings. | No |
+| late reading | The reading came more than a step and a half after the last. | No |
+| old reading skipped | The reading wasn't after its link's last, so it was ignored. | No |
+
+A poller may write 0 when a device doesn't answer. A counter that falls to 0 leaves a gap until it has left 0 again.
+
+## Looking after the file
+
+The file keeps blocks in *pages*, each of which holds some blocks of one link. Its *catalog* lists the links, the pins and those pages, and the file has two copies of it. After shaving, the smaller blocks are packed into fewer pages, which is called *compaction*.
+
+### Renaming a link
+
+```sh
+fade rename traffic.fade north.in adams.in
+fade status traffic.fade
+```
+```text
+64.0 MiB, with steps of 5m in blocks of 24h
+1 of 5208 pages in use
+
+link      bit/s  counter  stored   last reading
+adams.in  100M   32-bit   1.1 KiB  2027-01-04T08:20:00Z
+```
+
+It's still the same link, with its history, speed, counter width, trust in its uptime, pins and place in `status`. The next reading under the new name carries on from the last one, with no reset or gap, and `usage` shows the new name even for old months. Renaming works in a full file, and with a damaged page.
+
+The old name is unknown from then on, so change it in the poller too. It's also free for another link, so two links can swap names through a third. A name is 1 to 64 ASCII letters, digits or signs, and case matters. Links are never merged, so a name that another link has is refused. Renaming a link to its own name changes nothing.
+
+### Damaged pages
+
+A page is *damaged* if it holds the wrong bytes, or the disk can't read it. `verify` lists such pages, and `verify --drop-damaged` gives them up, along with their blocks.
+
+```sh
+fade verify traffic.fade
+```
+```text
+no page is damaged
+```
+
+If a link's last page is damaged, `record` names that link once on standard error, leaves its readings out of the tally, and saves all the others. Give that link's readings again after `verify --drop-damaged`, before any newer ones. Shaving passes over a damaged page, and doesn't drop it. A run that meets one says so, and exits with 3 even if lines were bad too, or with 4 if the file is full.
+
+## All the commands
+
+| Command | What it does |
+|-|-|
+| `create FILE --size 64M [--step 5m] [--block 24h]` | Makes the file, and sets the length of its steps and blocks. |
+| `link FILE NAME --speed 1G --counter 64 [--trust-uptime]` | Adds or changes a link. |
+| `rename FILE OLD NEW` | Gives a link another name. |
+| `record FILE [READINGS]` | Adds readings, by default from standard input. |
+| `chart FILE LINK [--from T] [--to T] [--every 1h] [--csv]` | Shows the ranges of the mean and peak rates in bits per second, and in CSV of the bytes too. |
+| `usage FILE --from T --to T [--zone NAME] [--days LIST] [--hours HH:MM-HH:MM] [--above PERCENT] [--monthly] [--link LINK] [--csv]` | Ranks the links by how full they are in the chosen hours. |
+| `blocks FILE LINK` | Lists each block's total, its peak step and the bits it has left, as CSV. |
+| `pin FILE NAME --from T --to T [--link LINK]`, `unpin FILE NAME` | Stops a period from fading, or lets it fade again. |
+| `forget FILE --before T` | Deletes old blocks that aren't pinned. It refuses a time that's more than ten minutes in the future. |
+| `verify FILE [--drop-damaged]` | Finds damaged pages, or gives them up. |
+| `status FILE` | Shows the space in use, the links and the pins. |
+
+A time is seconds since 1970, or RFC 3339 as in the examples, and an option also takes a date such as 2027-01-04. An option refuses a number of 4, 6, 8 or 12 digits, which looks like a year or a date with no dashes. Days are in UTC, unless you give `usage` a zone, and `--to` isn't included.
+
+Every command refuses an option that's given twice. So to pin two links, or two periods, make two pins.
+
+| Exit code | What it means |
+|-|-|
+| 1 | Some lines were bad, and the rest were recorded. |
+| 2 | The command was refused. |
+| 3 | The file is unreadable or damaged. |
+| 4 | The file is so full of pins and totals that shaving can't make room. |
 
 ## Limits
 
