@@ -25,21 +25,20 @@ README.md's limits give the exceptions that the owner has accepted.
 ## Other rules
 
 ### Steps and gaps
-- A true rate is the average over one step. The bytes between two readings are spread evenly over the time between them, and a step only appears once a reading has reached its end.
-- A step is a gap if any part of it lies between two readings that give no rate.
-- A chart's rates and a block's peak are those of the measured steps.
-- After 10,000 steps with no reading, a link starts afresh, and the bytes in between aren't counted. Those of the step that it left unfinished are unplaced.
+- A step only appears once a reading has reached its end.
+- A chart's rates are those of the measured steps.
+- When a link starts afresh, the bytes since its last reading aren't counted. Those of the step that it left unfinished are unplaced.
 
 ### Counters
 - A link may seem a sixteenth and one second faster than its speed before a rise counts as impossible.
 - An uptime shows a restart if it's less than the last reading's, or no more than the time since that reading. Unless it does, a reset can't be seen if the counter has already passed its old value by the next reading.
-- A fall that isn't taken for a wrap has its new count unplaced, if the link could have carried it. One that is has the wrap's bytes unplaced if the reading is late, or there was time to wrap unseen.
+- After a fall that isn't taken for a wrap, the new count is unplaced, if the link could have carried it. The bytes of a rise or a wrap are unplaced if the reading is late, or there was time to wrap unseen.
 - No wrap raises the rate that later falls are compared with.
 - With `--trust-uptime`, only the fall's own reading needs an uptime, and the rise after such a wrap is no rebound.
 - A fall to exactly 0 counts no bytes and is never a wrap, whatever the width or the uptimes. The gap runs up to and including the interval in which the counter leaves 0, in this run of `record` or a later one. Leaving for the old value or more counts nothing. Leaving for less counts the new value as unplaced, if the link could have carried it in that interval.
 - `record` reports such a fall as one reset, a return to the old value or more as one rebound, and nothing else for that stretch, not even a late reading or a change of width.
 - A file from the first version may have a link at 0, with no record of its fall. It's taken to have fallen if the file holds any of its bytes since it last started afresh. Leaving 0 is then a rebound, whatever the value.
-- Outside such a stretch, a change of the counter's width is one reset. So is an uptime that restarts while the counter hasn't fallen, and its rise is only counted if the link could have carried it.
+- Outside such a stretch, if the uptime restarts and the counter hasn't fallen, the rise is only counted if the link could have carried it.
 - A counter that falls to more than 0, and then leaps back to its old value or above, is taken to have given one false reading, unless the uptime shows a restart since the reading before the fall. That's the leap's own uptime, or the fall's if the leap has none. The leap is a gap, and its bytes aren't counted. But if no rise was measured between the fall and the last gap or the first reading, and as a wrap would have a rate within a quarter of the leap's, the link is taken to be busy, and the leap is a rise. That doesn't apply to a fall to nearly 0, which is 1/256 of the wrap's bytes or less.
 
 ### Recording
@@ -54,7 +53,7 @@ README.md's limits give the exceptions that the owner has accepted.
 - A file takes at most one link for every two pages, and only the links and pins that its catalog has room for. Links can't be removed.
 
 ### Damage
-- A page or a copy of the catalog that gives an input/output error when it's read is damaged, like one whose checksum is wrong. Any other system error stops the command, and drops nothing.
+- Only an input/output error makes a page or a copy of the catalog count as unreadable. Any other system error stops the command, and drops nothing.
 - `record` only meets a damaged page if it reads it. It reads the last page of each link that it's given, every page when it has to shave, and maybe earlier ones of a link that reads 0.
 - A link that `record` left out is tried again in each batch, and its bad lines are still reported.
 - `usage` needs a page if a chosen step lies within the period that `verify` would give for it.

@@ -211,42 +211,83 @@ Every command refuses an option that's given twice. So to pin two links, or two 
 
 ## Limits
 
-- `usage` goes by each link's present speed, even for old months. After an upgrade, the months before it look emptier than they were, in their share, their rank and their time above.
-- The zones' rules are built into the program. If a zone changes its rules, build it again with a newer Stet.
-- A poll waits while `usage` works out its figures, but not while it prints them.
-- Polls that are waiting for the file run in any order, and readers that overlap can keep them waiting. Any reading that isn't after its link's last is skipped, even if it was never recorded, so a poll that's overtaken is lost.
-- `record` can take more than two seconds to save, if it has to wait for the file or shave a large one.
-- `usage` takes about 1 GB of memory for a year of 1-second steps.
-- A 32-bit link whose surges are gaps can look quiet in `usage`.
-- Large pins cost other days their bits, without warning.
-- A port that was reset to 0 and stays idle shows as not measured.
+### Wraps and resets
+
 - With no uptime, or one that runs on and isn't trusted, a 32-bit counter's reset can pass for a wrap, at up to a quarter above the rate just before it.
-- That rate only vouches for a wrap if it was measured over at least half of the fall's interval, or half a step. So a true wrap that follows two polls in quick succession leaves a gap, in which only the new count is counted. A link that's always polled that way can lose most of its wraps.
+- A fall is only compared with that rate if the rate was measured over at least half of the time between the fall's two readings, or half a step. So a true wrap that follows two polls in quick succession leaves a gap, in which only the new count is counted. A link that's always polled that way can lose most of its wraps.
 - A wrap in a surge of more than that quarter can't be told from a reset, unless the link trusts its uptime. It leaves a gap, as do the wraps that follow until a rise has been measured, so a 32-bit counter can miss a day's real peak. Use a 64-bit counter where you can.
 - On a link that trusts its uptime, a counter that's cleared while the uptime runs on can show as a burst, at up to the link's speed, and add up to 4.3 GB if it has 32 bits. So can a false low count that isn't 0, and the return from it. Such peaks and totals stay when the option is turned off.
-- Where there are gaps, a total and a chart's `bytes_high` cover only the bytes that were counted, and the link may have carried more.
+
+### Zeros and false counts
+
+- A port that was reset to 0 and stays idle shows as not measured.
 - A link's first reading is trusted even if it's 0, and so is the first after 10,000 steps with none. If the device hadn't answered that poll, its next count can show as a burst.
 - A false count that isn't 0 can add its whole value to a total. The return from it can show as a burst if it came with a restarted uptime, or straight after another false count or a gap, or if it passed for a wrap.
-- A gap's bytes are shared among its days by time, even days when the device was off. A restarted uptime adds no bytes to the gap as a whole, but one day's share may be more than that day carried.
 - If a link is changed from 64 to 32 bits while it reads 0, and its count before the fall doesn't fit in 32, leaving 0 counts nothing.
+
+### Bytes in gaps
+
+- Where there are gaps, a total and a chart's `bytes_high` cover only the bytes that were counted, and the link may have carried more.
+- A gap's bytes are shared among its days by time, even days when the device was off. A restarted uptime adds no bytes to the gap as a whole, but one day's share may be more than that day carried.
+
+### Polls that have to wait
+
+- Polls that are waiting for the file run in any order, and readers that overlap can keep them waiting. Any reading that isn't after its link's last is skipped, even if it was never recorded, so a poll that's overtaken is lost.
+- A poll waits while `usage` works out its figures, but not while it prints them.
+- `record` can take more than two seconds to save, if it has to wait for the file or shave a large one.
+
+### `usage`
+
+- `usage` goes by each link's present speed, even for old months. After an upgrade, the months before it look emptier than they were, in their share, their rank and their time above.
+- A 32-bit link whose surges are gaps can look quiet in `usage`.
+- The zones' rules are built into the program. If a zone changes its rules, build it again with a newer Stet.
+- `usage` takes about 1 GB of memory for a year of 1-second steps.
+
+### Room in the file
+
+- Large pins cost other days their bits, without warning.
+- A damaged page can't be shaved, so the file is full a little sooner until it's dropped.
+
+### Crashes and failing disks
+
 - A crash or a power cut loses nothing that was saved. But a damaged copy of the catalog, then a failed sync and then a power cut can lose the whole file, so keep a backup.
 - An unreadable sector costs the page that it's in. Apart from `record`, commands that need the page stop until `verify --drop-damaged` gives it up, and the file never uses it again. So if a whole disk has gone away for a while, wait for it before you drop anything.
-- A damaged page can't be shaved, so the file is full a little sooner until it's dropped.
 - An unreadable copy of the catalog is written again. If it stays unreadable, the file goes on with one copy, which a power cut during a save could tear.
 - `verify` doesn't report a damaged copy of the catalog, or a sector that can't be written. Such a sector can stop recording.
-- Files from earlier versions open as they are. Once this version has written to one, those versions can't read it.
+
+### Other versions
+
+- Files from earlier versions open as they are. Once this version has written to one, a version from before `link --trust-uptime` can't read it. Every version since then can.
 
 ## How it works
 
-`counter` and `meter` turn readings into steps. `scale` codes them, `planes` lays the codes out so that shaving is truncation, and `block` adds the exact summary. `fading` chooses the bits to shave, and `history` compacts them through the copy-on-write `pages` of a `fixed_file`. `schedule` chooses steps by the clock, `usage` works out their figures, and `ranking` orders the links. Each of those files in src/ begins with its design.
+src/main.stet runs each command, and the other modules in src/ do the work. Each begins by saying what it's for.
+
+- For `record`, `input` reads lines, `batches` takes them a batch at a time, and `recorder` gathers them into blocks. `met_damage` says what a damaged page does to a run.
+- `counter` and `meter` turn readings into steps. To follow one reading, start at the top of src/meter.stet.
+- `scale` gives each step a nested logarithmic code, `planes` lays the codes out so that shaving is truncation, and `block` adds the exact total and peak.
+- `fading` chooses the bits to shave. `history` makes each change to the file, through the copy-on-write `pages` of a `fixed_file`.
+- `chart` works out a chart's rows. `schedule` chooses steps by the clock, `usage` works out their figures, and `ranking` orders the links.
+- A module refuses a command by failing with a case from `refusal`.
+
+A module's tests are beside it, src/commands/ tests whole commands by subject, and the scripts in test/ try the built program. Run `stet prove` and `stet test --scripts` to check them all.
 
 On a four-core machine, five years of 100 links (53 million readings, 1.6 GB of text) went into a 64 MiB file in about 20 s, with 14 MB of memory. The busiest link's oldest school days kept 9 bits. One more poll of all the links took under 10 ms, and so did a five-year chart. `usage` ranked all the links over the five years in 2 s, with 22 MB.
 
-## What's proved
+## What's proved, and what's only tested
 
-Each rule is proved of one stage of the program, whenever that stage finishes. That a command hands each stage what you typed, and saves or prints its answer, is only tested. The longer arguments are in src/proofs/.
+A rule that's *proved* has been checked by Stet's prover for every input. One that's *only tested* has been tried on examples and generated inputs. Each rule is proved of one stage of the program, whenever that stage finishes. That a command hands each stage what you typed, and saves or prints its answer, is only tested.
 
-The file keeps blocks in *pages*, and its *catalog* lists the links, the pins and those pages.
+These are the short answers for the promises in SPEC.md.
+
+- **Do each block's total and peak stay exact?** It's proved that a new block has the total and the peak of its steps, and that shaving and compaction change neither. That every block reaches the disk and comes back as it was written is only tested.
+- **Does every true rate lie within its range?** This is proved of a chart's rows and of `usage`'s figures, given the link's blocks, however much they were shaved. Finding those blocks and printing the ranges are only tested. A gap has no rate, and the rates are only as true as the readings.
+- **Does a pinned period keep its bits?** It's proved that compaction and `forget` write back unchanged each pinned block that they read. That reading a page gives all of its blocks is only tested. A pin can't save a damaged page.
+- **Can a reset appear as a burst?** It's proved that a reset counts no more bytes than the link carried, or else a rate at most a quarter above the one just before it. The exception is a reset that a trusted uptime doesn't show. Carrying a link's state from one run of `record` to the next is only tested.
+- **Can the file grow?** It's proved that once the file is made, every write goes through one function. That the write doesn't pass the end of the file is checked there, on every call.
+- **Do old and quiet blocks fade first?** This is only tested.
+
+The rest of this section gives the details, with the code that has each stage's claims. The longer arguments are in src/proofs/.
 
 **Readings** (`Meter.advance`, `reset_is_no_burst`, `reset_magnifies_no_spike`, `rise_after_restart_is_measured`)
 
@@ -263,7 +304,7 @@ A poll is *on time* if it's within a step and a half of the last. A *good* poll 
 - When a counter falls to 0, no interval gets a rate from that fall up to the one in which it leaves 0, however long that takes, unless the link starts afresh first.
 - Whatever the uptimes, no more bytes are counted between two readings than the link carried, if the counter ran on, or was reset and the uptime shows it. On leaving 0, that's what it carried since the count before the fall.
 
-Only tested: reading lines, telling the return from a false count that isn't 0 from real traffic, carrying a link's state from one run to the next, and finding a fall to 0 in an older file.
+These are only tested: reading lines, telling the return from a false count that isn't 0 from real traffic, carrying a link's state from one run to the next, and finding a fall to 0 in an older file.
 
 **Steps and blocks** (`Meter.advance`, `Track.advance`, `Block`, `Layout.pack`)
 - An interval's bytes are shared among its steps by time, with none lost or added, and a gap makes a gap of every step that it touches.
@@ -272,18 +313,18 @@ Only tested: reading lines, telling the return from a false count that isn't 0 f
 - Until a block is shaved, each range is a single amount, and reopening the block gives back just what it was made from.
 - Packing blocks into pages keeps them all, in order, and a page's bytes decode to the same blocks.
 
-Only tested: that no byte is lost or counted twice where one run of `record` takes over from the last, and that `record` passes each of its blocks on to be stored.
+These are only tested: that no byte is lost or counted twice where one run of `record` takes over from the last, and that `record` passes each of its blocks on to be stored.
 
 **Charts** (`chart.each_row`, `Traffic`)
 - Given a link's blocks in order, each row has the right number of measured steps, and its ranges hold their true sum and peak. So do the mean and peak rates that are worked out from it.
 
-Only tested: finding a period's blocks in order, cutting the period into rows, a row's unplaced bytes, that a row of whole blocks is exact, how narrow the other ranges are, and printing them.
+These are only tested: finding a period's blocks in order, cutting the period into rows, a row's unplaced bytes, that a row of whole blocks is exact, how narrow the other ranges are, and printing them.
 
 **Usage** (`usage.measure`, `run`)
 - Given a link's blocks and a set of steps, the number of those that were measured is right. Their true mean, 95th percentile, peak and count above each lie in their range, however much was shaved. There are no figures just when none was measured.
 - `usage` never writes to the file, or opens it for writing.
 
-Only tested: choosing and counting the steps, finding their blocks, that no range is wider than a chart's steps give, that unshaved figures and whole blocks' mean and peak are exact, `bits`, the order of the rows, printing them, and that the file is closed first.
+These are only tested: choosing and counting the steps, finding their blocks, that no range is wider than a chart's steps give, that unshaved figures and whole blocks' mean and peak are exact, `bits`, the order of the rows, printing them, and that the file is closed first.
 
 **Pins, compaction and `forget`** (`History`)
 - When compaction rewrites pages, it writes every block that it has just read from them, with the same total and peak, and ranges that are still true. A block with a pinned second in it, or an unfinished one, is unchanged.
@@ -292,25 +333,25 @@ Only tested: choosing and counting the steps, finding their blocks, that no rang
 - When `record` rewrites a link's last page, it writes the new blocks, and all the earlier ones that it read from that page, unchanged.
 - Only those three and `verify --drop-damaged` call the code that replaces pages, and only `unpin` removes a pin.
 
-Only tested: that `verify --drop-damaged` drops just the damaged pages, that changing a link with `link` keeps its history, that reading pages gives all of their blocks, that compaction and `forget` reach every page that they should, which blocks fade first, that shaving makes room, that readings are only refused when it can't, and that a damaged page stops no other link's readings, and stays where it is.
+These are only tested: that `verify --drop-damaged` drops just the damaged pages, that changing a link with `link` keeps its history, that reading pages gives all of their blocks, that compaction and `forget` reach every page that they should, which blocks fade first, that shaving makes room, that readings are only refused when it can't, and that a damaged page stops no other link's readings, and stays where it is.
 
-**Waiting for input** (`record`)
+**Waiting for input** (`batches.record`)
 - Before `record` waits for another batch of input, it has saved the catalog since the last line that it took in.
 
-Only tested: that the save has all of those lines, that it comes within two seconds, that the file is then free, and that other commands' changes are kept.
+These are only tested: that the save has all of those lines, that it comes within two seconds, that the file is then free, and that other commands' changes are kept.
 
 **Renaming** (`History.rename_link`, `rename`)
 - A rename to a valid name is refused just when no link has the old name, or another has the new one.
 - It changes nothing in the catalog but that name, in the link and in its pins. The new name finds the link that the old one did, and every block that was pinned still is.
 - One that's refused, or is to the same name, leaves the catalog as it was and saves no new one.
 
-Only tested: that a rename is saved, that `blocks` and `chart` then print the same, that readings carry on, that it works in a full file or with a damaged page, and that a crash leaves the old name or the new.
+These are only tested: that a rename is saved, that `blocks` and `chart` then print the same, that readings carry on, that it works in a full file or with a damaged page, and that a crash leaves the old name or the new.
 
 **The file** (`Pages`, `FixedFile`)
 - A page that's in use is never written over. What's proved is that only pages on the free list are written, and that the list only grows once a catalog has been saved.
 - A save syncs the pages to the disk first, and then each of the catalog's two copies. No command writes a copy until it has synced everything else.
 - Once the file is made, every write goes through one function. That it doesn't pass the end of the file is checked there, on every call.
 
-Every page's checksum is checked when it's read. Only tested: that the free list has no page that's in use or was given up as unreadable, when the file is opened or later, that a page comes back from the disk as it was written, that filling its last sector stays inside it, telling an unreadable sector from other errors, that one costs at most a page, and surviving kills, power cuts and runs at the same time.
+Every page's checksum is checked when it's read. These are only tested: that the free list has no page that's in use or was given up as unreadable, when the file is opened or later, that a page comes back from the disk as it was written, that filling its last sector stays inside it, telling an unreadable sector from other errors, that one costs at most a page, and surviving kills, power cuts and runs at the same time.
 
 test/years.py tries all the stages together. It compares five years of made-up traffic with what the built program reports.
