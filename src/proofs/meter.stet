@@ -23,9 +23,6 @@ pub fn reset_is_no_burst(
   spec pace = meter.pace
   prove pace.seconds > 0 and pace.bytes * earlier_seconds <= earlier.bytes * pace.seconds
   reset = meter.advance(after, counter, step, edit steps)
-  prove reset.bytes <= carried
-    or earlier.event.is_measured
-      and 4 * reset.bytes * pace.seconds <= 5 * pace.bytes * (after.time - before.time)
   proof_only(
     reset.bytes <= carried
       or earlier.event.is_measured
