@@ -1,4 +1,3 @@
-import ./block { Draft }
 import ./scale { Amount }
 import ./tiny_blocks { Few, grid, shaved_block }
 

@@ -7,7 +7,7 @@
 import ./block { Block }
 import ./catalog { Catalog, Grid, Period }
 import ./planes
-import ./scale { Bits }
+import ./scale
 
 const one_bit = 16
 const max_quiet_handicap = 4 * one_bit

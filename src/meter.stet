@@ -13,7 +13,7 @@
 // 3. `remember` keeps the reading, the pace and any fall, for the next reading.
 part proofs/meter_rules, proofs/meter
 
-import ./counter { Counter, Event, Interval, Pace, Reading, Time, Width }
+import ./counter { Counter, Interval, Pace, Reading, Time, Width }
 import ./scale { Amount }
 
 // After a longer silence than this, which is five weeks of 5-minute steps, the meter starts afresh.

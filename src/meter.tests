@@ -1,3 +1,5 @@
+import ./counter { Event }
+
 fn Meter.read(edit self, reading: Reading, counter: Counter) -> (Event, List<Step>) {
   var steps = List<Step>()
   event = @advance(reading, counter, 60, edit steps).event

@@ -1,4 +1,3 @@
-import ./block { Draft }
 import ./chart { Rows, Traffic }
 import ./scale { Amount }
 import ./step_set { Run }

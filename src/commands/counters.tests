@@ -1,8 +1,6 @@
 // What a counter's wraps, resets and false counts come to, in the tally and in `blocks`.
-import server/scenarios { run_command, write_file }
-import ./helpers {
-  crowded_file, failure, output_of, readings, recorded_blocks, with_history, with_machine,
-}
+import server/scenarios { write_file }
+import ./helpers { crowded_file, output_of, readings, recorded_blocks, with_history, with_machine }
 
 // Records a link's counts, each with any uptime, five minutes apart. Returns what `record` printed,
 // and then the first block.
